@@ -1,0 +1,136 @@
+// The ship's material. Beams move between the buildings and the spare pile, and each one lists the
+// buildings that it has been part of.
+import ./ring { Plot }
+
+pub const beam_count = 240
+
+// The last three kinds were only needed for the launch.
+pub table Kind | label: Str      | beams: Size {
+  home         | "Home"          | 6
+  school       | "School"        | 12
+  orchard      | "Orchard"       | 3
+  lane         | "Lane"          | 1
+  gantry       | "Launch gantry" | 18
+  cargo        | "Cargo stack"   | 12
+  mast         | "Signal mast"   | 9
+}
+
+// A building's position in `Stock.buildings`, where it stays after it's taken down.
+pub type BuildingId = Size
+
+pub data Beam { key number: Int, uses: List<BuildingId> = [] }
+
+pub data Building { kind: Kind, plot: Plot, raised: Int, lowered: Int? = none, beams: List<Beam> }
+
+pub fn Building.is_standing(self) -> Bool { @lowered is none }
+
+pub fn Building.stands_on(self, plot: Plot) -> Bool { @is_standing() and @plot == plot }
+
+pub type Refusal = plot_is_taken | too_few_beams | nothing_there
+
+pub type Stock {
+  // The top of the pile is last, so what was just taken down is used first.
+  pub readonly spare: List<Beam>,
+  pub readonly buildings: List<Building>,
+}
+  // No beam is made, lost or in two places.
+  claim @spare.size + @buildings.sum(building => building.beams.size) == beam_count
+  claim every number in 0..beam_count { copies_of(number, @spare, @buildings) == 1 }
+  // A building has all of its beams while it stands, and none afterward.
+  claim every building in @buildings {
+    building.beams.size == if building.is_standing() { building.kind.beams } else { 0 }
+  }
+  // No building is forgotten. As many beams remember it as it took to build.
+  claim every id, building in @buildings {
+    witnesses_of(id, @spare, @buildings) == building.kind.beams
+  }
+  claim every id: BuildingId {
+    id < @buildings.size or witnesses_of(id, @spare, @buildings) == 0
+  }
+  // Each plot has one building at most.
+  claim every later in 0..@buildings.size {
+    every earlier in 0..later {
+      not (@buildings[later].is_standing()
+        and @buildings[earlier].stands_on(@buildings[later].plot))
+    }
+  }
+
+spec fn copies_of(number: Int, spare: [Beam], buildings: [Building]) -> Int {
+  spare.count(beam => beam.number == number)
+    + buildings.sum(building => building.beams.count(beam => beam.number == number))
+}
+
+spec fn witnesses_of(id: BuildingId, spare: [Beam], buildings: [Building]) -> Int {
+  spare.count(beam => beam.uses.has(id))
+    + buildings.sum(building => building.beams.count(beam => beam.uses.has(id)))
+}
+
+pub fn Stock.new() -> Stock {
+  claim result.buildings.is_empty() and every beam in result.spare { beam.uses.is_empty() }
+
+  Stock { spare: List.filled_by(beam_count, number => Beam { number }), buildings: [] }
+}
+
+pub fn Stock.standing_on(self, plot: Plot) -> BuildingId? {
+  @buildings.find_where(building => building.stands_on(plot))
+}
+
+fn Beam.used_in(self, id: BuildingId) -> Beam { Beam { number: @number, uses: @uses + [id] } }
+
+// Builds from the top of the pile. Each of those beams adds the building to its history.
+pub fn Stock.raise(edit self, kind: Kind, plot: Plot, year: Int) -> BuildingId {
+  spec left = old @spare.size - kind.beams
+  claim succeeds == (left >= 0 and every other in old @buildings { not other.stands_on(plot) })
+  claim if fails { identical(self, old self) }
+  claim if succeeds {
+    result == old @buildings.size and @buildings.size == result + 1
+  }
+
+  claim if succeeds {
+    @spare == (old @spare)[..left] and @buildings[..result] == old @buildings
+  }
+
+  claim if succeeds {
+    @buildings[result].kind == kind and @buildings[result].stands_on(plot)
+  }
+
+  claim if succeeds {
+    every i, beam in @buildings[result].beams {
+      was = (old @spare)[left + i]
+      beam.number == was.number and beam.uses == was.uses + [result]
+    }
+  }
+
+  if @standing_on(plot) is not none { fail Refusal.plot_is_taken }
+  if @spare.size < kind.beams { fail Refusal.too_few_beams }
+  id = @buildings.size
+  keep = @spare.size - kind.beams
+  beams = @spare[keep..].map(beam => beam.used_in(id))
+  @spare.truncate(keep)
+  @buildings.push(Building { kind, plot, raised: year, beams })
+  id
+}
+
+// Puts every beam of a building on the pile, just as it is.
+pub fn Stock.take_down(edit self, plot: Plot, year: Int) -> BuildingId {
+  claim succeeds == any building in old @buildings { building.stands_on(plot) }
+  claim if fails { identical(self, old self) }
+  claim if succeeds { (old @buildings)[result].stands_on(plot) }
+  claim if succeeds { @spare == old @spare + (old @buildings)[result].beams }
+  claim if succeeds { @buildings[result].lowered == year }
+  claim @buildings.size == old @buildings.size
+  claim if succeeds {
+    every id, was in old @buildings { id == result or @buildings[id] == was }
+  }
+
+  id = @standing_on(plot) else fail Refusal.nothing_there
+  was = copy @buildings[id]
+  @spare.extend(was.beams)
+  @buildings[id] = Building { ..was, lowered: year, beams: [] }
+  id
+}
+
+// Every beam on the ship, in order of number.
+pub fn Stock.all_beams(self) -> List<Beam> {
+  (@spare + @buildings.flat_map(building => building.beams)).sorted_by(beam => beam.number)
+}
