@@ -1,0 +1,168 @@
+// The buildings and the people together: who lives where, and how a family chooses a home.
+import random { Rng }
+
+import ./census { Census, FamilyId, LifeEvent }
+import ./ring { Plot }
+import ./stock { BuildingId, Kind, Stock }
+import ./walks { Ground, Walks }
+
+pub data Move { family: FamilyId, home: BuildingId }
+
+pub type Village {
+  pub readonly year: Int = 0,
+  pub readonly stock: Stock,
+  pub readonly census: Census,
+  pub readonly homes: Map<FamilyId, BuildingId> = Map(),
+  // The last year in which each family had its home taken down.
+  pub readonly uprooted: Map<FamilyId, Int> = Map(),
+}
+  // Nobody lives in a school, or in a house that has been taken down.
+  claim every _, home in @homes { is_standing_home(@stock, home) }
+  // No home has two families.
+  claim every family, home in @homes {
+    every other, other_home in @homes { family == other or home != other_home }
+  }
+
+fn is_standing_home(stock: Stock, id: BuildingId) -> Bool {
+  id < stock.buildings.size
+    and stock.buildings[id].kind == :home
+    and stock.buildings[id].is_standing()
+}
+
+pub fn Village.new(take census: Census) -> Village { Village { stock: Stock(), census } }
+
+pub fn Village.raise(edit self, kind: Kind, plot: Plot) -> BuildingId {
+  @stock.raise(kind, plot, @year)
+}
+
+// A family that lived there has to wait for the next year's choosing.
+pub fn Village.take_down(edit self, plot: Plot) -> BuildingId {
+  id = @stock.take_down(plot, @year)
+  for family, home in @homes {
+    if home == id { @uprooted[family] = @year }
+  }
+
+  @homes.retain((_, home) => home != id)
+  id
+}
+
+pub fn Village.plot_of(self, id: BuildingId) -> Plot { @stock.buildings[id].plot }
+
+pub fn Village.family_in(self, home: BuildingId) -> FamilyId? {
+  @homes.keys().first_where(family => @homes.get(family) == home)
+}
+
+pub fn Village.is_vacant(self, id: BuildingId) -> Bool {
+  is_standing_home(@stock, id) and not @homes.any((_, home) => home == id)
+}
+
+pub fn Village.ground(self) -> Ground {
+  var ground = Ground {}
+  for building in @stock.buildings {
+    if building.kind == :lane and building.is_standing() { ground.is_lane[building.plot] = true }
+  }
+
+  ground
+}
+
+// The families who have no home, in the order in which they'll choose.
+pub fn Village.waiting(self) -> List<FamilyId> {
+  @census.households().filter(family => not @homes.has(family))
+}
+
+// Where a couple can be visited. A house in which only their children are left doesn't count.
+pub fn Village.doorstep_of(self, couple: FamilyId) -> Plot? {
+  if @census.living_partners(couple).is_empty() { return none }
+  @plot_of(try @homes.get(couple))
+}
+
+// The homes of each living partner's parents, for those who have parents to visit.
+pub fn Village.parents_plots(self, family: FamilyId) -> List<Plot> {
+  @census.living_partners(family).filter_map(partner => @doorstep_of(try partner.parents))
+}
+
+fn Village.childrens_plots(self, family: FamilyId) -> List<Plot> {
+  children = @census.families[family].children
+  children.filter_map(child => @doorstep_of(try @census.people[child].pairing))
+}
+
+pub fn Village.walks_to(self, plots: [Plot]) -> List<Walks> {
+  ground = @ground()
+  plots.map(plot => Walks(ground, plot))
+}
+
+pub fn combined_walk(from: Plot, relatives: [Walks]) -> Int {
+  relatives.sum(walks => walks.minutes_from(from))
+}
+
+// The vacant home with the shortest combined walk to the family's parents. A tie goes to the home
+// that's nearest to their grown children, and then to the oldest.
+pub fn Village.choice_of(self, family: FamilyId) -> BuildingId? {
+  spec to_parents = @walks_to(@parents_plots(family))
+  claim (result is none) == every id in 0..@stock.buildings.size { not @is_vacant(id) }
+  claim if result is some(chosen) { @is_vacant(chosen) }
+  claim if result is some(chosen) {
+    every other in 0..@stock.buildings.size {
+      if @is_vacant(other) {
+        combined_walk(@plot_of(chosen), to_parents) <= combined_walk(@plot_of(other), to_parents)
+      }
+    }
+  }
+
+  parents = @walks_to(@parents_plots(family))
+  children = @walks_to(@childrens_plots(family))
+  @vacant_homes().min_by(id => {
+    (combined_walk(@plot_of(id), parents), combined_walk(@plot_of(id), children))
+  })
+}
+
+pub fn Village.vacant_homes(self) -> List<BuildingId> {
+  claim every id in result { @is_vacant(id) }
+  claim every id in 0..@stock.buildings.size {
+    if @is_vacant(id) { result.has(id) }
+  }
+
+  var found = List<BuildingId>()
+  for id in 0..@stock.buildings.size {
+    if @is_vacant(id) { found.push(id) }
+  }
+
+  found
+}
+
+// Moves a waiting family into the home that it chooses, if any is vacant.
+pub fn Village.settle(edit self, family: FamilyId) -> BuildingId? {
+  require not @homes.has(family)
+  claim result == (old self).choice_of(family) and @homes.get(family) == result
+
+  // Nobody else is turned out to make room.
+  claim every other, home in old @homes { @homes.get(other) == home }
+
+  home = try @choice_of(family)
+  @homes[family] = home
+  home
+}
+
+pub fn Village.settle_everyone(edit self) -> List<Move> {
+  var moves = List<Move>()
+  for family in @waiting() {
+    if @settle(family) is some(home) { moves.push(Move { family, home }) }
+  }
+
+  moves
+}
+
+// The moves that will be made when the year turns, unless something is built or taken down first.
+pub fn Village.forecast(self) -> List<Move> {
+  var trial = copy self
+  trial.settle_everyone()
+}
+
+// Everyone gets a year older, and a home falls vacant when the last of its family has gone.
+pub fn Village.grow_older(edit self, edit rng: Rng) -> List<LifeEvent> {
+  @year += 1
+  events = @census.live_through(@year, edit rng)
+  households = @census.households()
+  @homes.retain((family, _) => households.has(family))
+  events
+}

@@ -1,0 +1,72 @@
+import ./samples { address_of, build, couple, house, left_parents, plot, right_parents }
+
+fn with_parents_at(left: Str, right: Str) -> Village {
+  var village = samples.three_families()
+  house(edit village, left_parents, left)
+  house(edit village, right_parents, right)
+  village
+}
+
+fn chosen_address(village: Village, family: FamilyId) -> Text? {
+  ring.address(village.plot_of(try village.choice_of(family)))
+}
+
+test "a couple counts the walk to both sets of parents, and not just the nearer" {
+  var village = with_parents_at("C4", "K4")
+
+  // B4 is 6 + 54 minutes away, L4 is 54 + 6, and G4 is 24 + 24.
+  build(edit village, :home, "B4 L4 G4")
+  expect chosen_address(village, couple) == "G4"
+}
+
+test "a couple chooses a home across the seam" {
+  var village = with_parents_at("A4", "B4")
+  build(edit village, :home, "E4 W4")
+  expect chosen_address(village, couple) == "W4"
+}
+
+test "a lane makes a farther home the nearer one" {
+  var village = with_parents_at("A4", "A5")
+  build(edit village, :home, "D4 T4")
+  expect chosen_address(village, couple) == "D4"
+  build(edit village, :lane, "X4 W4 V4 U4")
+  expect chosen_address(village, couple) == "T4"
+  _ = village.take_down(plot("V4"))
+  _ = village.take_down(plot("W4"))
+  expect chosen_address(village, couple) == "D4"
+}
+
+test "a tie goes to the older home" {
+  var village = with_parents_at("C4", "K4")
+  build(edit village, :home, "H4 E4")
+  expect chosen_address(village, couple) == "H4"
+}
+
+test "a couple waits when the only homes are lived in or taken down" {
+  var village = with_parents_at("C4", "K4")
+  build(edit village, :home, "G4")
+  build(edit village, :school, "H4")
+  _ = village.take_down(plot("G4"))
+  expect village.settle_everyone().is_empty() and village.waiting() == [couple]
+}
+
+test "uprooted parents choose first, and move near their children" {
+  var village = with_parents_at("C4", "K4")
+  house(edit village, couple, "P4")
+  _ = village.take_down(plot("C4"))
+  expect village.waiting() == [left_parents] and village.uprooted.get(left_parents) == 0
+
+  build(edit village, :home, "C4 Q4")
+  forecast = village.forecast()
+  expect village.settle_everyone() == forecast
+  expect address_of(village, left_parents) == "Q4"
+}
+
+test "a home falls vacant when its family has died, and the dead aren't visited" {
+  var village = with_parents_at("C4", "K4"), rng = random.new(3)
+  house(edit village, couple, "P4")
+  expect village.parents_plots(couple) == [plot("C4"), plot("K4")]
+  for _ in 0..40 { _ = village.grow_older(edit rng) }
+  expect village.parents_plots(couple).is_empty()
+  expect village.vacant_homes().map(id => ring.address(village.plot_of(id))) == ["C4", "K4"]
+}
