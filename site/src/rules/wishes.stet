@@ -1,0 +1,169 @@
+// What each household wants from the village, and whether it has it.
+import ./census { FamilyId, Person }
+import ./ring { Plot }
+import ./stock { Building, BuildingId, Kind }
+import ./village { Village }
+import ./walks { Walks }
+
+// The longest walks that people are happy with, in minutes.
+pub const to_parents = 36
+pub const to_old_parents = 20
+pub const to_school = 24
+pub const to_orchard = 16
+
+pub const families_per_school = 5
+pub const families_per_orchard = 4
+pub const years_to_fruit = 3
+pub const most_neighbors = 2
+pub const years_to_settle = 6
+
+pub data Errand { to: Plot, minutes: Int, limit: Int }
+
+pub fn Errand.is_short(self) -> Bool { @minutes <= @limit }
+
+// A household's place at a school or an orchard. If it has none, the errand is to the nearest one.
+pub type Place = given(Errand) | full(Errand) | too_far(Errand) | missing
+
+pub type Wish =
+  | home
+  | parents(of: Text, errand: Errand)
+  | school(Place)
+  | orchard(Place)
+  | room(neighbors: Int)
+  | roots(years_left: Int)
+
+pub fn Wish.is_met(self) -> Bool {
+  match self {
+    :home | :roots(_) => false
+    :parents(_, errand) => errand.is_short()
+    :school(place) | :orchard(place) => place is :given(_)
+    :room(neighbors) => neighbors <= most_neighbors
+  }
+}
+
+pub fn Wish.errand(self) -> Errand? {
+  match self {
+    :parents(_, errand) => errand
+    :school(place) | :orchard(place) => match place {
+      :given(errand) | :full(errand) | :too_far(errand) => errand
+      :missing => none
+    }
+    else => none
+  }
+}
+
+pub data Household { key family: FamilyId, home: BuildingId?, wishes: List<Wish> }
+
+pub fn Household.unmet(self) -> List<Wish> { @wishes.filter(wish => not wish.is_met()) }
+
+// The percentage of its wishes that are met, averaged over the households and rounded down.
+pub fn contentment(households: [Household]) -> Int {
+  if households.is_empty() { return 100 }
+
+  // Any number of wishes up to six divides this, so nothing is rounded until the end.
+  whole = 60
+  met = households.sum(it => whole * it.wishes.count(wish => wish.is_met()) / it.wishes.size)
+  100 * met / (whole * households.size)
+}
+
+// Every household's wishes. A couple who have just paired off are left out until they've had their
+// turn to choose a home.
+pub fn survey(village: Village) -> List<Household> {
+  ground = village.ground()
+  var doors = Map<FamilyId, Walks>()
+  for family, home in village.homes { doors[family] = Walks(ground, village.plot_of(home)) }
+
+  pupils = doors.keys().filter(family => has_pupils(village, family))
+  schools = share_out(doors, pupils, open_plots(village, :school), families_per_school, to_school)
+  orchards =
+    share_out(doors, doors.keys(), open_plots(village, :orchard), families_per_orchard, to_orchard)
+
+  var households = List<Household>()
+  for family in village.census.households() {
+    if doors.get(family) is some(door) {
+      var wishes = visits(village, family, door)
+      if schools.get(family) is some(place) { wishes.push(:school(place)) }
+      if orchards.get(family) is some(place) { wishes.push(:orchard(place)) }
+      wishes.append(comforts(village, family, door.goal))
+      households.push(Household { family, home: village.homes.get(family), wishes })
+    } else if village.census.families[family].paired < village.year {
+      households.push(Household { family, home: none, wishes: [:home] })
+    }
+  }
+
+  households
+}
+
+pub fn is_pupil(person: Person, year: Int) -> Bool {
+  census.school_age <= person.age(year) < census.grown_age
+}
+
+fn has_pupils(village: Village, family: FamilyId) -> Bool {
+  village.census.members(family).any(person => is_pupil(person, village.year))
+}
+
+// A new orchard has to grow before it feeds anyone.
+pub fn is_open(building: Building, year: Int) -> Bool {
+  building.kind != :orchard or year - building.raised >= years_to_fruit
+}
+
+fn open_plots(village: Village, kind: Kind) -> List<Plot> {
+  village.stock.buildings
+    .filter(it => it.kind == kind and it.is_standing() and is_open(it, village.year))
+    .map(it => it.plot)
+}
+
+fn visits(village: Village, family: FamilyId, door: Walks) -> List<Wish> {
+  var wishes = List<Wish>()
+  for partner in village.census.living_partners(family) {
+    parents = partner.parents else continue
+    to = village.doorstep_of(parents) else continue
+    elders = village.census.living_partners(parents)
+    is_old = elders.any(elder => elder.age(village.year) >= census.old_age)
+    limit = if is_old { to_old_parents } else { to_parents }
+    wishes.push(:parents(partner.name, Errand { to, minutes: door.minutes_from(to), limit }))
+  }
+
+  wishes
+}
+
+fn comforts(village: Village, family: FamilyId, plot: Plot) -> List<Wish> {
+  neighbors = village.homes.count((_, home) => ring.are_touching(plot, village.plot_of(home)))
+  var wishes: List<Wish> = [:room(neighbors)]
+  if village.uprooted.get(family) is some(year) and village.year < year + years_to_settle {
+    wishes.push(:roots(year + years_to_settle - village.year))
+  }
+
+  wishes
+}
+
+// Gives out the places at some schools or orchards, with the shortest walks served first.
+fn share_out(
+  doors: Map<FamilyId, Walks>,
+  families: [FamilyId],
+  plots: [Plot],
+  capacity: Int,
+  limit: Int,
+) -> Map<FamilyId, Place> {
+  var bids = List<(FamilyId, Errand)>()
+  for family, door in doors {
+    if not families.has(family) { continue }
+    for to in plots {
+      bids.push((family, Errand { to, minutes: door.minutes_from(to), limit }))
+    }
+  }
+
+  bids.sort_by(((family, errand)) => (errand.minutes, family))
+  var places = Map.of(families, family => (family, Place.missing)), taken = Map<Plot, Int>()
+  for (family, errand) in bids {
+    if places.get(family) is some(:given(_)) { continue }
+    if errand.is_short() and (taken.get(errand.to) else 0) < capacity {
+      taken.get_or_insert(errand.to, 0) += 1
+      places[family] = :given(errand)
+    } else if places.get(family) is some(:missing) {
+      places[family] = if errand.is_short() { :full(errand) } else { :too_far(errand) }
+    }
+  }
+
+  places
+}
