@@ -1,7 +1,11 @@
-// The families who are aboard at the launch. Their names differ from one voyage to the next.
+// The village on the day of the launch. Only the people's names and lifespans differ from one
+// voyage to the next.
 import random { Rng }
 
 import ./census { Census, FamilyId }
+import ./ring { Plot }
+import ./stock { Kind }
+import ./village { Village }
 
 // Someone's age at the launch, and the row of `founders` that has their parents, if they came too.
 data Founder { age: Int, parents: FamilyId? }
@@ -28,6 +32,54 @@ const founders: List<FoundingFamily> = [
 
 // One couple pairs off on the day of the launch, so there's someone to house at once.
 const first_couple = family(aged(24, parents: 2), aged(23, parents: 3), [])
+
+// The fore wall is at the top, and the left edge joins the right. A digit is the home of that row
+// of `founders`. The plan uses every beam, so nothing can be built until something is taken down.
+const plan: List<Text> = [
+  "...M.....M.....M.....M..",
+  "G...........G......C....",
+  "..3....0=8.....5=.......",
+  "o.=.....=oS.H...=o9...7.",
+  "========================",
+  ".......4=6......=..S.=..",
+  "...C...........1=....2..",
+  "............C...........",
+]
+
+table kind_drawn_as(symbol: u8) -> Kind? {
+  '0'..='9' or 'H' => :home
+  'S'              => :school
+  'o'              => :orchard
+  '='              => :lane
+  'G'              => :gantry
+  'C'              => :cargo
+  'M'              => :mast
+  else             => none
+}
+
+fn symbol_at(plot: Plot) -> u8 {
+  plan[ring.rows - 1 - ring.row_of(plot)][ring.column_of(plot)]
+}
+
+pub fn founding_village(edit rng: Rng) -> Village {
+  var village = Village(founding_census(edit rng))
+
+  // Each of these is the only vacant home when its family comes to choose.
+  for plot in 0..ring.plot_count {
+    if Char(symbol_at(plot)).to_digit(10) is some(family) {
+      _ = village.raise_before_launch(:home, plot)
+      _ = village.settle(family)
+    }
+  }
+
+  for plot in 0..ring.plot_count {
+    if not symbol_at(plot).is_digit() and kind_drawn_as(symbol_at(plot)) is some(kind) {
+      _ = village.raise_before_launch(kind, plot)
+    }
+  }
+
+  village
+}
 
 pub fn founding_census(edit rng: Rng) -> Census {
   var census = Census()

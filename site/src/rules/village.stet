@@ -35,6 +35,11 @@ pub fn Village.raise(edit self, kind: Kind, plot: Plot) -> BuildingId {
   @stock.raise(kind, plot, @year)
 }
 
+// The builders on Earth finished in good time, so their orchards are already in fruit.
+pub fn Village.raise_before_launch(edit self, kind: Kind, plot: Plot) -> BuildingId {
+  @stock.raise(kind, plot, -10)
+}
+
 // A family that lived there has to wait for the next year's choosing.
 pub fn Village.take_down(edit self, plot: Plot) -> BuildingId {
   id = @stock.take_down(plot, @year)

@@ -1,0 +1,103 @@
+// One game, from the launch to the arrival. It follows from its seed and the player's orders alone.
+import random
+
+import ./census { FamilyId, LifeEvent, PersonId }
+import ./founders
+import ./ring { Plot }
+import ./stock { BuildingId, Kind }
+import ./village { Move, Village }
+import ./wishes
+
+pub const arrival_year = 200
+
+pub const buildable: List<Kind> = [:home, :school, :orchard, :lane]
+
+pub type Order = raise(Kind, Plot) | take_down(Plot) | wait
+
+pub type Forbidden = has_arrived | not_buildable
+
+pub type Event =
+  | paired(FamilyId)
+  | moved(Move)
+  | born(PersonId, home: BuildingId?)
+  | died(PersonId)
+  | raised(BuildingId)
+  | lowered(BuildingId)
+
+pub data Entry { year: Int, event: Event }
+
+pub type Voyage {
+  pub readonly seed: u32,
+  pub readonly village: Village,
+  pub readonly orders: List<Order> = [],
+  pub readonly chronicle: List<Entry>,
+  // The village's contentment at the end of each year that has passed.
+  pub readonly scores: List<Int> = [],
+}
+
+pub fn Voyage.new(seed: u32) -> Voyage {
+  var rng = random.stream(seed, 0)
+  village = founders.founding_village(edit rng) catch _ { panic("the plan fits the ship's beams") }
+  var chronicle = List<Entry>()
+  for family, home in village.homes {
+    chronicle.push(Entry { year: 0, event: :moved(Move { family, home }) })
+  }
+
+  for family in village.waiting() { chronicle.push(Entry { year: 0, event: :paired(family) }) }
+  Voyage { seed, village, chronicle }
+}
+
+// Returns none if one of the orders can't be carried out.
+pub fn replay(seed: u32, orders: [Order]) -> Voyage? {
+  var voyage = Voyage(seed)
+  for order in orders {
+    voyage.obey(order) catch _ { return none }
+  }
+
+  voyage
+}
+
+pub fn Voyage.has_arrived(self) -> Bool { @village.year >= arrival_year }
+
+pub fn Voyage.obey(edit self, order: Order) {
+  if @has_arrived() { fail Forbidden.has_arrived }
+  match order {
+    :raise(kind, plot) => {
+      if not buildable.has(kind) { fail Forbidden.not_buildable }
+      @note(:raised(@village.raise(kind, plot)))
+    }
+    :take_down(plot) => @note(:lowered(@village.take_down(plot)))
+    :wait => @turn_the_year()
+  }
+
+  @orders.push(order)
+}
+
+// Homes are chosen before anything else happens, so that the forecast always comes true.
+fn Voyage.turn_the_year(edit self) {
+  @scores.push(wishes.contentment(wishes.survey(@village)))
+  moves = @village.settle_everyone()
+  var rng = random.stream(@seed, @village.year + 1)
+  life_events = @village.grow_older(edit rng)
+  for move in moves { @note(:moved(move)) }
+  for life_event in life_events { @note(@event_for(life_event)) }
+}
+
+fn Voyage.event_for(self, life_event: LifeEvent) -> Event {
+  match life_event {
+    :died(person) => :died(person)
+    :paired(family) => :paired(family)
+    :born(child) => :born(child, @birthplace(child))
+  }
+}
+
+fn Voyage.birthplace(self, child: PersonId) -> BuildingId? {
+  @village.homes.get(try @village.census.people[child].parents)
+}
+
+fn Voyage.note(edit self, event: Event) { @chronicle.push(Entry { year: @village.year, event }) }
+
+// The average of the yearly scores, rounded down.
+pub fn Voyage.overall_score(self) -> Int? {
+  if @scores.is_empty() { none } else { @scores.sum() / @scores.size }
+}

@@ -1,0 +1,101 @@
+import ./samples { plot }
+
+test "at the launch every beam is in use, so building has to start with taking down" {
+  var voyage = Voyage(1)
+  expect voyage.village.stock.spare.is_empty()
+  expect voyage.obey(:raise(:lane, plot("A1"))) fails stock.Refusal.too_few_beams
+  voyage.obey(:take_down(plot("A7")))
+  voyage.obey(:raise(:home, plot("A1")))
+  expect voyage.village.stock.spare.size == 18 - 6
+  expect voyage.orders == [Order.take_down(plot("A7")), Order.raise(:home, plot("A1"))]
+}
+
+test "launch gear can't be built again, and nothing changes after the arrival" {
+  var voyage = Voyage(1)
+  voyage.obey(:take_down(plot("A7")))
+  expect voyage.obey(:raise(:gantry, plot("A7"))) fails Forbidden.not_buildable
+  for _ in 0..200 { voyage.obey(:wait) }
+  expect voyage.has_arrived() and voyage.scores.size == 200
+  expect voyage.obey(:wait) fails Forbidden.has_arrived
+  expect voyage.obey(:raise(:lane, plot("A1"))) fails Forbidden.has_arrived
+}
+
+test "a log with an impossible order isn't replayed" {
+  expect replay(1, [:wait, :take_down(plot("A1"))]) is none
+}
+
+// The walking time by Dijkstra's method, written from the rules and sharing nothing with
+// walks.stet.
+fn plain_minutes(village: Village, from: Plot, to: Plot) -> Int {
+  lanes = Set.of(
+    village.stock.buildings
+      .filter(it => it.kind == :lane and it.lowered is none)
+      .map(it => Int(it.plot))
+  )
+  var reached = Map<Int, Int>(), done = Set<Int>()
+  reached[from] = 0
+  loop {
+    at = reached.keys().min_by(it => reached.get(it) else 0) else panic("every plot can be reached")
+    minutes = reached.swap_remove(at) else panic("it was just found")
+    if at == to { return minutes }
+    done.add(at)
+    row_start = at / 24 * 24
+    for next in [row_start + (at + 1) % 24, row_start + (at + 23) % 24, at - 24, at + 24] {
+      if next < 0 or next >= 192 or done.has(next) { continue }
+      time = minutes + [at, next].sum(it => if lanes.has(it) { 1 } else { 3 })
+      reached[next] = min(time, reached.get(next) else time)
+    }
+  }
+}
+
+fn plain_combined_walk(village: Village, family: FamilyId, home: BuildingId) -> Int {
+  (people, families) = (village.census.people, village.census.families)
+  var total = 0
+  for partner in families[family].partners {
+    parents = people[partner].parents else continue
+    their_home = village.homes.get(parents) else continue
+    if people[partner].is_alive and families[parents].partners.any(id => people[id].is_alive) {
+      total += plain_minutes(village, village.plot_of(home), village.plot_of(their_home))
+    }
+  }
+
+  total
+}
+
+// Makes the forecast's moves one at a time, and checks that no vacant home was better.
+fn check_choices(take village: Village) {
+  for move in village.forecast() {
+    walk = plain_combined_walk(village, move.family, move.home)
+    expect village.vacant_homes()
+      .all(home => walk <= plain_combined_walk(village, move.family, home))
+    expect village.settle(move.family) == move.home
+  }
+}
+
+fn meddle(edit voyage: Voyage, edit rng: random.Rng) {
+  standing = voyage.village.stock.buildings.filter(it => it.is_standing())
+  if rng.choice(standing) is some(doomed) { voyage.obey(:take_down(doomed.plot)) }
+  for _ in 0..2 {
+    order = Order.raise(buildable[rng.below(4)], rng.below(ring.plot_count))
+    voyage.obey(order) catch _ { continue }
+  }
+}
+
+test "under a reckless builder, every family chooses by the rule, and a replay comes out the same" {
+  seed = each(1, 2, 3)
+  var voyage = Voyage(u32(seed)), rng = random.new(seed)
+  while not voyage.has_arrived() {
+    meddle(edit voyage, edit rng)
+    check_choices(voyage.village)
+    forecast = voyage.village.forecast()
+    voyage.obey(:wait)
+    this_year = voyage.chronicle.filter(entry => entry.year == voyage.village.year)
+    expect this_year.filter(entry => entry.event is :moved(_)).map(entry => entry.event)
+      == forecast.map(move => Event.moved(move))
+    expect voyage.village.waiting().size
+      == voyage.village.census.households().size - voyage.village.homes.size
+  }
+
+  expect voyage.chronicle.count(entry => entry.event is :moved(_)) > 50
+  expect replay(u32(seed), voyage.orders) == voyage
+}
