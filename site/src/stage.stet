@@ -4,6 +4,9 @@ import browser
 import ./game
 import ./scene/camera { Camera, Lens }
 import ./scene/picture
+import ./scene/scenery
+
+live shown = scenery.scenery_in(game.current.village, game.current.village.year)
 
 fn animate(canvas: HTMLCanvasElement) {
   pen = canvas.get_context("2d") else return
@@ -14,7 +17,7 @@ fn animate(canvas: HTMLCanvasElement) {
     ratio = min(window.device_pixel_ratio, 2.0)
     fit(canvas, width * ratio, height * ratio)
     pen.set_transform(ratio, 0, 0, ratio, 0, 0)
-    picture.draw(pen, Lens(Camera { width, height }), game.current.village, now / 1000.0)
+    picture.draw(pen, Lens(Camera { width, height }), @shown, now / 1000.0)
   }
 }
 

@@ -2,9 +2,9 @@
 import browser
 
 import ../rules/ring { Plot, Way }
-import ../rules/walks { Ground }
 import ./camera { Lens }
 import ./paint { Color, Pen, hsl }
+import ./scenery { Scenery }
 
 const crops: List<Color> = [
   hsl(88.0, 42.0, 56.0),
@@ -15,16 +15,16 @@ const crops: List<Color> = [
   hsl(50.0, 62.0, 64.0),
   hsl(64.0, 48.0, 60.0),
 ]
+
 const lawn = hsl(98.0, 40.0, 55.0)
 
-// `is_built` says, for each plot, whether anything is on it.
-pub fn draw_fields(pen: Pen, lens: Lens, is_built: [Bool]) {
+pub fn draw_fields(pen: Pen, lens: Lens, scenery: Scenery) {
   for plot in reverse 0..ring.plot_count {
     outline = lens.outline(plot, inset: -0.008)
     if not camera.faces_us(outline) {
       // While the land is being unrolled, we see part of it from outside.
       paint.shape(pen, outline, "#323c61")
-    } else if is_built[plot] {
+    } else if scenery.lots[plot] is not none {
       paint.shape(pen, outline, lawn.css())
     } else {
       crop = paint.one_of(crops, plot, 1)
@@ -52,16 +52,16 @@ fn draw_furrows(pen: Pen, lens: Lens, plot: Plot, crop: Color) {
   paint.stroke(pen, lens.scale_at(along) * 0.035, crop.css(lighter: -6.0))
 }
 
-// A lane reaches out to each neighbor that has something on it, and lies across the plot otherwise.
-pub fn draw_lanes(pen: Pen, lens: Lens, ground: Ground, is_built: [Bool]) {
+// A lane reaches out to each neighbor that has something on it.
+pub fn draw_lanes(pen: Pen, lens: Lens, scenery: Scenery) {
   for (half_width, color) in [(0.21, "#b79c6a"), (0.17, "#efdfb4")] {
     for plot in 0..ring.plot_count {
-      if not ground.is_lane[plot] or not camera.faces_us(lens.outline(plot)) { continue }
+      if not scenery.ground.is_lane[plot] or not camera.faces_us(lens.outline(plot)) { continue }
       draw_paving(pen, lens, plot, (-half_width, half_width), (-half_width, half_width), color)
       for way in Way.all {
         next = ring.step(plot, way)
-        if next == plot or not is_built[next] { continue }
-        if ground.is_lane[next] {
+        if next == plot or scenery.lots[next] is none { continue }
+        if scenery.ground.is_lane[next] {
           draw_arm(pen, lens, plot, way, half_width, 0.51, color)
         } else {
           draw_arm(pen, lens, plot, way, half_width - 0.1, 0.8, color)

@@ -66,7 +66,9 @@ fn draw_destination(pen: Pen, center: Point, window_size: F64, angle: F64, progr
   }
 
   lit_side = orbit(center, size * 0.45, angle)
-  paint.glow(pen, lit_side, size * 1.5, [(0.0, "#ffffff33"), (0.55, "#0b102600"), (1.0, "#0b1026dd")])
+  paint.glow(pen, lit_side, size * 1.5, [
+    (0.0, "#ffffff33"), (0.55, "#0b102600"), (1.0, "#0b1026dd"),
+  ])
   pen.restore()
 }
 
@@ -85,7 +87,8 @@ pub fn draw_haze(pen: Pen, lens: Lens) {
 // Clouds ring the axis, with their flat sides toward the land.
 pub fn draw_clouds(pen: Pen, lens: Lens, seconds: F64) {
   for cloud in 0..6 {
-    around = F64(cloud) * 4.0 + 2.0 * scatter(cloud, 7) + seconds * (0.05 + 0.04 * scatter(cloud, 8))
+    around =
+      F64(cloud) * 4.0 + 2.0 * scatter(cloud, 7) + seconds * (0.05 + 0.04 * scatter(cloud, 8))
     frame = lens.frame(lens.offset_of(around), camera.length - 0.3)
     height = 0.75 + 0.5 * scatter(cloud, 9)
     pen.begin_path()
