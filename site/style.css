@@ -38,8 +38,6 @@
   grid-area: stage;
   position: relative;
   background: var(--night);
-
-  canvas { position: absolute; inset: 0; width: 100%; height: 100%; touch-action: none; }
 }
 
 .side {

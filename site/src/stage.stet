@@ -1,24 +1,39 @@
 // The canvas, and the loop that paints it.
 import browser
+import icons { Icon }
+import extra/gestures
 
 import ./game
-import ./scene/camera { Camera, Lens }
+import ./hand
+import ./scene/marks { Marks }
 import ./scene/picture
-import ./scene/scenery
+import ./viewpoint
 
-live shown = scenery.scenery_in(game.current.village, game.current.village.year)
+live marks = Marks { selected: hand.selected, hovered: hand.hovered }
 
 fn animate(canvas: HTMLCanvasElement) {
   pen = canvas.get_context("2d") else return
+  var last_frame = await Window.next_frame()
   loop {
     now = await Window.next_frame()
-    (width, height) = (F64(canvas.client_width), F64(canvas.client_height))
-    if width < 1.0 or height < 1.0 { continue }
-    ratio = min(window.device_pixel_ratio, 2.0)
-    fit(canvas, width * ratio, height * ratio)
-    pen.set_transform(ratio, 0, 0, ratio, 0, 0)
-    picture.draw(pen, Lens(Camera { width, height }), @shown, now / 1000.0)
+    is_still = Window.matches_media("(prefers-reduced-motion: reduce)")
+
+    // A hidden tab gets no frames, so a long gap counts as a short one.
+    viewpoint.advance(if is_still { F64.infinity() } else { min(now - last_frame, 250.0) / 1000.0 })
+    last_frame = now
+    paint(canvas, pen, if is_still { 0.0 } else { now / 1000.0 })
   }
+}
+
+fn paint(canvas: HTMLCanvasElement, pen: CanvasRenderingContext2D, seconds: F64) {
+  (width, height) = (F64(canvas.client_width), F64(canvas.client_height))
+  if width < 40.0 or height < 40.0 { return }
+  ratio = min(window.device_pixel_ratio, 2.0)
+  fit(canvas, width * ratio, height * ratio)
+  viewpoint.resize(width, height)
+  zoom = viewpoint.zoom
+  pen.set_transform(ratio * zoom.scale, 0, 0, ratio * zoom.scale, ratio * zoom.x, ratio * zoom.y)
+  picture.draw(pen, viewpoint.lens(), game.scenery, @marks, seconds)
 }
 
 // Setting a canvas's size wipes it, so that's only done when it has changed.
@@ -29,5 +44,34 @@ fn fit(canvas: HTMLCanvasElement, width: F64, height: F64) {
 }
 
 pub view Stage() {
-  <canvas role="img" aria-label="The village" on.mount={await animate(element)}></canvas>
+  <canvas
+    id="land"
+    role="application"
+    aria-label="The village. The arrow keys move from plot to plot."
+    tabindex="0"
+    on.mount={await animate(element)}
+    on.pointerdown={hand.press(event)}
+    on.pointermove={hand.move(event)}
+    on.pointerup={hand.lift(event)}
+    on.pointercancel={hand.cancel(event)}
+    on.pointerleave={hand.leave()}
+    on.wheel.prevent={viewpoint.follow_zoom(gestures.wheel(event, always_zooms: true))}
+    on.keydown={hand.press_key(event)}
+  ></canvas>
+  <p class="caption" role="status">{hand.caption}</p>
+  <div class="view-buttons">
+    <button on.click={viewpoint.toggle_map()}>
+      if viewpoint.is_unrolled {
+        <Icon name={icons.cylinder}/>"Roll up"
+      } else {
+        <Icon name={icons.map}/>"Unroll"
+      }
+    </button>
+    <button class="icon" aria-label="Zoom in" on.click={viewpoint.zoom_by(1.45)}>
+      <Icon name={icons.zoom_in}/>
+    </button>
+    <button class="icon" aria-label="Zoom out" on.click={viewpoint.zoom_by(1.0 / 1.45)}>
+      <Icon name={icons.zoom_out}/>
+    </button>
+  </div>
 }

@@ -13,3 +13,22 @@ pub const people: List<Text> = [
   "Flora", "Goran", "Hester", "Isak", "Jia", "Kenji", "Lotte", "Milo", "Nadia", "Osian", "Petra",
   "Rune", "Saul", "Thea", "Ugo", "Vesna", "Wolf",
 ]
+
+pub const homes: List<Text> = [
+  "Plum", "Thimble", "Lantern", "Juniper", "Kettle", "Bramble", "Comet", "Sorrel", "Tinker",
+  "Hazel", "Marigold", "Pepper", "Swallow", "Clover", "Ember", "Quince", "Fennel", "Harbor",
+  "Linnet", "Mallow", "Nutmeg", "Otter", "Pippin", "Rowan", "Saffron", "Teasel", "Umber",
+  "Vesper", "Willow", "Yarrow", "Acorn", "Barley", "Cricket", "Damson", "Evening", "Foxglove",
+  "Ginger", "Heron", "Ivy", "Jasper",
+]
+
+pub const home_endings: List<Text> = ["Cottage", "House", "Lodge", "End", "Croft"]
+
+pub const schools: List<Text> = [
+  "Meridian", "Kepler", "Hypatia", "Lyra", "Halley", "Leavitt", "Zenith", "Vega", "Rubin", "Orion",
+]
+
+pub const orchards: List<Text> = [
+  "Russet", "Cherry", "Medlar", "Apricot", "Pearmain", "Mulberry", "Almond", "Greengage", "Fig",
+  "Persimmon", "Walnut", "Crabapple",
+]

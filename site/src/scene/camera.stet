@@ -160,3 +160,12 @@ pub fn Lens.plot_under(self, point: Point) -> Plot? {
 
   none
 }
+
+// How far round the ring a pointer goes in moving between two points.
+pub fn Lens.columns_swept(self, from: Point, to: Point) -> F64 {
+  if @camera.flatness > 0.5 { return (to.x - from.x) / @unit }
+  axis = @axis_at(length / 2.0)
+  before = (from.x - axis.x).atan2(from.y - axis.y)
+  after = (to.x - axis.x).atan2(to.y - axis.y)
+  short_way((after - before) * radius)
+}

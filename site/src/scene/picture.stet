@@ -6,11 +6,12 @@ import ../rules/voyage
 import ./buildings
 import ./camera { Lens }
 import ./land
+import ./marks { Marks }
 import ./paint { Pen }
 import ./scenery { Scenery }
 import ./sky
 
-pub fn draw(pen: Pen, lens: Lens, scenery: Scenery, seconds: F64) {
+pub fn draw(pen: Pen, lens: Lens, scenery: Scenery, marks: Marks, seconds: F64) {
   pen.line_cap = :round
   pen.line_join = :round
   sky.draw_space(pen, lens, seconds)
@@ -28,6 +29,7 @@ pub fn draw(pen: Pen, lens: Lens, scenery: Scenery, seconds: F64) {
   pen.global_alpha = sky_alpha
   sky.draw_haze(pen, lens)
   pen.global_alpha = 1.0
+  marks.draw_on_land(pen, lens)
   for row in reverse 0..ring.rows { draw_row(pen, lens, scenery, row, seconds) }
   sky.draw_hull(pen, lens)
 }

@@ -3,6 +3,7 @@ import ../rules/ring { Plot }
 import ../rules/stock { Beam, BuildingId, Kind }
 import ../rules/village { Village }
 import ../rules/walks { Ground }
+import ./camera { Lens, Point }
 
 pub data Structure {
   id: BuildingId,
@@ -39,4 +40,23 @@ pub fn scenery_in(village: Village, year: Int) -> Scenery {
 fn use_before(village: Village, beam: Beam, id: BuildingId) -> Kind? {
   earlier = try beam.uses.last_where(use => use < id)
   village.stock.buildings[earlier].kind
+}
+
+// The plot of the nearest building that's drawn over this point, or else of the land that's there.
+pub fn Scenery.plot_under(self, lens: Lens, point: Point) -> Plot? {
+  for lot in @lots {
+    structure = lot else continue
+    frame = lens.frame_of(structure.plot)
+    heights: List<F64> = match structure.kind {
+      :lane => []
+      :gantry | :mast | :school => [0.25, 0.7]
+      else => [0.25]
+    }
+
+    if heights.any(up => frame.at(0.0, up, -0.1).distance_to(point) < frame.scale() * 0.32) {
+      return structure.plot
+    }
+  }
+
+  lens.plot_under(point)
 }

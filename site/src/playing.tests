@@ -1,0 +1,39 @@
+// Steps that the page tests share.
+import test_tabs { BrowserTab, css, open_blank_tab, wait }
+
+import ./rules/samples { plot }
+import ./scene/camera { Camera, Lens, Point }
+
+pub const land = "The village. The arrow keys move from plot to plot."
+
+// Opens the page with its animations off, so that the picture holds still.
+pub fn launch() -> BrowserTab {
+  tab = open_blank_tab()
+  tab.set_reduced_motion(true)
+  tab.set_frame_rate(5)
+  tab.visit("/")
+  redraw()
+  tab
+}
+
+pub fn redraw() { wait(600ms) }
+
+// Where a plot is on the canvas, if the ship has been turned and unrolled this far.
+pub fn place_of(tab: BrowserTab, address: Str, turn: F64 = 0.0, flatness: F64 = 0.0) -> Point {
+  box = tab.bounding_box(land)
+  lens = Lens(Camera { width: box.width, height: box.height, turn, flatness })
+  lens.frame_of(plot(address)).at(0.0, 0.0, 0.0)
+}
+
+pub fn point_at(tab: BrowserTab, address: Str, turn: F64 = 0.0, flatness: F64 = 0.0) {
+  place = place_of(tab, address, turn: turn, flatness: flatness)
+  tab.point_at(land, place.x, place.y)
+}
+
+pub fn click_plot(tab: BrowserTab, address: Str, turn: F64 = 0.0) {
+  point_at(tab, address, turn: turn)
+  tab.pointer_down()
+  tab.pointer_up()
+}
+
+pub fn text_of(tab: BrowserTab, selector: Str) -> Text { tab.texts(css(selector)).join(" | ") }

@@ -1,0 +1,29 @@
+canvas {
+  position: absolute;
+  inset: 0;
+  width: 100%;
+  height: 100%;
+  touch-action: none;
+  cursor: grab;
+  outline-offset: -3px;
+}
+
+.caption {
+  position: absolute;
+  inset: 0.75rem auto auto 0.75rem;
+  max-width: 15rem;
+  margin: 0;
+  padding: 0.35rem 0.7rem;
+  border-radius: var(--radius);
+  background: #0b1026cc;
+  pointer-events: none;
+}
+
+.view-buttons {
+  position: absolute;
+  inset: auto 0.75rem 0.75rem auto;
+  display: flex;
+  gap: 0.35rem;
+
+  button { background: var(--raised); border-color: var(--seam); }
+}

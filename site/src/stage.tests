@@ -1,0 +1,68 @@
+import test_tabs { css }
+
+import ./playing { click_plot, land, launch, place_of, point_at, redraw, text_of }
+
+with test_tabs
+
+test "there's green land underfoot and overhead, and night outside the hull" {
+  tab = launch()
+  for address in ["A2", "L1"] {
+    place = place_of(tab, address)
+    field = tab.color_at(land, place.x, place.y)
+    expect field.g > 130 and field.g > field.b + 30
+  }
+
+  space = tab.color_at(land, 20.0, 200.0)
+  expect space.b > space.g and space.g < 50
+}
+
+test "the caption names what's under the pointer" {
+  tab = launch()
+  point_at(tab, "M5")
+  expect text_of(tab, ".caption") == "M5 · Marigold Cottage · Vacant"
+  point_at(tab, "X4")
+  expect text_of(tab, ".caption") == "X4 · Lane"
+  point_at(tab, "B1")
+  expect text_of(tab, ".caption") == "B1 · Open field"
+}
+
+test "dragging turns the ship, and selects nothing" {
+  tab = launch()
+  point_at(tab, "G1")
+  tab.pointer_down()
+  point_at(tab, "A1")
+  tab.pointer_up()
+  point_at(tab, "A2")
+  expect text_of(tab, ".caption") == "G2 · Open field"
+  tab.hover(css("h1"))
+  expect text_of(tab, ".caption") == "Drag to turn the ship"
+}
+
+test "the arrow keys cross the seam, and stop at the end wall" {
+  tab = launch()
+  click_plot(tab, "A1")
+  for key in ["left", "down", "up"] { tab.press(key) }
+  expect text_of(tab, ".caption") == "X2 · Open field"
+}
+
+test "the map can be unrolled, and zooming keeps what's under the pointer there" {
+  tab = launch()
+  tab.click("Unroll")
+  redraw()
+  point_at(tab, "W1", flatness: 1.0)
+  expect text_of(tab, ".caption") == "W1 · Open field"
+
+  tab.click("Roll up")
+  redraw()
+  place = place_of(tab, "B1")
+  tab.finger_down(land, place.x - 20.0, place.y)
+  tab.finger_down(land, place.x + 20.0, place.y, finger: 2)
+  tab.finger_move(land, place.x - 40.0, place.y)
+  tab.finger_move(land, place.x + 40.0, place.y, finger: 2)
+  tab.finger_up()
+  tab.finger_up(finger: 2)
+
+  // Before the pinch, this point was in the next plot.
+  tab.point_at(land, place.x - 60.0, place.y)
+  expect text_of(tab, ".caption") == "B1 · Open field"
+}
