@@ -9,6 +9,9 @@
   --hull: #141b38;
   --raised: #202a50;
   --seam: #2f3a68;
+  --gold: #f2c05c;
+  --met: #8fd694;
+  --unmet: #ff9d87;
   --background: var(--hull);
   --card: var(--hull);
   --popover: var(--raised);
@@ -19,19 +22,11 @@
 
 .app {
   display: grid;
-  grid-template: "bridge bridge" auto "stage side" minmax(0, 1fr) / minmax(0, 1fr) 24rem;
+  grid-template:
+    "bridge bridge bridge" auto
+    "tools stage side" minmax(0, 1fr)
+    / auto minmax(0, 1fr) 23rem;
   height: 100dvh;
-}
-
-.bridge {
-  grid-area: bridge;
-  display: flex;
-  align-items: center;
-  gap: 0.5rem 1.75rem;
-  padding: 0.5rem 1rem;
-  border-bottom: 1px solid var(--seam);
-
-  h1 { font-size: 1.3rem; white-space: nowrap; }
 }
 
 .stage {

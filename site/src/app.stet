@@ -1,9 +1,17 @@
+import widgets/dialog
+import widgets/toasts
+
+import ./bridge { Bridge }
 import ./stage { Stage }
+import ./toolbar { Toolbar }
 
 view Page() {
   <div class="app dark">
-    <header class="bridge"><h1>"Village Around the Sky"</h1></header>
+    <Bridge/>
+    <Toolbar/>
     <main class="stage"><Stage/></main>
     <aside class="side"></aside>
+    <dialog.ConfirmDialog/>
+    <toasts.ToastList/>
   </div>
 }

@@ -3,6 +3,7 @@ import extra/gestures
 
 import ./game
 import ./rules/ring { Plot, Way }
+import ./tools
 import ./viewpoint
 import ./words/places
 
@@ -10,6 +11,18 @@ pub var selected: Plot? = none
 pub var hovered: Plot? = none
 
 var pointers = gestures.Pointers.new()
+
+// The two ends of a lane that's being dragged out.
+var stroke: (Plot, Plot)? = none
+
+// The plots that would be built on, if the player clicked or let go now.
+pub live sites: List<Plot> = if @stroke is some((from, to)) {
+  tools.open_plots(ring.line(from, to))
+} else if tools.held.builds is not none and @hovered is some(plot) {
+  tools.open_plots([plot])
+} else {
+  []
+}
 
 pub live caption = if @hovered is some(plot) {
   places.caption(game.village, plot)
@@ -19,24 +32,60 @@ pub live caption = if @hovered is some(plot) {
   "Drag to turn the ship"
 }
 
+// A builder points at the ground, even behind a house, and anyone else points at the house.
 fn plot_under(event: PointerEvent) -> Plot? {
-  game.scenery.plot_under(viewpoint.lens(), viewpoint.point_under(event.x, event.y))
+  (lens, point) = (viewpoint.lens(), viewpoint.point_under(event.x, event.y))
+  if tools.held.builds is none {
+    game.scenery.plot_under(lens, point)
+  } else {
+    lens.plot_under(point)
+  }
 }
 
 pub fn press(event: PointerEvent) {
-  if event.button == 0 { @pointers.press(event) }
+  if event.button != 0 { return }
+  @pointers.press(event)
+
+  // A second finger means a pinch, and not a lane.
+  is_drawing = tools.held == :lane and @pointers.count() == 1
+  @stroke = if is_drawing { plot_under(event).map(plot => (plot, plot)) } else { none }
 }
 
 pub fn move(event: PointerEvent) {
-  if @pointers.move(event) is some(motion) { viewpoint.follow_drag(motion) }
+  motion = @pointers.move(event)
+  if @stroke is some((from, to)) {
+    @stroke = (from, plot_under(event) else to)
+  } else if motion is some(drag) {
+    viewpoint.follow_drag(drag)
+  }
+
   @hovered = if event.touch { none } else { plot_under(event) }
 }
 
 pub fn lift(event: PointerEvent) {
-  if @pointers.lift(event) { @selected = plot_under(event) }
+  is_tap = @pointers.lift(event)
+  if @stroke.take() is some((from, to)) {
+    tools.build(:lane, ring.line(from, to))
+  } else if is_tap {
+    act_on(plot_under(event))
+  }
 }
 
-pub fn cancel(event: PointerEvent) { @pointers.cancel(event) }
+fn act_on(plot: Plot?) {
+  if tools.held == :look { @selected = plot }
+  if plot is some(target) { tools.use_on(target) }
+}
+
+// Drops whatever gesture is under way.
+pub fn cancel() {
+  @pointers = gestures.Pointers.new()
+  @stroke = none
+}
+
+pub fn pick_up(tool: tools.Tool) {
+  cancel()
+  tools.pick_up(tool)
+}
 
 pub fn leave() { @hovered = none }
 
@@ -55,6 +104,12 @@ table way_of(key: Str) -> Way? {
 }
 
 pub fn press_key(event: KeyEvent) {
+  if event.key == "Enter" and @selected is some(plot) {
+    event.prevent_default()
+    return tools.use_on(plot)
+  }
+
+  if event.key == "Escape" { return pick_up(:look) }
   way = way_of(event.key) else return
   event.prevent_default()
   go_to(if @selected is some(plot) { ring.step(plot, way) } else { viewpoint.plot_underfoot() })

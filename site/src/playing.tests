@@ -4,7 +4,7 @@ import test_tabs { BrowserTab, css, open_blank_tab, wait }
 import ./rules/samples { plot }
 import ./scene/camera { Camera, Lens, Point }
 
-pub const land = "The village. The arrow keys move from plot to plot."
+pub const land = "The village. The arrow keys move from plot to plot, and Enter uses the tool."
 
 // Opens the page with its animations off, so that the picture holds still.
 pub fn launch() -> BrowserTab {
@@ -37,3 +37,15 @@ pub fn click_plot(tab: BrowserTab, address: Str, turn: F64 = 0.0) {
 }
 
 pub fn text_of(tab: BrowserTab, selector: Str) -> Text { tab.texts(css(selector)).join(" | ") }
+
+pub fn use_tool(tab: BrowserTab, tool: Str, addresses: Str) {
+  tab.click(tool)
+  for address in addresses.words() { click_plot(tab, address) }
+}
+
+pub fn spare(tab: BrowserTab) -> Text { text_of(tab, "#spare") }
+
+pub fn caption_at(tab: BrowserTab, address: Str) -> Text {
+  point_at(tab, address)
+  text_of(tab, ".caption")
+}

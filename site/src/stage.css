@@ -8,6 +8,8 @@ canvas {
   outline-offset: -3px;
 }
 
+canvas.working { cursor: crosshair; }
+
 .caption {
   position: absolute;
   inset: 0.75rem auto auto 0.75rem;

@@ -5,11 +5,21 @@ import extra/gestures
 
 import ./game
 import ./hand
-import ./scene/marks { Marks }
+import ./scene/marks { Marks, Plan }
 import ./scene/picture
+import ./tools
 import ./viewpoint
 
-live marks = Marks { selected: hand.selected, hovered: hand.hovered }
+live plan = tools.held.builds.map(kind => {
+  Plan { kind, plots: hand.sites, is_affordable: kind.beams * hand.sites.size <= game.spare_beams }
+})
+
+live marks = Marks {
+  selected: hand.selected,
+  hovered: hand.hovered,
+  is_wrecking: tools.held == :take_down,
+  plan: @plan,
+}
 
 fn animate(canvas: HTMLCanvasElement) {
   pen = canvas.get_context("2d") else return
@@ -47,13 +57,14 @@ pub view Stage() {
   <canvas
     id="land"
     role="application"
-    aria-label="The village. The arrow keys move from plot to plot."
+    aria-label="The village. The arrow keys move from plot to plot, and Enter uses the tool."
     tabindex="0"
+    class.working={tools.held != :look}
     on.mount={await animate(element)}
     on.pointerdown={hand.press(event)}
     on.pointermove={hand.move(event)}
     on.pointerup={hand.lift(event)}
-    on.pointercancel={hand.cancel(event)}
+    on.pointercancel={hand.cancel()}
     on.pointerleave={hand.leave()}
     on.wheel.prevent={viewpoint.follow_zoom(gestures.wheel(event, always_zooms: true))}
     on.keydown={hand.press_key(event)}

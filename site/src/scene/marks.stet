@@ -2,16 +2,56 @@
 import browser
 
 import ../rules/ring { Plot }
+import ../rules/stock { Kind }
+import ./buildings
 import ./camera { Lens }
+import ./land
 import ./paint { Pen }
+import ./scenery { Structure }
 
-pub data Marks { selected: Plot?, hovered: Plot? }
+// What the player is about to build.
+pub data Plan { kind: Kind, plots: List<Plot>, is_affordable: Bool }
+
+pub data Marks { selected: Plot?, hovered: Plot?, is_wrecking: Bool, plan: Plan? }
 
 // These lie on the ground, so buildings hide them.
 pub fn Marks.draw_on_land(self, pen: Pen, lens: Lens) {
-  if @hovered is some(plot) { highlight(pen, lens, plot, "#ffffff44", "#ffffffaa") }
+  if @hovered is some(plot) {
+    if @is_wrecking { warn_of(pen, lens, plot) } else { point_out(pen, lens, plot) }
+  }
+
+  if @plan is some(plan) {
+    for plot in plan.plots {
+      if plan.is_affordable { point_out(pen, lens, plot) } else { warn_of(pen, lens, plot) }
+    }
+  }
+
   if @selected is some(plot) { highlight(pen, lens, plot, "#fff3c466", "#ffffff") }
 }
+
+pub fn Marks.draw_in_air(self, pen: Pen, lens: Lens) {
+  if @plan is some(plan) { draw_ghosts(pen, lens, plan) }
+}
+
+fn draw_ghosts(pen: Pen, lens: Lens, plan: Plan) {
+  pen.global_alpha = if plan.is_affordable { 0.75 } else { 0.3 }
+  for plot in plan.plots {
+    if plan.kind == :lane {
+      land.draw_paving(pen, lens, plot, (-0.2, 0.2), (-0.2, 0.2), "#efdfb4")
+    }
+
+    ghost = Structure { id: 0, kind: plan.kind, plot, age: 10, timbers: [], is_vacant: false }
+    buildings.draw(pen, lens.frame_of(plot), ghost, 0.0)
+  }
+
+  pen.global_alpha = 1.0
+}
+
+fn point_out(pen: Pen, lens: Lens, plot: Plot) {
+  highlight(pen, lens, plot, "#ffffff44", "#ffffffaa")
+}
+
+fn warn_of(pen: Pen, lens: Lens, plot: Plot) { highlight(pen, lens, plot, "#e8493c66", "#e8493c") }
 
 fn highlight(pen: Pen, lens: Lens, plot: Plot, inside: Str, edge: Str) {
   outline = lens.outline(plot, inset: 0.03)

@@ -32,6 +32,7 @@ pub fn draw(pen: Pen, lens: Lens, scenery: Scenery, marks: Marks, seconds: F64) 
   marks.draw_on_land(pen, lens)
   for row in reverse 0..ring.rows { draw_row(pen, lens, scenery, row, seconds) }
   sky.draw_hull(pen, lens)
+  marks.draw_in_air(pen, lens)
 }
 
 fn draw_row(pen: Pen, lens: Lens, scenery: Scenery, row: ring.Row, seconds: F64) {

@@ -1,0 +1,15 @@
+.bridge {
+  grid-area: bridge;
+  display: flex;
+  align-items: center;
+  gap: 0.5rem 1.75rem;
+  padding: 0.5rem 1rem;
+  border-bottom: 1px solid var(--seam);
+}
+
+h1 { margin: 0; font-size: 1.3rem; white-space: nowrap; }
+
+dl { display: flex; gap: 1.5rem; margin: 0; white-space: nowrap; }
+dt { font-size: 0.72rem; color: var(--muted-foreground); }
+dd { margin: 0; font-size: 1.2rem; font-weight: 700; line-height: 1.2; font-variant-numeric: tabular-nums; }
+dd small { font-size: 0.75rem; font-weight: 400; color: var(--muted-foreground); }

@@ -1,0 +1,36 @@
+.tools {
+  grid-area: tools;
+  display: flex;
+  flex-direction: column;
+  justify-content: safe center;
+  gap: 0.25rem;
+  padding: 0.5rem;
+  overflow: auto;
+  border-right: 1px solid var(--seam);
+}
+
+button {
+  display: grid;
+  justify-items: center;
+  gap: 0.1rem;
+  padding: 0.55rem 0.4rem;
+  border-radius: var(--radius);
+  font-size: 0.8rem;
+  font-weight: 600;
+  text-align: center;
+  white-space: nowrap;
+
+  :global(svg) { width: 1.4rem; height: 1.4rem; }
+  small { font-size: 0.7rem; font-weight: 400; color: var(--muted-foreground); }
+  small.short { color: var(--unmet); }
+
+  &:hover { background: var(--raised); }
+  &:disabled { opacity: 0.4; }
+
+  &[aria-pressed="true"] {
+    background: var(--gold);
+    color: var(--night);
+
+    small { color: inherit; }
+  }
+}

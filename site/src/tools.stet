@@ -1,0 +1,68 @@
+// The player's tools, and what each does to the plots that it's used on.
+import widgets/dialog
+import widgets/toasts
+
+import ./game
+import ./rules/ring { Plot }
+import ./rules/stock { Kind }
+import ./rules/voyage { Order }
+import ./words/places
+
+pub table Tool | label: Str  | builds: Kind? {
+  look         | "Look"      | none
+  home         | "Home"      | :home
+  school       | "School"    | :school
+  orchard      | "Orchard"   | :orchard
+  lane         | "Lane"      | :lane
+  take_down    | "Take down" | none
+}
+
+pub var held = Tool.look
+
+pub fn pick_up(tool: Tool) { @held = tool }
+
+pub fn use_on(plot: Plot) {
+  if @held.builds is some(kind) { build(kind, [plot]) }
+  if @held == :take_down { take_down(plot) }
+}
+
+pub fn open_plots(plots: [Plot]) -> List<Plot> {
+  plots.filter(plot => game.scenery.lots[plot] is none)
+}
+
+// Builds on whichever of the plots are open, so a lane can be drawn past a house.
+pub fn build(kind: Kind, plots: [Plot]) {
+  open = open_plots(plots)
+  if open.is_empty() and game.scenery.lots[plots[0]] is some(there) {
+    return warn("{places.title_of(game.village.stock, there.id)} is in the way.")
+  }
+
+  game.give(open.map(plot => Order.raise(kind, plot))) catch _ {
+    needed = (kind.beams * open.size).with_noun("beam", "beams")
+    warn("That takes {needed}, and you have {game.spare_beams} spare. Take something down first.")
+  }
+}
+
+pub action take_down(plot: Plot) {
+  skip if running
+
+  there = game.scenery.lots[plot] else return warn("There's nothing there to take down.")
+  if game.village.family_in(there.id) is some(family) {
+    title = "Take down {places.name_of(game.village.stock, there.id)}?"
+    household = game.village.census.household_name(family)
+    detail =
+      "It's home to {household}, who will have to choose another, and will miss it for years."
+    if not await dialog.confirm(
+      title,
+      detail: detail,
+      accept: "Take it down",
+      is_destructive: true,
+    ) {
+      return
+    }
+  }
+
+  game.give([:take_down(plot)]) catch _ { warn("There's nothing there to take down.") }
+}
+
+fn warn(text: Str) { toasts.show(text, kind: :warning) }
