@@ -1,5 +1,6 @@
 .bridge {
   grid-area: bridge;
+  position: relative;
   display: flex;
   align-items: center;
   gap: 0.5rem 1.75rem;
@@ -13,3 +14,13 @@ dl { display: flex; gap: 1.5rem; margin: 0; white-space: nowrap; }
 dt { font-size: 0.72rem; color: var(--muted-foreground); }
 dd { margin: 0; font-size: 1.2rem; font-weight: 700; line-height: 1.2; font-variant-numeric: tabular-nums; }
 dd small { font-size: 0.75rem; font-weight: 400; color: var(--muted-foreground); }
+
+.controls { display: flex; gap: 0.25rem; margin-left: auto; white-space: nowrap; }
+.play { min-width: 6rem; }
+
+.progress {
+  position: absolute;
+  inset: auto auto -1px 0;
+  height: 2px;
+  background: var(--gold);
+}

@@ -1,15 +1,47 @@
-// The bar along the top, with the voyage's figures.
+// The bar along the top, with the voyage's figures and its clock.
+import icons { Icon }
+
+import ./clock
 import ./game
 import ./rules/stock
+import ./rules/voyage { arrival_year }
+import ./rules/wishes
 
 pub view Bridge() {
   <header class="bridge">
     <h1>"Village Around the Sky"</h1>
     <dl>
-      <div>
-        <dt>"Spare beams"</dt>
-        <dd id="spare">"{game.spare_beams}"<small>" of {stock.beam_count}"</small></dd>
-      </div>
+      <Figure id="year" label="Year" unit=" of {arrival_year}" value={game.village.year}/>
+      <Figure id="people" label="People" unit="" value={game.village.census.living().size}/>
+      <Figure id="content" label="Content" unit="%" value={wishes.contentment(game.households)}/>
+      <Figure
+        id="spare"
+        label="Spare beams"
+        unit=" of {stock.beam_count}"
+        value={game.spare_beams}
+      />
     </dl>
+    <div class="controls"><ClockButtons/></div>
+    <div class="progress" style.width="{F64(game.village.year) * 100.0 / F64(arrival_year)}%"></div>
   </header>
+}
+
+view Figure(label: Str, value: Int, unit: Str, ...dd) {
+  <div><dt>{label}</dt><dd ...>"{value}"<small>{unit}</small></dd></div>
+}
+
+view ClockButtons() {
+  <button class="primary play" on.click={clock.toggle()}>
+    if clock.is_playing {
+      <Icon name={icons.pause}/>"Pause"
+    } else {
+      <Icon name={icons.play}/>"Play"
+    }
+  </button>
+  <button class="ghost" aria-pressed={clock.is_fast} on.click={clock.toggle_speed()}>
+    <Icon name={icons.fast_forward}/>"Fast"
+  </button>
+  <button class="ghost" on.click={clock.next_year()}>
+    <Icon name={icons.step_forward}/>"Next year"
+  </button>
 }

@@ -157,10 +157,11 @@ pub fn Village.settle_everyone(edit self) -> List<Move> {
   moves
 }
 
-// The moves that will be made when the year turns, unless something is built or taken down first.
-pub fn Village.forecast(self) -> List<Move> {
+// Who will live where when the year turns, unless something is built or taken down first.
+pub fn Village.forecast(self) -> Village {
   var trial = copy self
-  trial.settle_everyone()
+  _ = trial.settle_everyone()
+  trial
 }
 
 // Everyone gets a year older, and a home falls vacant when the last of its family has gone.

@@ -58,7 +58,8 @@ test "uprooted parents choose first, and move near their children" {
 
   build(edit village, :home, "C4 Q4")
   forecast = village.forecast()
-  expect village.settle_everyone() == forecast
+  _ = village.settle_everyone()
+  expect village == forecast
   expect address_of(village, left_parents) == "Q4"
 }
 

@@ -1,3 +1,4 @@
+import ./outlook
 import ./samples { plot }
 
 test "at the launch every beam is in use, so building has to start with taking down" {
@@ -62,9 +63,13 @@ fn plain_combined_walk(village: Village, family: FamilyId, home: BuildingId) -> 
   total
 }
 
+fn forecast_moves(village: Village) -> List<Move> {
+  outlook.prospects(village).filter_map(it => Move { family: it.family, home: try it.home })
+}
+
 // Makes the forecast's moves one at a time, and checks that no vacant home was better.
 fn check_choices(take village: Village) {
-  for move in village.forecast() {
+  for move in forecast_moves(village) {
     walk = plain_combined_walk(village, move.family, move.home)
     expect village.vacant_homes()
       .all(home => walk <= plain_combined_walk(village, move.family, home))
@@ -87,7 +92,7 @@ test "under a reckless builder, every family chooses by the rule, and a replay c
   while not voyage.has_arrived() {
     meddle(edit voyage, edit rng)
     check_choices(voyage.village)
-    forecast = voyage.village.forecast()
+    forecast = forecast_moves(voyage.village)
     voyage.obey(:wait)
     this_year = voyage.chronicle.filter(entry => entry.year == voyage.village.year)
     expect this_year.filter(entry => entry.event is :moved(_)).map(entry => entry.event)

@@ -113,18 +113,28 @@ fn open_plots(village: Village, kind: Kind) -> List<Plot> {
     .map(it => it.plot)
 }
 
-fn visits(village: Village, family: FamilyId, door: Walks) -> List<Wish> {
-  var wishes = List<Wish>()
+// Where one partner's parents live, and the longest walk there that would do.
+pub data Call { partner: Text, to: Plot, limit: Int }
+
+pub fn calls_to_pay(village: Village, family: FamilyId) -> List<Call> {
+  var calls = List<Call>()
   for partner in village.census.living_partners(family) {
     parents = partner.parents else continue
     to = village.doorstep_of(parents) else continue
     elders = village.census.living_partners(parents)
     is_old = elders.any(elder => elder.age(village.year) >= census.old_age)
     limit = if is_old { to_old_parents } else { to_parents }
-    wishes.push(:parents(partner.name, Errand { to, minutes: door.minutes_from(to), limit }))
+    calls.push(Call { partner: partner.name, to, limit })
   }
 
-  wishes
+  calls
+}
+
+pub fn visits(village: Village, family: FamilyId, door: Walks) -> List<Wish> {
+  calls_to_pay(village, family).map(call => {
+    errand = Errand { to: call.to, minutes: door.minutes_from(call.to), limit: call.limit }
+    Wish.parents(call.partner, errand)
+  })
 }
 
 fn comforts(village: Village, family: FamilyId, plot: Plot) -> List<Wish> {

@@ -1,0 +1,38 @@
+// The passing of the years.
+import ./game
+import ./tools
+
+pub var is_playing = false
+pub var is_fast = false
+pub var stops_for_couples = true
+
+live year_length = if @is_fast { 600ms } else { 2400ms }
+
+pub fn toggle() { @is_playing = not @is_playing and not game.has_arrived }
+
+pub fn pause() { @is_playing = false }
+
+pub fn toggle_speed() { @is_fast = not @is_fast }
+
+pub fn set_stops_for_couples(stops: Bool) { @stops_for_couples = stops }
+
+pub fn next_year() {
+  game.turn_the_year()
+  if game.has_arrived or (@stops_for_couples and is_new_couple_stuck()) { pause() }
+}
+
+fn is_new_couple_stuck() -> Bool {
+  game.prospects.any(prospect => {
+    game.village.census.families[prospect.family].paired == game.village.year
+      and not prospect.is_good()
+  })
+}
+
+// The year starts over with each order, so it doesn't turn while the player is busy building.
+task pass_the_years {
+  run while @is_playing and not tools.take_down.running
+  restart on game.current.orders.size, @year_length
+
+  await sleep(@year_length)
+  if Window.is_visible() { next_year() } else { pause() }
+}

@@ -1,0 +1,46 @@
+import test_tabs { wait }
+
+import ./playing { launch, text_of, use_tool }
+
+with test_tabs
+
+test "the figures start at the launch" {
+  tab = launch()
+  expect text_of(tab, ".bridge dd") == "0 of 200 | 38 | 100% | 0 of 240"
+}
+
+test "years pass only while it's playing, and four times as quickly when it's fast" {
+  tab = launch()
+  wait(3s)
+  tab.click("Play")
+  wait(2300ms)
+  expect text_of(tab, "#year") == "0 of 200"
+  wait(200ms)
+  expect text_of(tab, "#year") == "1 of 200"
+  tab.click("Fast")
+  wait(700ms)
+  expect text_of(tab, "#year") == "2 of 200"
+  if tab.is_visible("Pause") { tab.click("Pause") }
+  wait(3s)
+  expect text_of(tab, "#year") == "2 of 200"
+}
+
+test "the year waits for an answer to a question, and stops in a hidden tab" {
+  tab = launch()
+  tab.click("Play")
+  use_tool(tab, "Take down", "V2")
+  wait(6s)
+  tab.click("Cancel")
+  tab.hide()
+  wait(6s)
+  tab.show()
+  expect text_of(tab, "#year") == "0 of 200" and tab.is_visible("Play")
+}
+
+test "nothing can be undone once the year has turned" {
+  tab = launch()
+  use_tool(tab, "Take down", "A7")
+  expect tab.is_enabled("Undo")
+  tab.click("Next year")
+  expect tab.is_disabled("Undo") and text_of(tab, "#year") == "1 of 200"
+}

@@ -1,0 +1,48 @@
+// Advice about the families who are looking for a home.
+import ./census { FamilyId }
+import ./ring { Plot }
+import ./stock { BuildingId }
+import ./village { Village, combined_walk }
+import ./walks
+import ./wishes { Wish }
+
+// The home that a family will take when the year turns, and their walks to their parents from it.
+pub data Prospect { key family: FamilyId, home: BuildingId?, visits: List<Wish> }
+
+pub fn Prospect.is_good(self) -> Bool { @home is not none and @visits.all(visit => visit.is_met()) }
+
+pub fn prospects(village: Village) -> List<Prospect> {
+  if village.waiting().is_empty() { return [] }
+  settled = village.forecast()
+  village.waiting().map(family => prospect_of(settled, family))
+}
+
+fn prospect_of(settled: Village, family: FamilyId) -> Prospect {
+  home = settled.homes.get(family) else return Prospect { family, home: none, visits: [] }
+  door = walks.Walks(settled.ground(), settled.plot_of(home))
+  Prospect { family, home, visits: wishes.visits(settled, family, door) }
+}
+
+pub data Site { plot: Plot, minutes: Int, is_near_enough: Bool }
+
+// The open plots that would best suit a family, with the combined walk from each. There are none to
+// recommend if they have no parents to visit.
+pub fn best_sites(village: Village, family: FamilyId, count: Size) -> List<Site> {
+  calls = wishes.calls_to_pay(village, family)
+  if calls.is_empty() { return [] }
+  parents = village.walks_to(calls.map(call => call.to))
+  var sites = List<Site>()
+  for plot in 0..ring.plot_count {
+    if village.stock.standing_on(plot) is not none { continue }
+    var is_near_enough = true
+    for i, call in calls {
+      if parents[i].minutes_from(plot) > call.limit { is_near_enough = false }
+    }
+
+    sites.push(Site { plot, minutes: combined_walk(plot, parents), is_near_enough })
+  }
+
+  sites.sort_by(site => (not site.is_near_enough, site.minutes))
+  sites.truncate(count)
+  sites
+}
