@@ -1,5 +1,6 @@
 import widgets/dialog
 import widgets/toasts
+import widgets/tooltips
 
 import ./bridge { Bridge }
 import ./stage { Stage }
@@ -13,5 +14,6 @@ view Page() {
     <aside class="side"></aside>
     <dialog.ConfirmDialog/>
     <toasts.ToastList/>
+    <tooltips.Tooltips/>
   </div>
 }

@@ -1,11 +1,23 @@
 // The bar along the top, with the voyage's figures and its clock.
 import icons { Icon }
+import widgets/dialog
 
 import ./clock
 import ./game
 import ./rules/stock
 import ./rules/voyage { arrival_year }
 import ./rules/wishes
+
+action start_over() {
+  skip if running
+
+  clock.pause()
+  title = "Begin a new voyage?"
+  detail = "This village and its history will be lost."
+  if await dialog.confirm(title, detail: detail, accept: "Begin again", is_destructive: true) {
+    game.start_over()
+  }
+}
 
 pub view Bridge() {
   <header class="bridge">
@@ -21,7 +33,17 @@ pub view Bridge() {
         value={game.spare_beams}
       />
     </dl>
-    <div class="controls"><ClockButtons/></div>
+    <div class="controls">
+      <ClockButtons/>
+      <button
+        class="ghost icon"
+        aria-label="New voyage"
+        data-tip="New voyage"
+        on.click={start_over()}
+      >
+        <Icon name={icons.rotate_ccw}/>
+      </button>
+    </div>
     <div class="progress" style.width="{F64(game.village.year) * 100.0 / F64(arrival_year)}%"></div>
   </header>
 }

@@ -36,3 +36,10 @@ task pass_the_years {
   await sleep(@year_length)
   if Window.is_visible() { next_year() } else { pause() }
 }
+
+// If two tabs both ran the clock, each would keep overwriting the other's voyage.
+task stop_for_another_voyage {
+  restart on game.replacements
+
+  pause()
+}

@@ -1,12 +1,19 @@
-// The voyage that's being played.
+// The voyage that's being played, which is saved after every change.
+import storage
 import extra/undo
 
+import ./rules/logbook { Logbook, logbook_of }
 import ./rules/outlook
 import ./rules/voyage { Order, Voyage }
 import ./rules/wishes
 import ./scene/scenery { scenery_in }
 
-pub var current = Voyage(u32.wrap(Random.below(1 << 32)))
+live saved = storage.slot("voyage", Logbook { seed: 0, orders: [] }, on.outside_change: catch_up())
+
+pub var current = @saved.found?.replay() else fresh_voyage()
+
+// This goes up whenever the voyage is replaced, by starting over or by another tab.
+pub var replacements = 0
 var history = undo.History<Voyage>.new(max_steps: 100)
 
 pub live village = @current.village
@@ -17,17 +24,40 @@ pub live prospects = outlook.prospects(@village)
 pub live has_arrived = @current.has_arrived()
 pub live can_undo = @history.can_undo()
 
+fn fresh_voyage() -> Voyage { Voyage(u32.wrap(Random.below(1 << 32))) }
+
+fn save() { @saved.set(logbook_of(@current)) }
+
+fn switch_to(take voyage: Voyage) {
+  @current = voyage
+  @history.clear()
+  @replacements += 1
+}
+
+fn catch_up() {
+  if @saved.found?.replay(known: @current) is some(voyage) { switch_to(voyage) }
+}
+
+pub fn start_over() {
+  switch_to(fresh_voyage())
+  save()
+}
+
 // Carries out all of the orders as one step, or else none of them.
 pub fn give(orders: [Order]) {
   var next = copy @current
   for order in orders { next.obey(order) }
   @history.record(replace(edit @current, next))
+  save()
 }
 
-pub fn undo_last() { @history.undo(edit @current) }
+pub fn undo_last() {
+  if @history.undo(edit @current) { save() }
+}
 
 // What's done can only be undone until the year turns.
 pub fn turn_the_year() {
   @current.obey(:wait) catch _ { return }
   @history.clear()
+  save()
 }

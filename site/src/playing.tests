@@ -1,14 +1,25 @@
 // Steps that the page tests share.
+import json
 import test_tabs { BrowserTab, css, open_blank_tab, wait }
 
+import ./rules/logbook { Logbook }
 import ./rules/samples { plot }
+import ./rules/voyage { Order }
 import ./scene/camera { Camera, Lens, Point }
 
 pub const land = "The village. The arrow keys move from plot to plot, and Enter uses the tool."
 
-// Opens the page with its animations off, so that the picture holds still.
-pub fn launch() -> BrowserTab {
+// Opens the page on the first ship's voyage, after these orders.
+pub fn launch(orders: List<Order> = []) -> BrowserTab {
+  open_saved(json.encode(Logbook { seed: 1, orders }))
+}
+
+pub fn years(count: Size) -> List<Order> { List.filled(count, Order.wait) }
+
+// The page's animations are off, so that the picture holds still.
+pub fn open_saved(saved: Str) -> BrowserTab {
   tab = open_blank_tab()
+  tab.store(:local, "voyage", saved)
   tab.set_reduced_motion(true)
   tab.set_frame_rate(5)
   tab.visit("/")

@@ -62,6 +62,8 @@ pub action take_down(plot: Plot) {
     }
   }
 
+  // Another tab may have built something else there while we were asking.
+  if game.scenery.lots[plot]?.id != there.id { return }
   game.give([:take_down(plot)]) catch _ { warn("There's nothing there to take down.") }
 }
 

@@ -1,5 +1,7 @@
 // The ship's material. Beams move between the buildings and the spare pile, and each one lists the
 // buildings that it has been part of.
+import json { Json }
+
 import ./ring { Plot }
 
 pub const beam_count = 240
@@ -14,6 +16,8 @@ pub table Kind | label: Str      | beams: Size {
   cargo        | "Cargo stack"   | 12
   mast         | "Signal mast"   | 9
 }
+
+pub Kind is Json
 
 // A building's position in `Stock.buildings`, where it stays after it's taken down.
 pub type BuildingId = Size

@@ -1,4 +1,5 @@
 // One game, from the launch to the arrival. It follows from its seed and the player's orders alone.
+import json { Json }
 import random
 
 import ./census { FamilyId, LifeEvent, PersonId }
@@ -13,6 +14,7 @@ pub const arrival_year = 200
 pub const buildable: List<Kind> = [:home, :school, :orchard, :lane]
 
 pub type Order = raise(Kind, Plot) | take_down(Plot) | wait
+pub Order is Json
 
 pub type Forbidden = has_arrived | not_buildable
 
@@ -45,16 +47,6 @@ pub fn Voyage.new(seed: u32) -> Voyage {
 
   for family in village.waiting() { chronicle.push(Entry { year: 0, event: :paired(family) }) }
   Voyage { seed, village, chronicle }
-}
-
-// Returns none if one of the orders can't be carried out.
-pub fn replay(seed: u32, orders: [Order]) -> Voyage? {
-  var voyage = Voyage(seed)
-  for order in orders {
-    voyage.obey(order) catch _ { return none }
-  }
-
-  voyage
 }
 
 pub fn Voyage.has_arrived(self) -> Bool { @village.year >= arrival_year }

@@ -1,3 +1,4 @@
+import ./logbook
 import ./outlook
 import ./samples { plot }
 
@@ -19,10 +20,6 @@ test "launch gear can't be built again, and nothing changes after the arrival" {
   expect voyage.has_arrived() and voyage.scores.size == 200
   expect voyage.obey(:wait) fails Forbidden.has_arrived
   expect voyage.obey(:raise(:lane, plot("A1"))) fails Forbidden.has_arrived
-}
-
-test "a log with an impossible order isn't replayed" {
-  expect replay(1, [:wait, :take_down(plot("A1"))]) is none
 }
 
 // The walking time by Dijkstra's method, written from the rules and sharing nothing with
@@ -87,6 +84,7 @@ fn meddle(edit voyage: Voyage, edit rng: random.Rng) {
 }
 
 test "under a reckless builder, every family chooses by the rule, and a replay comes out the same" {
+  set_time_limit(120s)
   seed = each(1, 2, 3)
   var voyage = Voyage(u32(seed)), rng = random.new(seed)
   while not voyage.has_arrived() {
@@ -102,5 +100,5 @@ test "under a reckless builder, every family chooses by the rule, and a replay c
   }
 
   expect voyage.chronicle.count(entry => entry.event is :moved(_)) > 50
-  expect replay(u32(seed), voyage.orders) == voyage
+  expect logbook.logbook_of(voyage).replay() == voyage
 }

@@ -1,0 +1,47 @@
+import test_tabs { open_tab, wait }
+
+import ./playing { caption_at, launch, open_saved, redraw, spare, text_of, use_tool }
+
+with test_tabs
+
+test "a reload brings back the same village, without what was undone" {
+  tab = launch()
+  use_tool(tab, "Take down", "A7")
+  use_tool(tab, "Home", "A2")
+  tab.click("Next year")
+  use_tool(tab, "Orchard", "B2")
+  tab.click("Undo")
+  home = caption_at(tab, "A2")
+  tab.reload()
+  redraw()
+  expect text_of(tab, "#year") == "1 of 200" and spare(tab) == "12 of 240"
+  expect caption_at(tab, "A2") == home and not home.contains("Vacant")
+}
+
+test "a save that's damaged, or that builds from nothing, gives a new voyage" {
+  tab = open_saved(each("not a voyage", `{"seed":1,"orders":["wait",{"raise":["home",0]}]}`))
+  expect text_of(tab, "#year") == "0 of 200" and caption_at(tab, "A1") == "A1 · Open field"
+}
+
+test "two tabs play the same voyage, and only one of them runs the clock" {
+  first = launch()
+  use_tool(first, "Take down", "A7")
+  second = open_tab("/")
+  second.set_frame_rate(5)
+  first.click("Play")
+  second.click("Next year")
+  wait(5s)
+  expect text_of(first, "#year") == "1 of 200" and first.is_visible("Play")
+  expect first.is_disabled("Undo") and spare(second) == "18 of 240"
+}
+
+test "a new voyage is only begun after a question" {
+  tab = launch(orders: playing.years(3))
+  tab.click("New voyage")
+  tab.click("Cancel")
+  expect text_of(tab, "#year") == "3 of 200"
+  tab.click("New voyage")
+  tab.click("Begin again")
+  tab.reload()
+  expect text_of(tab, "#year") == "0 of 200"
+}
