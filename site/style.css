@@ -16,6 +16,7 @@
   --card: var(--hull);
   --popover: var(--raised);
   --muted: var(--raised);
+  --secondary: var(--seam);
   --accent: var(--seam);
   --border: var(--seam);
 }
@@ -37,5 +38,37 @@
 
 .side {
   grid-area: side;
+  display: grid;
+  grid-template-rows: auto minmax(0, 1fr);
   border-left: 1px solid var(--seam);
+
+  [role="tablist"] { margin: 0; padding: 0.25rem 1rem 0; }
+}
+
+.panel {
+  display: flex;
+  flex-direction: column;
+  gap: 1.1rem;
+  margin: 0;
+  padding: 1rem;
+  overflow-y: auto;
+
+  p { margin: 0 0 0.4rem; }
+  hgroup { margin: 0; }
+
+  h2 {
+    margin: 0 0 0.4rem;
+    font: 700 0.72rem var(--font-sans);
+    letter-spacing: 0.08em;
+    text-transform: uppercase;
+    color: var(--gold);
+  }
+
+  h2.title {
+    margin: 0;
+    font: 700 1.6rem var(--font-heading);
+    letter-spacing: 0;
+    text-transform: none;
+    color: var(--foreground);
+  }
 }

@@ -3,6 +3,7 @@ import widgets/toasts
 import widgets/tooltips
 
 import ./bridge { Bridge }
+import ./side { Side }
 import ./stage { Stage }
 import ./toolbar { Toolbar }
 
@@ -11,7 +12,7 @@ view Page() {
     <Bridge/>
     <Toolbar/>
     <main class="stage"><Stage/></main>
-    <aside class="side"></aside>
+    <Side/>
     <dialog.ConfirmDialog/>
     <toasts.ToastList/>
     <tooltips.Tooltips/>

@@ -25,7 +25,12 @@ pub view Bridge() {
     <dl>
       <Figure id="year" label="Year" unit=" of {arrival_year}" value={game.village.year}/>
       <Figure id="people" label="People" unit="" value={game.village.census.living().size}/>
-      <Figure id="content" label="Content" unit="%" value={wishes.contentment(game.households)}/>
+      <Figure
+        id="content"
+        label="Contentment"
+        unit="%"
+        value={wishes.contentment(game.households)}
+      />
       <Figure
         id="spare"
         label="Spare beams"

@@ -1,5 +1,6 @@
 // The passing of the years.
 import ./game
+import ./side
 import ./tools
 
 pub var is_playing = false
@@ -18,7 +19,11 @@ pub fn set_stops_for_couples(stops: Bool) { @stops_for_couples = stops }
 
 pub fn next_year() {
   game.turn_the_year()
-  if game.has_arrived or (@stops_for_couples and is_new_couple_stuck()) { pause() }
+  if game.has_arrived { return pause() }
+  if @stops_for_couples and is_new_couple_stuck() {
+    pause()
+    side.show(:families)
+  }
 }
 
 fn is_new_couple_stuck() -> Bool {

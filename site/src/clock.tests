@@ -20,7 +20,7 @@ test "years pass only while it's playing, and four times as quickly when it's fa
   tab.click("Fast")
   wait(700ms)
   expect text_of(tab, "#year") == "2 of 200"
-  if tab.is_visible("Pause") { tab.click("Pause") }
+  tab.click("Pause")
   wait(3s)
   expect text_of(tab, "#year") == "2 of 200"
 }

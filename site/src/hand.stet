@@ -3,6 +3,7 @@ import extra/gestures
 
 import ./game
 import ./rules/ring { Plot, Way }
+import ./side
 import ./tools
 import ./viewpoint
 import ./words/places
@@ -72,7 +73,11 @@ pub fn lift(event: PointerEvent) {
 }
 
 fn act_on(plot: Plot?) {
-  if tools.held == :look { @selected = plot }
+  if tools.held == :look {
+    @selected = plot
+    side.show(if plot is none { :families } else { :place })
+  }
+
   if plot is some(target) { tools.use_on(target) }
 }
 
@@ -95,6 +100,12 @@ pub fn go_to(plot: Plot) {
   viewpoint.turn_to(plot)
 }
 
+pub fn inspect(plot: Plot) {
+  pick_up(:look)
+  go_to(plot)
+  side.show(:place)
+}
+
 table way_of(key: Str) -> Way? {
   "ArrowRight" => :spinward
   "ArrowLeft"  => :antispinward
@@ -106,7 +117,7 @@ table way_of(key: Str) -> Way? {
 pub fn press_key(event: KeyEvent) {
   if event.key == "Enter" and @selected is some(plot) {
     event.prevent_default()
-    return tools.use_on(plot)
+    return act_on(plot)
   }
 
   if event.key == "Escape" { return pick_up(:look) }

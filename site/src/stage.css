@@ -10,7 +10,7 @@ canvas {
 
 canvas.working { cursor: crosshair; }
 
-.caption {
+.caption, .advice {
   position: absolute;
   inset: 0.75rem auto auto 0.75rem;
   max-width: 15rem;
@@ -21,11 +21,11 @@ canvas.working { cursor: crosshair; }
   pointer-events: none;
 }
 
+.advice { inset: auto auto 0.75rem 0.75rem; max-width: 11rem; font-size: 0.8rem; }
+
 .view-buttons {
   position: absolute;
   inset: auto 0.75rem 0.75rem auto;
   display: flex;
   gap: 0.35rem;
-
-  button { background: var(--raised); border-color: var(--seam); }
 }

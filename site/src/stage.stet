@@ -4,22 +4,11 @@ import icons { Icon }
 import extra/gestures
 
 import ./game
+import ./guides
 import ./hand
-import ./scene/marks { Marks, Plan }
 import ./scene/picture
 import ./tools
 import ./viewpoint
-
-live plan = tools.held.builds.map(kind => {
-  Plan { kind, plots: hand.sites, is_affordable: kind.beams * hand.sites.size <= game.spare_beams }
-})
-
-live marks = Marks {
-  selected: hand.selected,
-  hovered: hand.hovered,
-  is_wrecking: tools.held == :take_down,
-  plan: @plan,
-}
 
 fn animate(canvas: HTMLCanvasElement) {
   pen = canvas.get_context("2d") else return
@@ -43,7 +32,7 @@ fn paint(canvas: HTMLCanvasElement, pen: CanvasRenderingContext2D, seconds: F64)
   viewpoint.resize(width, height)
   zoom = viewpoint.zoom
   pen.set_transform(ratio * zoom.scale, 0, 0, ratio * zoom.scale, ratio * zoom.x, ratio * zoom.y)
-  picture.draw(pen, viewpoint.lens(), game.scenery, @marks, seconds)
+  picture.draw(pen, viewpoint.lens(), game.scenery, guides.marks, seconds)
 }
 
 // Setting a canvas's size wipes it, so that's only done when it has changed.
@@ -70,6 +59,7 @@ pub view Stage() {
     on.keydown={hand.press_key(event)}
   ></canvas>
   <p class="caption" role="status">{hand.caption}</p>
+  if guides.advice is some(advice) { <p class="advice">{advice}</p> }
   <div class="view-buttons">
     <button on.click={viewpoint.toggle_map()}>
       if viewpoint.is_unrolled {

@@ -18,8 +18,8 @@ test "there's green land underfoot and overhead, and night outside the hull" {
 
 test "the caption names what's under the pointer" {
   tab = launch()
-  point_at(tab, "M5")
-  expect text_of(tab, ".caption") == "M5 · Marigold Cottage · Vacant"
+  point_at(tab, "M1")
+  expect text_of(tab, ".caption") == "M1 · Marigold Cottage · Vacant"
   point_at(tab, "X4")
   expect text_of(tab, ".caption") == "X4 · Lane"
   point_at(tab, "B1")

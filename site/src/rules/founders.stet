@@ -39,11 +39,11 @@ const plan: List<Text> = [
   "...M.....M.....M.....M..",
   "G...........G......C....",
   "..3....0=8.....5=.......",
-  "o.=.....=oS.H...=o9...7.",
+  "o.=.....=oS.....=o9...7.",
   "========================",
   ".......4=6......=..S.=..",
   "...C...........1=....2..",
-  "............C...........",
+  "......C.....H...........",
 ]
 
 table kind_drawn_as(symbol: u8) -> Kind? {

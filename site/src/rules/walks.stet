@@ -94,8 +94,10 @@ fn Walks.next_toward_goal(self, plot: Plot) -> Plot {
   claim ring.are_neighbors(plot, result)
   claim @minutes[plot] == @minutes[result] + @ground.step_minutes(plot, result)
 
-  way = Way.all.first_where(way => time_by(@ground, @minutes, plot, way) == @minutes[plot])
-  ring.step(plot, way else panic("a settled plot has a best neighbor"))
+  // Given two ways that are as quick, people keep to the lane.
+  ways = Way.all.filter(way => time_by(@ground, @minutes, plot, way) == @minutes[plot])
+  best = ways.min_by(way => @ground.half_crossing(ring.step(plot, way)))
+  ring.step(plot, best else panic("a settled plot has a best neighbor"))
 }
 
 // No path to the goal beats the time that's given, whichever way round the cylinder it goes.

@@ -56,6 +56,11 @@ pub data Household { key family: FamilyId, home: BuildingId?, wishes: List<Wish>
 
 pub fn Household.unmet(self) -> List<Wish> { @wishes.filter(wish => not wish.is_met()) }
 
+// The wishes that take this household to a plot.
+pub fn Household.wishes_for(self, plot: Plot) -> List<Wish> {
+  @wishes.filter(wish => wish.errand()?.to == plot)
+}
+
 // The percentage of its wishes that are met, averaged over the households and rounded down.
 pub fn contentment(households: [Household]) -> Int {
   if households.is_empty() { return 100 }

@@ -1,6 +1,7 @@
 // What's drawn over the village to help the player.
 import browser
 
+import ../rules/outlook { Site }
 import ../rules/ring { Plot }
 import ../rules/stock { Kind }
 import ./buildings
@@ -8,14 +9,24 @@ import ./camera { Lens }
 import ./land
 import ./paint { Pen }
 import ./scenery { Structure }
+import ./signs { Bubble, Route }
 
 // What the player is about to build.
 pub data Plan { kind: Kind, plots: List<Plot>, is_affordable: Bool }
 
-pub data Marks { selected: Plot?, hovered: Plot?, is_wrecking: Bool, plan: Plan? }
+pub data Marks {
+  selected: Plot?,
+  hovered: Plot?,
+  is_wrecking: Bool,
+  plan: Plan?,
+  routes: List<Route>,
+  sites: List<Site>,
+  bubbles: List<Bubble>,
+}
 
 // These lie on the ground, so buildings hide them.
 pub fn Marks.draw_on_land(self, pen: Pen, lens: Lens) {
+  for site in @sites { highlight(pen, lens, site.plot, "#ffffff55", "#ffffff00") }
   if @hovered is some(plot) {
     if @is_wrecking { warn_of(pen, lens, plot) } else { point_out(pen, lens, plot) }
   }
@@ -27,10 +38,18 @@ pub fn Marks.draw_on_land(self, pen: Pen, lens: Lens) {
   }
 
   if @selected is some(plot) { highlight(pen, lens, plot, "#fff3c466", "#ffffff") }
+  for route in @routes { signs.draw_route(pen, lens, route) }
 }
 
 pub fn Marks.draw_in_air(self, pen: Pen, lens: Lens) {
   if @plan is some(plan) { draw_ghosts(pen, lens, plan) }
+  for site in @sites {
+    at = lens.frame_of(site.plot).at(0.0, 0.0, 0.0)
+    signs.draw_tag(pen, "{site.minutes}", at, 10.0, signs.color_for(site.is_near_enough), "#ffffff")
+  }
+
+  for bubble in @bubbles { signs.draw_bubble(pen, lens, bubble) }
+  for route in @routes { signs.draw_route_time(pen, lens, route) }
 }
 
 fn draw_ghosts(pen: Pen, lens: Lens, plan: Plan) {

@@ -76,8 +76,10 @@ pub fn glow(pen: Pen, center: Point, radius: F64, stops: [(F64, Str)]) {
   pen.fill()
 }
 
+pub fn set_font(pen: Pen, size: F64) { pen.font = "700 {size.to_fixed(1)}px system-ui, sans-serif" }
+
 pub fn label(pen: Pen, text: Str, at: Point, size: F64, color: Str) {
-  pen.font = "700 {size.to_fixed(1)}px system-ui, sans-serif"
+  set_font(pen, size)
   pen.text_align = :center
   pen.text_baseline = :middle
   pen.fill_style = color

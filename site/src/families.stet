@@ -1,0 +1,87 @@
+// The panel that lists who needs a home and who wishes for something.
+import ./clock
+import ./game
+import ./guides
+import ./hand
+import ./rules/outlook { Prospect }
+import ./rules/ring
+import ./rules/wishes { Household, Wish }
+import ./words/wants
+
+pub view Families() {
+  live housed = game.households.filter(household => household.home is not none)
+  live wishing = @housed.filter(household => not household.unmet().is_empty())
+  live content = @housed.filter(household => household.unmet().is_empty())
+
+  if not game.prospects.is_empty() {
+    <section id="waiting">
+      <h2>"Looking for a home"</h2>
+      for prospect in game.prospects { <Seeker prospect={prospect}/> }
+    </section>
+  }
+  <HouseholdList id="wishing" title="Wishing for something" households={@wishing}/>
+  <HouseholdList id="settled" title="Happy as they are" households={@content}/>
+  <label class="option">
+    <input
+      type="checkbox"
+      role="switch"
+      checked={clock.stops_for_couples}
+      on.change={clock.set_stops_for_couples(checked)}
+    />
+    "Pause when a new couple has no home near their parents"
+  </label>
+}
+
+view Seeker(prospect: Prospect) {
+  live name = game.village.census.household_name(prospect.family)
+
+  <article class="seeker" class.good={prospect.is_good()}>
+    <header>
+      <h3>{@name}</h3>
+      <small>{wants.why_waiting(game.village, prospect.family)}</small>
+    </header>
+    if not game.has_arrived {
+      <p>{wants.forecast(game.village, prospect)}</p>
+      <WishList wishes={prospect.visits}/>
+      if not prospect.is_good() {
+        <button
+          class="small"
+          aria-label="Find a site for {@name}"
+          on.click={guides.advise(prospect.family)}
+        >
+          "Find a site"
+        </button>
+      }
+    }
+  </article>
+}
+
+view HouseholdList(title: Str, households: List<Household>, ...section) {
+  if not households.is_empty() {
+    <section ...>
+      <h2>"{title} " <small>"{households.size}"</small></h2>
+      for household in households {
+        plot = game.village.plot_of(household.home else continue)
+        <div class="household">
+          <button class="plain" on.click={hand.inspect(plot)}>
+            <strong>{game.village.census.household_name(household.family)}</strong>
+            <small>{ring.address(plot)}</small>
+          </button>
+          <WishList wishes={household.unmet()}/>
+        </div>
+      }
+    </section>
+  }
+}
+
+pub view WishList(wishes: List<Wish>) {
+  if not wishes.is_empty() {
+    <ul class="wishes">
+      for i, wish in wishes key i {
+        <li class.unmet={not wish.is_met()} data-sign={wants.sign_of(wish)}>
+          {wants.describe(wish)}
+        </li>
+      }
+    </ul>
+  }
+}

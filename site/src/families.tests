@@ -1,0 +1,94 @@
+import test_tabs { BrowserTab, wait }
+
+import ./playing { click_plot, land, launch, place_of, redraw, text_of, use_tool, years }
+
+with test_tabs
+
+// On the first ship, Cleo's parents live at V2 and Tariq's at C6, with the seam between them.
+
+test "the forecast follows what's built, and comes true" {
+  tab = launch()
+  expect text_of(tab, ".seeker p") == "Next year they’ll take Marigold Cottage, at M1."
+  expect text_of(tab, ".seeker li")
+    == "40 min to Cleo’s parents, and they want 36 or less"
+      + " | 42 min to Tariq’s parents, and they want 36 or less"
+
+  use_tool(tab, "Take down", "A7")
+  use_tool(tab, "Home", "A3")
+  expect text_of(tab, ".seeker p") == "Next year they’ll take Pepper House, at A3."
+  expect text_of(tab, ".seeker li") == "16 min to Cleo’s parents | 14 min to Tariq’s parents"
+
+  tab.click("Next year")
+  expect playing.caption_at(tab, "A3") == "A3 · Pepper House · Cleo & Tariq"
+}
+
+test "the clock stops for a couple who have no home, unless it's told not to" {
+  stops = each(true, false)
+  tab = launch(orders: years(3))
+  if not stops {
+    tab.click("Pause when a new couple has no home near their parents")
+  }
+
+  tab.click("Play")
+  wait(5s)
+  expect text_of(tab, "#year") == if stops { "4 of 200" } else { "5 of 200" }
+  expect text_of(tab, ".seeker p").starts_with("There’s no vacant home for them.")
+  expect text_of(tab, ".seeker small")
+    .starts_with(if stops { "Just paired off" } else { "Waiting since year 4" })
+}
+
+fn color_of(tab: BrowserTab, address: Str) -> (Int, Int, Int) {
+  redraw()
+  place = place_of(tab, address)
+  color = tab.color_at(land, place.x, place.y)
+  (color.r, color.g, color.b)
+}
+
+const short_walk = (0x17, 0x68, 0x3a)
+const long_walk = (0xc9, 0x2f, 0x22)
+
+test "a house lists its family's walks, and they're drawn the short way round" {
+  tab = launch()
+  click_plot(tab, "W5")
+  expect text_of(tab, "#residents p").starts_with("Zeke 31, Ezra 30, ")
+  expect text_of(tab, "#residents li")
+    == "12 min to Zeke’s parents | 14 min to school | 12 min to an orchard | Room to breathe"
+  expect color_of(tab, "X4") == short_walk and color_of(tab, "B4") != short_walk
+}
+
+test "taking up the lane lengthens the walks, and the lists and figures follow" {
+  tab = launch()
+  use_tool(tab, "Take down", "X4")
+
+  // The orchard at R5 and the school at K5 are now their nearest. Of the ten families, one has lost
+  // a wish of 2 and another a wish of 3.
+  expect text_of(tab, "#wishing strong") == "Saul & Hal | Ivo & Hana"
+  expect text_of(tab, "#wishing li")
+    == "18 min to an orchard, and they want 16 or less | 26 min to school, and they want 24 or less"
+  expect text_of(tab, "#content") == "91%" and text_of(tab, "#settled h2 small") == "8"
+}
+
+test "an orchard lists the families that it feeds" {
+  tab = launch()
+  use_tool(tab, "Look", "A5")
+  expect text_of(tab, "hgroup p") == "A5 · Feeds 3 of the 4 families that it could"
+  expect text_of(tab, "#visitors strong") == "Saul & Hal | Ivo & Hana | Zeke & Ezra"
+}
+
+test "a walk that's too long is drawn in red" {
+  tab = launch(orders: years(1))
+  click_plot(tab, "M1")
+  expect color_of(tab, "F4") == long_walk
+}
+
+test "asking for a site picks up the home tool and marks the nearest plots" {
+  tab = launch()
+  tab.click("Find a site for Cleo & Tariq")
+  expect tab.attribute("Home", "aria-pressed") == "true"
+  expect text_of(tab, ".advice").contains("Cleo & Tariq’s parents")
+
+  // W3 is the best site, and it has been brought underfoot.
+  redraw()
+  place = place_of(tab, "W3", turn: 22.0)
+  expect tab.color_at(land, place.x, place.y - 6.0).r == short_walk.0
+}

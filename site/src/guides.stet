@@ -1,0 +1,108 @@
+// Works out the marks that are drawn over the village: walks, wishes and good sites.
+import ./game
+import ./hand
+import ./rules/census { FamilyId }
+import ./rules/outlook
+import ./rules/ring { Plot }
+import ./rules/walks { Walks }
+import ./rules/wishes { Errand }
+import ./scene/marks { Marks, Plan }
+import ./scene/signs { Bubble, Route }
+import ./tools
+import ./viewpoint
+import ./words/wants
+
+const sites_shown = 10
+
+var asked_for: FamilyId? = none
+
+// The family that the player is building for. Unless they've asked, it's the first that needs help.
+live client = game.prospects.min_by(it => (it.family != @asked_for, it.is_good()))?.family
+live is_siting = tools.held == :home
+
+live calls = if @is_siting and @client is some(family) {
+  wishes.calls_to_pay(game.village, family)
+} else {
+  []
+}
+
+live sites = if @is_siting and @client is some(family) {
+  outlook.best_sites(game.village, family, sites_shown)
+} else {
+  []
+}
+
+pub live advice: Text? = if not @sites.is_empty() and @client is some(family) {
+  "Each number is the combined walk from there to {game.village.census.household_name(family)}’s parents."
+} else {
+  none
+}
+
+pub fn advise(family: FamilyId) {
+  @asked_for = family
+  hand.pick_up(:home)
+  if @sites.first() is some(site) { viewpoint.turn_to(site.plot) }
+}
+
+fn route_of(from: Plot, errand: Errand, is_met: Bool) -> Route {
+  plots = Walks(game.scenery.ground, errand.to).route_from(from)
+  Route { plots, minutes: errand.minutes, is_met }
+}
+
+// The errands that start or end at a plot.
+fn routes_at(plot: Plot) -> List<Route> {
+  var found = List<Route>()
+  for household in game.households {
+    door = game.village.plot_of(household.home else continue)
+    for wish in household.wishes {
+      errand = wish.errand() else continue
+      if door == plot {
+        found.push(route_of(door, errand, wish.is_met()))
+      } else if errand.to == plot {
+        found.push(route_of(plot, Errand { ..errand, to: door }, wish.is_met()))
+      }
+    }
+  }
+
+  found
+}
+
+fn routes_to_parents(site: Plot) -> List<Route> {
+  @calls.map(call => {
+    walks = Walks(game.scenery.ground, call.to)
+    minutes = walks.minutes_from(site)
+    Route { plots: walks.route_from(site), minutes, is_met: minutes <= call.limit }
+  })
+}
+
+live routes = if not @calls.is_empty() {
+  hand.sites.flat_map(routes_to_parents)
+} else if hand.selected is some(plot) {
+  routes_at(plot)
+} else {
+  []
+}
+
+live bubbles = if @calls.is_empty() {
+  game.households.filter_map(household => {
+    signs = household.unmet().map(wish => "{wants.sign_of(wish)}")
+    if signs.is_empty() { return none }
+    Bubble { plot: game.village.plot_of(try household.home), text: Set.of(signs).keys().join("") }
+  })
+} else {
+  @calls.map(call => Bubble { plot: call.to, text: "{call.partner}’s parents" })
+}
+
+live plan = tools.held.builds.map(kind => {
+  Plan { kind, plots: hand.sites, is_affordable: kind.beams * hand.sites.size <= game.spare_beams }
+})
+
+pub live marks = Marks {
+  selected: hand.selected,
+  hovered: hand.hovered,
+  is_wrecking: tools.held == :take_down,
+  plan: @plan,
+  routes: @routes,
+  sites: @sites,
+  bubbles: @bubbles,
+}

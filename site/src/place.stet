@@ -1,0 +1,59 @@
+// The panel about the selected plot.
+import ./families { WishList }
+import ./game
+import ./hand
+import ./rules/ring { Plot }
+import ./rules/stock { BuildingId }
+import ./rules/walks
+import ./words/places
+import ./words/wants
+
+pub view PlacePanel() {
+  if hand.selected is some(plot) {
+    <PlotPanel plot={plot}/>
+  } else {
+    <p class="empty">"Choose Look, and click on anything in the village to hear about it."</p>
+  }
+}
+
+view PlotPanel(plot: Plot) {
+  if game.village.stock.standing_on(plot) is some(id) {
+    <BuildingPanel id={id} key={id}/>
+  } else {
+    <hgroup><h2 class="title">"Open field"</h2><p>{ring.address(plot)}</p></hgroup>
+    <p>
+      "It takes {walks.field_minutes} minutes to cross. A lane would take {walks.lane_minutes}."
+    </p>
+  }
+}
+
+view BuildingPanel(id: BuildingId) {
+  building = game.village.stock.buildings.get(id) else return
+
+  <hgroup>
+    <h2 class="title">{places.title_of(game.village.stock, id)}</h2>
+    <p>"{ring.address(building.plot)} · {wants.purpose(game.village, game.households, id)}"</p>
+  </hgroup>
+  for household in game.households.filter(it => it.home == id) {
+    <section id="residents">
+      <h2>"Who lives here"</h2>
+      <p>{wants.members(game.village, household.family)}</p>
+      <WishList wishes={household.wishes}/>
+    </section>
+  }
+  <Visitors plot={building.plot}/>
+}
+
+view Visitors(plot: Plot) {
+  live visitors = game.households.filter(household => not household.wishes_for(plot).is_empty())
+
+  if not @visitors.is_empty() {
+    <section id="visitors">
+      <h2>"Who walks here"</h2>
+      for household in @visitors {
+        <strong>{game.village.census.household_name(household.family)}</strong>
+        <WishList wishes={household.wishes_for(plot)}/>
+      }
+    </section>
+  }
+}

@@ -1,0 +1,57 @@
+// Routes along the ground, and the labels that float over it.
+import browser
+
+import ../rules/ring { Plot }
+import ./camera { Lens, Point }
+import ./paint { Pen }
+
+pub data Route { plots: List<Plot>, minutes: Int, is_met: Bool }
+
+// A few signs or words over a house.
+pub data Bubble { plot: Plot, text: Text }
+
+const ink = "#141b38"
+
+pub table color_for(is_met: Bool) -> Literal {
+  true  => "#17683a"
+  false => "#c92f22"
+}
+
+// Each step is drawn from its own plot, so that a route which leaves one edge of the map comes in
+// at the other.
+pub fn draw_route(pen: Pen, lens: Lens, route: Route) {
+  pen.begin_path()
+  for i in 1..route.plots.size {
+    (from, to) = (route.plots[i - 1], route.plots[i])
+    (around, along) = camera.middle_of(from)
+    (offset, across) = (lens.offset_of(around), F64(ring.columns_between(from, to)))
+    back = F64(ring.row_of(to) - ring.row_of(from))
+    step = [0.0, 0.5, 1.0].map(share => lens.on_land(offset + across * share, along + back * share))
+    paint.trace_line(pen, step)
+  }
+
+  paint.stroke(pen, 7.0, "#ffffffdd")
+  paint.stroke(pen, 3.5, color_for(route.is_met))
+}
+
+pub fn draw_route_time(pen: Pen, lens: Lens, route: Route) {
+  end = route.plots.last() else return
+  at = lens.frame_of(end).at(0.0, 0.0, -0.55)
+  draw_tag(pen, "{route.minutes} min", at, 11.0, color_for(route.is_met), "#ffffff")
+}
+
+pub fn draw_bubble(pen: Pen, lens: Lens, bubble: Bubble) {
+  frame = lens.frame_of(bubble.plot)
+  (roof, at) = (frame.at(0.0, 0.62, -0.2), frame.at(0.0, 0.72 + 10.0 / frame.scale(), -0.2))
+  paint.line(pen, [roof, at], 2.0, "#fffdf2")
+  draw_tag(pen, bubble.text, at, 11.0, "#fffdf2", ink)
+}
+
+pub fn draw_tag(pen: Pen, text: Str, at: Point, size: F64, ground: Str, color: Str) {
+  paint.set_font(pen, size)
+  half_length = max(pen.measure_text(text).width / 2.0 - size * 0.35, 0.1)
+  ends = [Point { x: at.x - half_length, y: at.y }, Point { x: at.x + half_length, y: at.y }]
+  paint.line(pen, ends, size * 1.7 + 2.0, "#141b3866")
+  paint.line(pen, ends, size * 1.7, ground)
+  paint.label(pen, text, at, size, color)
+}

@@ -1,0 +1,34 @@
+// The panels beside the village.
+import widgets/tabs
+
+import ./families { Families }
+import ./place { PlacePanel }
+
+pub table Panel | label: Str {
+  families      | "Families"
+  place         | "Place"
+}
+
+var shown = Panel.families
+
+pub fn show(panel: Panel) { @shown = panel }
+
+pub view Side() {
+  <aside class="side">
+    <tabs.Tabs
+      id="side"
+      aria-label="Panels"
+      items={Panel.all}
+      selected={@shown}
+      on.select={show(value)}
+    >
+      view label(panel) { {panel.label} }
+    </tabs.Tabs>
+    <tabs.Panel id="side" class="panel" key={@shown}>
+      match @shown {
+        :families => <Families/>
+        :place => <PlacePanel/>
+      }
+    </tabs.Panel>
+  </aside>
+}

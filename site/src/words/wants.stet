@@ -1,0 +1,79 @@
+// Wishes and families, put into words.
+import ../rules/census { FamilyId }
+import ../rules/outlook { Prospect }
+import ../rules/ring
+import ../rules/stock { BuildingId }
+import ../rules/village { Village }
+import ../rules/walks
+import ../rules/wishes { Errand, Household, Place, Wish }
+import ./places
+
+// The same sign marks a wish in the panels and over the house.
+pub table sign_of(wish: Wish) -> Literal {
+  :home          => "🏠"
+  :parents(_, _) => "❤️"
+  :school(_)     => "🎓"
+  :orchard(_)    => "🍎"
+  :room(_)       => "👥"
+  :roots(_)      => "📦"
+}
+
+pub fn describe(wish: Wish) -> Text {
+  match wish {
+    :home => "No home of their own"
+    :parents(partner, errand) => describe_errand(errand, "{partner}’s parents")
+    :school(place) => describe_place(place, "school", "There’s no school")
+    :orchard(place) => describe_place(place, "an orchard", "There’s no orchard in fruit")
+    :room(neighbors) => if wish.is_met() {
+      "Room to breathe"
+    } else {
+      "Hemmed in by {neighbors} neighbors, and {wishes.most_neighbors} is enough"
+    }
+    :roots(years) => "Will miss their old home for {years.with_noun("more year", "more years")}"
+  }
+}
+
+fn describe_errand(errand: Errand, goal: Str) -> Text {
+  walk = "{errand.minutes} min to {goal}"
+  if errand.is_short() { walk } else { "{walk}, and they want {errand.limit} or less" }
+}
+
+fn describe_place(place: Place, goal: Str, if_missing: Str) -> Text {
+  match place {
+    :given(errand) | :too_far(errand) => describe_errand(errand, goal)
+    :full(errand) => "{errand.minutes} min to {goal}, but it has no more to give"
+    :missing => if_missing
+  }
+}
+
+// Such as "Ada 34, Bo 33, Kit 6".
+pub fn members(village: Village, family: FamilyId) -> Text {
+  village.census.members(family).map(it => "{it.name} {it.age(village.year)}").join(", ")
+}
+
+pub fn why_waiting(village: Village, family: FamilyId) -> Text {
+  if village.uprooted.get(family) is some(year) { return "Lost their home in year {year}" }
+  paired = village.census.families[family].paired
+  if paired == village.year { "Just paired off" } else { "Waiting since year {paired}" }
+}
+
+pub fn forecast(village: Village, prospect: Prospect) -> Text {
+  home = prospect.home else return "There’s no vacant home for them."
+  address = ring.address(village.plot_of(home))
+  "Next year they’ll take {places.name_of(village.stock, home)}, at {address}."
+}
+
+// What a building is doing for the village.
+pub fn purpose(village: Village, households: [Household], id: BuildingId) -> Text {
+  building = village.stock.buildings[id]
+  served = households.count(it => it.wishes_for(building.plot).any(wish => wish.is_met()))
+  match building.kind {
+    :home => if village.is_vacant(id) { "Vacant" } else { "Lived in" }
+    :school => "Teaches {served} of the {wishes.families_per_school} families that it could"
+    :orchard if not wishes.is_open(building, village.year) =>
+      "First fruit in year {building.raised + wishes.years_to_fruit}"
+    :orchard => "Feeds {served} of the {wishes.families_per_orchard} families that it could"
+    :lane => "Takes {walks.lane_minutes} minutes to cross"
+    :gantry | :cargo | :mast => "Idle since the launch, with {building.kind.beams} beams to give"
+  }
+}
