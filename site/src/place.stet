@@ -5,7 +5,9 @@ import ./hand
 import ./rules/ring { Plot }
 import ./rules/stock { BuildingId }
 import ./rules/walks
+import ./timelines { Timelines }
 import ./words/places
+import ./words/stories
 import ./words/wants
 
 pub view PlacePanel() {
@@ -34,6 +36,7 @@ view BuildingPanel(id: BuildingId) {
     <h2 class="title">{places.title_of(game.village.stock, id)}</h2>
     <p>"{ring.address(building.plot)} · {wants.purpose(game.village, game.households, id)}"</p>
   </hgroup>
+  <blockquote class="story">{stories.story_of(game.current, id).join(" ")}</blockquote>
   for household in game.households.filter(it => it.home == id) {
     <section id="residents">
       <h2>"Who lives here"</h2>
@@ -42,6 +45,10 @@ view BuildingPanel(id: BuildingId) {
     </section>
   }
   <Visitors plot={building.plot}/>
+  <section id="timbers">
+    <h2>"What its beams remember"</h2>
+    <Timelines beams={building.beams}/>
+  </section>
 }
 
 view Visitors(plot: Plot) {

@@ -1,0 +1,42 @@
+import test_tabs { css }
+
+import ./playing { launch, text_of, use_tool, years }
+import ./rules/samples { plot }
+import ./rules/voyage { Order }
+
+with test_tabs
+
+test "a house shows each of its beams' lives, with their years" {
+  first: List<Order> = [:take_down(plot("D2")), :raise(:orchard, plot("A2"))]
+  tab = launch(orders: first + years(12))
+  use_tool(tab, "Take down", "A2")
+  use_tool(tab, "Home", "B2")
+  use_tool(tab, "Look", "B2")
+  expect text_of(tab, ".story")
+    == "I was raised in year 12. Three of my beams came from the cargo stack at D2 and three from"
+      + " Apricot Orchard. Before that, I was part of the cargo stack at D2."
+  expect tab.texts(css(".timeline li")) == [
+    "The cargo stack at D2 launch–0",
+    "Apricot Orchard 0–12",
+    "Pepper House 12–now",
+    "The cargo stack at D2 launch–0",
+    "Pepper House 12–now",
+  ]
+
+  // The bar spans the years from -4 to 16, so the orchard's part is 12 twentieths of it.
+  (bar, parts) = (tab.bounding_boxes(css(".bar"))[0], tab.bounding_boxes(css(".bar span")))
+  expect (parts[1].width / bar.width).is_near(0.6, 0.01)
+  expect ((parts[1].x - bar.x) / bar.width).is_near(0.2, 0.01)
+}
+
+test "the panel follows its plot when the building is taken down or brought back" {
+  tab = launch()
+  tab.click("Place")
+  expect tab.is_visible("Choose Look, and click on anything in the village to hear about it.")
+  use_tool(tab, "Look", "D2")
+  expect text_of(tab, ".title") == "The cargo stack at D2"
+  use_tool(tab, "Take down", "D2")
+  expect text_of(tab, ".title") == "Open field"
+  tab.click("Undo")
+  expect text_of(tab, ".title") == "The cargo stack at D2"
+}

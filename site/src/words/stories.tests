@@ -1,0 +1,49 @@
+import ../rules/logbook { Logbook }
+import ../rules/samples { plot }
+import ../rules/voyage { Order }
+
+fn story_at(address: Str, orders: List<Order>) -> List<Text> {
+  voyage = Logbook { seed: 1, orders }.replay() else panic("these orders are allowed")
+  story_of(voyage, voyage.village.stock.standing_on(plot(address)) else panic("it was built"))
+}
+
+test "a founders' house has only its family to tell of" {
+  expect story_at("V2", [])
+    == ["I was made on Earth, and I’ve never been anything else.", "I’ve been home to Saul & Hal."]
+}
+
+test "a house tells where its beams came from, what they were before, and who has lived in it" {
+  orders: List<Order> = [
+    :take_down(plot("A7")),
+    :raise(:orchard, plot("A3")),
+    :take_down(plot("L4")),
+    :take_down(plot("M4")),
+    :take_down(plot("A3")),
+    :raise(:home, plot("A3")),
+    :wait,
+    :wait,
+    :wait,
+  ]
+  expect story_at("A3", orders) == [
+    "I was raised in year 0.",
+    "Three of my beams came from Apricot Orchard, two from the old lanes and one from the launch gantry at A7.",
+    "Before that, I was part of the launch gantry at A7.",
+    "Where I stand, there was once Apricot Orchard.",
+    "I’ve been home to Cleo & Tariq.",
+    "One child was born under my roof.",
+  ]
+}
+
+test "a long past is cut short in the story" {
+  var orders: List<Order> = [:take_down(plot("A5"))]
+  for _ in 0..7 {
+    orders.extend([:raise(:orchard, plot("A1")), :take_down(plot("A1"))])
+  }
+
+  orders.push(:raise(:lane, plot("B1")))
+  expect story_at("B1", orders) == [
+    "I was laid in year 0.",
+    "My one beam came from Persimmon Orchard.",
+    "Before that, I was part of Russet Orchard, Apricot Orchard, Pearmain Orchard, Mulberry Orchard and three other places.",
+  ]
+}
