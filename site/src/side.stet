@@ -1,12 +1,14 @@
 // The panels beside the village.
 import widgets/tabs
 
+import ./chronicle { Chronicle }
 import ./families { Families }
 import ./place { PlacePanel }
 
 pub table Panel | label: Str {
   families      | "Families"
   place         | "Place"
+  chronicle | "Chronicle"
 }
 
 var shown = Panel.families
@@ -28,6 +30,7 @@ pub view Side() {
       match @shown {
         :families => <Families/>
         :place => <PlacePanel/>
+        :chronicle => <Chronicle/>
       }
     </tabs.Panel>
   </aside>

@@ -1,0 +1,20 @@
+// The panel that tells what has happened, year by year.
+import ./game
+import ./words/news
+
+const years_at_a_time = 30
+
+pub view Chronicle() {
+  var years_shown = years_at_a_time
+  live first_year = game.village.year - @years_shown
+
+  for annal in news.annals(game.current, @first_year) {
+    <section class="annal">
+      <h2>"Year {annal.year}"</h2>
+      for i, line in annal.lines key i { <p>{line}</p> }
+    </section>
+  }
+  if @first_year > 0 {
+    <button on.click={@years_shown += years_at_a_time}>"Earlier years"</button>
+  }
+}
