@@ -3,12 +3,14 @@ import widgets/tabs
 
 import ./chronicle { Chronicle }
 import ./families { Families }
+import ./material { Material }
 import ./place { PlacePanel }
 
 pub table Panel | label: Str {
   families      | "Families"
   place         | "Place"
   chronicle | "Chronicle"
+  beams | "Beams"
 }
 
 var shown = Panel.families
@@ -30,6 +32,7 @@ pub view Side() {
       match @shown {
         :families => <Families/>
         :place => <PlacePanel/>
+        :beams => <Material/>
         :chronicle => <Chronicle/>
       }
     </tabs.Panel>

@@ -11,3 +11,5 @@ pub table of_kind(kind: Kind) -> Literal {
 
 // A beam that's in its first building.
 pub const fresh_timber = "#5a4030"
+
+pub const spare = "#e9e2cf"
