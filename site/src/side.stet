@@ -9,8 +9,8 @@ import ./place { PlacePanel }
 pub table Panel | label: Str {
   families      | "Families"
   place         | "Place"
-  chronicle | "Chronicle"
-  beams | "Beams"
+  chronicle     | "Chronicle"
+  beams         | "Beams"
 }
 
 var shown = Panel.families

@@ -6,33 +6,46 @@ import extra/gestures
 import ./game
 import ./guides
 import ./hand
+import ./scene/drift { Drift, berths_of }
 import ./scene/picture
+import ./scene/walkers { walkers_for }
 import ./tools
 import ./viewpoint
 
+live walkers = walkers_for(game.village, game.households)
+live berths = berths_of(game.village.stock)
+
 fn animate(canvas: HTMLCanvasElement) {
   pen = canvas.get_context("2d") else return
-  var last_frame = await Window.next_frame()
+  var drift = Drift(), last_frame = await Window.next_frame()
   loop {
     now = await Window.next_frame()
-    is_still = Window.matches_media("(prefers-reduced-motion: reduce)")
 
-    // A hidden tab gets no frames, so a long gap counts as a short one.
-    viewpoint.advance(if is_still { F64.infinity() } else { min(now - last_frame, 250.0) / 1000.0 })
+    // For someone who has asked for less motion, the clock stands still and every move is instant.
+    is_still = Window.matches_media("(prefers-reduced-motion: reduce)")
+    seconds = if is_still { 0.0 } else { now / 1000.0 }
+    elapsed = if is_still { F64.infinity() } else { (now - last_frame) / 1000.0 }
     last_frame = now
-    paint(canvas, pen, if is_still { 0.0 } else { now / 1000.0 })
+    viewpoint.advance(elapsed)
+    drift.advance(@berths, seconds, elapsed)
+    if not prepare(canvas, pen) { continue }
+
+    lens = viewpoint.lens()
+    picture.draw(pen, lens, game.scenery, @walkers, guides.marks, seconds)
+    drift.draw(pen, lens, @berths, seconds)
   }
 }
 
-fn paint(canvas: HTMLCanvasElement, pen: CanvasRenderingContext2D, seconds: F64) {
+// Sizes the canvas and zooms the pen. Returns false if there's no room to draw.
+fn prepare(canvas: HTMLCanvasElement, pen: CanvasRenderingContext2D) -> Bool {
   (width, height) = (F64(canvas.client_width), F64(canvas.client_height))
-  if width < 40.0 or height < 40.0 { return }
+  if width < 120.0 or height < 120.0 { return false }
   ratio = min(window.device_pixel_ratio, 2.0)
   fit(canvas, width * ratio, height * ratio)
   viewpoint.resize(width, height)
   zoom = viewpoint.zoom
   pen.set_transform(ratio * zoom.scale, 0, 0, ratio * zoom.scale, ratio * zoom.x, ratio * zoom.y)
-  picture.draw(pen, viewpoint.lens(), game.scenery, guides.marks, seconds)
+  true
 }
 
 // Setting a canvas's size wipes it, so that's only done when it has changed.

@@ -53,9 +53,8 @@ fn draw_home(pen: Pen, frame: Frame, home: Structure, seconds: F64) {
   glass = if home.is_vacant { "#39446b" } else { lamplight }
   solids.draw_panel(pen, frame, (0.04, 0.19), (0.1, 0.24), walls.front, glass)
 
-  // Each beam keeps the color of what it was last part of.
   for i, former in home.timbers {
-    color = if former is some(kind) { colors.of_kind(kind) } else { colors.fresh_timber }
+    color = colors.of_timber(former)
     solids.draw_timber(pen, frame, timber_frame[i].0, timber_frame[i].1, walls.front, color)
   }
 

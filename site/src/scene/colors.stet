@@ -9,7 +9,9 @@ pub table of_kind(kind: Kind) -> Literal {
   :gantry or :cargo or :mast => "#5f86c9"
 }
 
-// A beam that's in its first building.
-pub const fresh_timber = "#5a4030"
+// A beam keeps the color of what it was last part of.
+pub fn of_timber(former: Kind?) -> Literal {
+  if former is some(kind) { of_kind(kind) } else { "#5a4030" }
+}
 
 pub const spare = "#e9e2cf"

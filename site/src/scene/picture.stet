@@ -10,8 +10,9 @@ import ./marks { Marks }
 import ./paint { Pen }
 import ./scenery { Scenery }
 import ./sky
+import ./walkers { Figure, Walker }
 
-pub fn draw(pen: Pen, lens: Lens, scenery: Scenery, marks: Marks, seconds: F64) {
+pub fn draw(pen: Pen, lens: Lens, scenery: Scenery, walkers: [Walker], marks: Marks, seconds: F64) {
   pen.line_cap = :round
   pen.line_join = :round
   sky.draw_space(pen, lens, seconds)
@@ -30,15 +31,28 @@ pub fn draw(pen: Pen, lens: Lens, scenery: Scenery, marks: Marks, seconds: F64) 
   sky.draw_haze(pen, lens)
   pen.global_alpha = 1.0
   marks.draw_on_land(pen, lens)
-  for row in reverse 0..ring.rows { draw_row(pen, lens, scenery, row, seconds) }
+  figures = walkers.filter_map(walker => walker.figure_at(seconds))
+  for row in reverse 0..ring.rows { draw_row(pen, lens, scenery, figures, row, seconds) }
   sky.draw_hull(pen, lens)
   marks.draw_in_air(pen, lens)
 }
 
-fn draw_row(pen: Pen, lens: Lens, scenery: Scenery, row: ring.Row, seconds: F64) {
+// People are drawn before the row's buildings, so that they seem to go indoors.
+fn draw_row(
+  pen: Pen,
+  lens: Lens,
+  scenery: Scenery,
+  figures: [Figure],
+  row: ring.Row,
+  seconds: F64,
+) {
+  for figure in figures {
+    if figure.along.floor() == F64(row) { figure.draw(pen, lens, seconds) }
+  }
+
   for column in 0..ring.columns {
     structure = scenery.lots[ring.plot_at(column, row)] else continue
-    if camera.faces_us(lens.outline(structure.plot)) {
+    if structure.kind != :lane and camera.faces_us(lens.outline(structure.plot)) {
       buildings.draw(pen, lens.frame_of(structure.plot), structure, seconds)
     }
   }

@@ -35,7 +35,9 @@ fn lines_for(village: Village, events: [Event]) -> List<Text> {
 
 fn is_lane(village: Village, id: BuildingId) -> Bool { village.stock.buildings[id].kind == :lane }
 
-fn stretches(count: Int) -> Text { count.with_noun("stretch of lane was", "stretches of lane were") }
+fn stretches(count: Int) -> Text {
+  count.with_noun("stretch of lane was", "stretches of lane were")
+}
 
 fn describe(village: Village, event: Event) -> Text {
   (census, stock) = (village.census, village.stock)
