@@ -10,8 +10,8 @@ test "the forecast follows what's built, and comes true" {
   tab = launch()
   expect text_of(tab, ".seeker p") == "Next year they’ll take Marigold Cottage, at M1."
   expect text_of(tab, ".seeker li")
-    == "40 min to Cleo’s parents, and they want 36 or less"
-      + " | 42 min to Tariq’s parents, and they want 36 or less"
+    == "40 min to Cleo’s parents, and they want 28 or less"
+      + " | 42 min to Tariq’s parents, and they want 28 or less"
 
   use_tool(tab, "Take down", "A7")
   use_tool(tab, "Home", "A3")

@@ -1,6 +1,7 @@
 import ./logbook
 import ./outlook
 import ./samples { plot }
+import ./steward
 
 test "at the launch every beam is in use, so building has to start with taking down" {
   var voyage = Voyage(1)
@@ -101,4 +102,12 @@ test "under a reckless builder, every family chooses by the rule, and a replay c
 
   expect voyage.chronicle.count(entry => entry.event is :moved(_)) > 50
   expect logbook.logbook_of(voyage).replay() == voyage
+}
+
+test "a village that's looked after is far happier than one that's left as it was" {
+  set_time_limit(120s)
+  var idle = Voyage(1)
+  while not idle.has_arrived() { idle.obey(:wait) }
+  expect idle.scores[0] == 100 and (idle.overall_score() else 100) < 55
+  expect (steward.stewarded(1, 200).overall_score() else 0) > 70
 }

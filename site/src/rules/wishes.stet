@@ -6,8 +6,8 @@ import ./village { Village }
 import ./walks { Walks }
 
 // The longest walks that people are happy with, in minutes.
-pub const to_parents = 36
-pub const to_old_parents = 20
+pub const to_parents = 28
+pub const to_old_parents = 14
 pub const to_school = 24
 pub const to_orchard = 16
 
