@@ -39,7 +39,7 @@ pub view Bridge() {
       />
     </dl>
     <div class="controls">
-      <ClockButtons/>
+      if not game.has_arrived { <ClockButtons/> }
       <button
         class="ghost icon"
         aria-label="New voyage"

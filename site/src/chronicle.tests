@@ -11,7 +11,7 @@ test "the chronicle tells of the latest year first, and adds up the lanes" {
   use_tool(tab, "Orchard", "A2")
   use_tool(tab, "Lane", "A1 B1")
   expect text_of(tab, ".annal h2") == "Year 3 | Year 1 | Year 0"
-  latest = tab.texts(css(".annal:first-child p"))
+  latest = tab.texts(css(".annal:first-of-type p"))
   expect latest[0].ends_with(" was born to Cleo & Tariq.")
   expect latest[1..] == [
     "The launch gantry at A7 was taken down.",

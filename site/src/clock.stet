@@ -19,8 +19,7 @@ pub fn set_stops_for_couples(stops: Bool) { @stops_for_couples = stops }
 
 pub fn next_year() {
   game.turn_the_year()
-  if game.has_arrived { return pause() }
-  if @stops_for_couples and is_new_couple_stuck() {
+  if game.has_arrived or (@stops_for_couples and is_new_couple_stuck()) {
     pause()
     side.show(:families)
   }

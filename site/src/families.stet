@@ -40,18 +40,16 @@ view Seeker(prospect: Prospect) {
       <h3>{@name}</h3>
       <small>{wants.why_waiting(game.village, prospect.family)}</small>
     </header>
-    if not game.has_arrived {
-      <p>{wants.forecast(game.village, prospect)}</p>
-      <WishList wishes={prospect.visits}/>
-      if not prospect.is_good() {
-        <button
-          class="small"
-          aria-label="Find a site for {@name}"
-          on.click={guides.advise(prospect.family)}
-        >
-          "Find a site"
-        </button>
-      }
+    <p>{wants.forecast(game.village, prospect)}</p>
+    <WishList wishes={prospect.visits}/>
+    if not prospect.is_good() {
+      <button
+        class="small"
+        aria-label="Find a site for {@name}"
+        on.click={guides.advise(prospect.family)}
+      >
+        "Find a site"
+      </button>
     }
   </article>
 }

@@ -10,6 +10,7 @@ import ./scene/marks { Marks, Plan }
 import ./scene/signs { Bubble, Route }
 import ./tools
 import ./viewpoint
+import ./words/places
 import ./words/wants
 
 const sites_shown = 10
@@ -97,12 +98,19 @@ live plan = tools.held.builds.map(kind => {
   Plan { kind, plots: hand.sites, is_affordable: kind.beams * hand.sites.size <= game.spare_beams }
 })
 
+// After the arrival there's nothing left to wish for, and the house that's speaking is named instead.
+live name_tag: List<Bubble> = if hand.selected is some(plot) and game.scenery.lots[plot] is some(there) {
+  [Bubble { plot, text: places.title_of(game.village.stock, there.id) }]
+} else {
+  []
+}
+
 pub live marks = Marks {
   selected: hand.selected,
   hovered: hand.hovered,
   is_wrecking: tools.held == :take_down,
   plan: @plan,
-  routes: @routes,
+  routes: if game.has_arrived { [] } else { @routes },
   sites: @sites,
-  bubbles: @bubbles,
+  bubbles: if game.has_arrived { @name_tag } else { @bubbles },
 }

@@ -1,6 +1,7 @@
 // What the pointer and the arrow keys do on the land.
 import extra/gestures
 
+import ./arrival
 import ./game
 import ./rules/ring { Plot, Way }
 import ./side
@@ -25,7 +26,9 @@ pub live sites: List<Plot> = if @stroke is some((from, to)) {
   []
 }
 
-pub live caption = if @hovered is some(plot) {
+pub live caption = if arrival.year_recalled is some(year) {
+  "The village in year {year}"
+} else if @hovered is some(plot) {
   places.caption(game.village, plot)
 } else if @selected is some(plot) {
   places.caption(game.village, plot)
@@ -73,6 +76,7 @@ pub fn lift(event: PointerEvent) {
 }
 
 fn act_on(plot: Plot?) {
+  if arrival.year_recalled is not none { return }
   if tools.held == :look {
     @selected = plot
     side.show(if plot is none { :families } else { :place })

@@ -1,4 +1,5 @@
 // The panel about the selected plot.
+import ./arrival { TourButtons }
 import ./families { WishList }
 import ./game
 import ./hand
@@ -12,6 +13,7 @@ import ./words/wants
 
 pub view PlacePanel() {
   if hand.selected is some(plot) {
+    <TourButtons plot={plot}/>
     <PlotPanel plot={plot}/>
   } else {
     <p class="empty">"Choose Look, and click on anything in the village to hear about it."</p>

@@ -3,15 +3,19 @@ import browser
 import icons { Icon }
 import extra/gestures
 
+import ./arrival
 import ./game
 import ./guides
 import ./hand
 import ./scene/drift { Drift, berths_of }
+import ./scene/marks { Marks }
 import ./scene/picture
+import ./scene/scenery { scenery_in }
 import ./scene/walkers { walkers_for }
 import ./tools
 import ./viewpoint
 
+live recalled = arrival.year_recalled.map(year => scenery_in(game.village, year))
 live walkers = walkers_for(game.village, game.households)
 live berths = berths_of(game.village.stock)
 
@@ -31,8 +35,12 @@ fn animate(canvas: HTMLCanvasElement) {
     if not prepare(canvas, pen) { continue }
 
     lens = viewpoint.lens()
-    picture.draw(pen, lens, game.scenery, @walkers, guides.marks, seconds)
-    drift.draw(pen, lens, @berths, seconds)
+    if @recalled is some(past) {
+      picture.draw(pen, lens, past, [], Marks {}, seconds)
+    } else {
+      picture.draw(pen, lens, game.scenery, @walkers, guides.marks, seconds)
+      drift.draw(pen, lens, @berths, seconds)
+    }
   }
 }
 

@@ -12,6 +12,7 @@ pub view Toolbar() {
         class="plain"
         aria-label={tool.label}
         aria-pressed={tools.held == tool}
+        disabled={game.has_arrived and tool != :look}
         on.click={hand.pick_up(tool)}
       >
         <ToolIcon tool={tool}/>

@@ -17,9 +17,12 @@ pub table Tool | label: Str  | builds: Kind? {
   take_down    | "Take down" | none
 }
 
-pub var held = Tool.look
+var chosen = Tool.look
 
-pub fn pick_up(tool: Tool) { @held = tool }
+// Nothing is built or taken down after the arrival.
+pub live held = if game.has_arrived { Tool.look } else { @chosen }
+
+pub fn pick_up(tool: Tool) { @chosen = tool }
 
 pub fn use_on(plot: Plot) {
   if @held.builds is some(kind) { build(kind, [plot]) }

@@ -15,13 +15,13 @@ import ./signs { Bubble, Route }
 pub data Plan { kind: Kind, plots: List<Plot>, is_affordable: Bool }
 
 pub data Marks {
-  selected: Plot?,
-  hovered: Plot?,
-  is_wrecking: Bool,
-  plan: Plan?,
-  routes: List<Route>,
-  sites: List<Site>,
-  bubbles: List<Bubble>,
+  selected: Plot? = none,
+  hovered: Plot? = none,
+  is_wrecking: Bool = false,
+  plan: Plan? = none,
+  routes: List<Route> = [],
+  sites: List<Site> = [],
+  bubbles: List<Bubble> = [],
 }
 
 // These lie on the ground, so buildings hide them.

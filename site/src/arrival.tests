@@ -1,0 +1,77 @@
+import test_tabs { BrowserTab, css, wait }
+
+import ./playing { land, launch, place_of, redraw, text_of, years }
+import ./rules/logbook { Logbook }
+import ./rules/samples { plot }
+import ./rules/voyage { Order }
+
+with test_tabs
+
+// In year 100, the cargo at D2 becomes a house at A1 and a lane at B1.
+fn orders_until(year: Size) -> List<Order> {
+  rebuilding: List<Order> = [
+    :take_down(plot("D2")),
+    :raise(:home, plot("A1")),
+    :raise(:lane, plot("B1")),
+  ]
+  years(100) + rebuilding + years(year - 100)
+}
+
+test "the clock stops at year 200, with a report of the voyage" {
+  set_time_limit(120s)
+  tab = launch(orders: orders_until(199))
+  tab.click("Home")
+  tab.click("Play")
+  wait(3s)
+  expect text_of(tab, "#year") == "200 of 200" and tab.is_visible("Landfall")
+  expect tab.is_disabled("Home") and tab.attribute("Look", "aria-pressed") == "true"
+  expect not tab.is_visible("Play") and not tab.is_visible("Pause")
+
+  voyage = Logbook { seed: 1, orders: orders_until(200) }.replay() else panic("it's allowed")
+  births = voyage.chronicle.count(entry => entry.event is :born(_, _))
+  expect text_of(tab, "#totals dd") == "{voyage.scores.sum() / 200}% | {births} | 2 | 7"
+  expect text_of(tab, "#verdict").starts_with("They’re glad to get out.")
+
+  points = (tab.attribute(css("polyline"), "points") else "").words().list()
+  expect points.size == 200 and points[0] == "0,0"
+  expect points[150] == "150,{100 - voyage.scores[150]}"
+}
+
+test "the tour visits every house, and comes round again" {
+  set_time_limit(120s)
+  tab = launch(orders: orders_until(200))
+  tab.click("Hear what each house used to be")
+  expect text_of(tab, ".tour") == "House 1 of 12"
+  expect text_of(tab, ".story")
+    .starts_with("I was raised in year 100. All six of my beams came from the cargo stack at D2.")
+
+  var titles = Set<Text>()
+  for _ in 0..12 {
+    tab.click("Next house")
+    titles.add(text_of(tab, ".title"))
+  }
+
+  expect titles.size == 12 and text_of(tab, ".title") == "Pepper House"
+  tab.click("Previous house")
+  expect text_of(tab, ".tour") == "House 12 of 12"
+}
+
+fn is_paved(tab: BrowserTab, address: Str) -> Bool {
+  redraw()
+  place = place_of(tab, address)
+  color = tab.color_at(land, place.x, place.y)
+  (color.r, color.g, color.b) == (0xef, 0xdf, 0xb4)
+}
+
+test "looking back shows the village as it stood, until the panel is left" {
+  set_time_limit(120s)
+  tab = launch(orders: orders_until(200))
+  tab.type("Year to look back at", "100")
+  expect is_paved(tab, "B1")
+  tab.type("Year to look back at", "99")
+  expect not is_paved(tab, "B1") and text_of(tab, ".caption") == "The village in year 99"
+  tab.click("Beams")
+  expect is_paved(tab, "B1")
+  tab.click("Arrival")
+  expect tab.value("Year to look back at") == "200"
+}
