@@ -10,8 +10,7 @@ test "the forecast follows what's built, and comes true" {
   tab = launch()
   expect text_of(tab, ".seeker p") == "Next year they’ll take Marigold Cottage, at M1."
   expect text_of(tab, ".seeker li")
-    == "40 min to Cleo’s parents, and they want 28 or less"
-      + " | 42 min to Tariq’s parents, and they want 28 or less"
+    == "40 min to Cleo’s parents, 12 too many" + " | 42 min to Tariq’s parents, 14 too many"
 
   use_tool(tab, "Take down", "A7")
   use_tool(tab, "Home", "A3")
@@ -64,7 +63,7 @@ test "taking up the lane lengthens the walks, and the lists and figures follow" 
   // a wish of 2 and another a wish of 3.
   expect text_of(tab, "#wishing strong") == "Saul & Hal | Ivo & Hana"
   expect text_of(tab, "#wishing li")
-    == "18 min to an orchard, and they want 16 or less | 26 min to school, and they want 24 or less"
+    == "18 min to an orchard, 2 too many | 26 min to school, 2 too many"
   expect text_of(tab, "#content") == "91%" and text_of(tab, "#settled h2 small") == "8"
 }
 

@@ -4,8 +4,9 @@ import ./hand
 import ./rules/census { FamilyId }
 import ./rules/outlook
 import ./rules/ring { Plot }
+import ./rules/stock { Building }
 import ./rules/walks { Walks }
-import ./rules/wishes { Errand }
+import ./rules/wishes { Errand, Household }
 import ./scene/marks { Marks, Plan }
 import ./scene/signs { Bubble, Route }
 import ./tools
@@ -33,7 +34,9 @@ live sites = if @is_siting and @client is some(family) {
   []
 }
 
-pub live advice: Text? = if not @sites.is_empty() and @client is some(family) {
+pub live advice: Text? = if tools.held == :take_down and not game.idle.is_empty() {
+  "The marked things are standing idle, and would give that many beams."
+} else if not @sites.is_empty() and @client is some(family) {
   "Each number is the combined walk from there to {game.village.census.household_name(family)}’s parents."
 } else {
   none
@@ -84,12 +87,20 @@ live routes = if not @calls.is_empty() {
   []
 }
 
-live bubbles = if @calls.is_empty() {
-  game.households.filter_map(household => {
-    signs = household.unmet().map(wish => "{wants.sign_of(wish)}")
-    if signs.is_empty() { return none }
-    Bubble { plot: game.village.plot_of(try household.home), text: Set.of(signs).keys().join("") }
-  })
+fn wish_bubble(household: Household) -> Bubble? {
+  signs = Set.of(household.unmet().map(wants.sign_of)).keys()
+  if signs.is_empty() { return none }
+  Bubble { plot: game.village.plot_of(try household.home), text: signs.join("") }
+}
+
+fn salvage_bubble(building: Building) -> Bubble {
+  Bubble { plot: building.plot, text: "+{building.kind.beams}" }
+}
+
+live bubbles = if tools.held == :take_down {
+  game.idle.map(id => salvage_bubble(game.village.stock.buildings[id]))
+} else if @calls.is_empty() {
+  game.households.filter_map(wish_bubble)
 } else {
   @calls.map(call => Bubble { plot: call.to, text: "{call.partner}’s parents" })
 }

@@ -10,6 +10,9 @@ li { display: flex; align-items: center; gap: 0.5rem; margin: 0.15rem 0; }
 i { width: 0.65rem; height: 0.65rem; border-radius: 50%; }
 b { margin-left: auto; font-variant-numeric: tabular-nums; }
 
+#idle button { display: flex; width: 100%; padding: 0.15rem 0; }
+#idle button:hover { color: var(--gold); }
+
 .register {
   width: min(60rem, 94vw);
   max-width: none;

@@ -4,8 +4,10 @@ import widgets/dialog
 
 import ./clock
 import ./game
+import ./hand
 import ./scene/colors
 import ./timelines { Timelines }
+import ./words/places
 import ./words/register { Share }
 
 fn color_of(share: Share) -> Literal {
@@ -39,6 +41,17 @@ pub view Material() {
       "Open the register"
     </button>
   </section>
+  if not game.idle.is_empty() {
+    <section id="idle">
+      <h2>"Standing idle"</h2>
+      for id in game.idle {
+        building = game.village.stock.buildings.get(id) else continue
+        <button class="plain" on.click={hand.inspect(building.plot)}>
+          "{places.title_of(game.village.stock, id)} "<b>"{building.kind.beams}"</b>
+        </button>
+      }
+    </section>
+  }
   <section id="pile">
     <h2>"The spare pile"</h2>
     if game.spare_beams == 0 {

@@ -29,3 +29,15 @@ test "the register begins with the beam that has had the most lives" {
   tab.click("Close")
   expect tab.count(css("table")) == 0
 }
+
+test "a house is idle once no family means to take it, and a school once it has no pupils" {
+  tab = launch()
+  tab.click("Beams")
+  expect tab.count(css("#idle button")) == 9
+  use_tool(tab, "Take down", "A7 D2 G1 M7 T7 D8 J8 P8 V8")
+  expect tab.count(css("#idle")) == 0
+  use_tool(tab, "Home", "A3")
+  use_tool(tab, "School", "A8")
+  use_tool(tab, "Orchard", "F8")
+  expect text_of(tab, "#idle button") == "Marigold Cottage 6 | Hypatia School 12"
+}

@@ -4,7 +4,7 @@ import ./ring { Plot }
 import ./stock { BuildingId }
 import ./village { Village, combined_walk }
 import ./walks
-import ./wishes { Wish }
+import ./wishes { Household, Wish }
 
 // The home that a family will take when the year turns, and their walks to their parents from it.
 pub data Prospect { key family: FamilyId, home: BuildingId?, visits: List<Wish> }
@@ -45,4 +45,23 @@ pub fn best_sites(village: Village, family: FamilyId, count: Size) -> List<Site>
   sites.sort_by(site => (not site.is_near_enough, site.minutes))
   sites.truncate(count)
   sites
+}
+
+// The buildings that nobody would miss. A home that a family is about to take isn't among them.
+pub fn idle_buildings(village: Village, households: [Household], coming: [Prospect]) -> List<BuildingId> {
+  var idle = List<BuildingId>()
+  for id, building in village.stock.buildings {
+    if not building.is_standing() { continue }
+    is_idle = match building.kind {
+      :home => village.is_vacant(id) and not coming.any(prospect => prospect.home == id)
+      :school | :orchard => wishes.is_open(building, village.year)
+        and wishes.families_served(households, building.plot) == 0
+      :lane => false
+      :gantry | :cargo | :mast => true
+    }
+
+    if is_idle { idle.push(id) }
+  }
+
+  idle
 }

@@ -61,6 +61,10 @@ pub fn Household.wishes_for(self, plot: Plot) -> List<Wish> {
   @wishes.filter(wish => wish.errand()?.to == plot)
 }
 
+pub fn families_served(households: [Household], plot: Plot) -> Int {
+  households.count(household => household.wishes_for(plot).any(wish => wish.is_met()))
+}
+
 // The percentage of its wishes that are met, averaged over the households and rounded down.
 pub fn contentment(households: [Household]) -> Int {
   if households.is_empty() { return 100 }

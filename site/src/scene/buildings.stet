@@ -45,7 +45,7 @@ const timber_frame: List<((F64, F64), (F64, F64))> = [
 fn draw_home(pen: Pen, frame: Frame, home: Structure, seconds: F64) {
   walls = solids.centered(0.29, 0.26, 0.35)
   wall = if home.is_vacant { hsl(210.0, 14.0, 80.0) } else { plaster }
-  roof = if home.is_vacant { hsl(215.0, 10.0, 55.0) } else { paint.one_of(roofs, home.id, 3) }
+  roof = if home.is_vacant { hsl(215.0, 10.0, 55.0) } else { roofs[home.id % roofs.size] }
   solids.draw_shadow(pen, frame, 0.37, 0.33)
   solids.draw_block(pen, frame, walls, wall)
   solids.draw_roof(pen, frame, walls, 0.62, wall, roof)

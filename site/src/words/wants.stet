@@ -9,13 +9,15 @@ import ../rules/wishes { Errand, Household, Place, Wish }
 import ./places
 
 // The same sign marks a wish in the panels and over the house.
-pub table sign_of(wish: Wish) -> Literal {
-  :home          => "🏠"
-  :parents(_, _) => "❤️"
-  :school(_)     => "🎓"
-  :orchard(_)    => "🍎"
-  :room(_)       => "👥"
-  :roots(_)      => "📦"
+pub fn sign_of(wish: Wish) -> Text {
+  match wish {
+    :home => "🏠"
+    :parents(_, errand) => if errand.is_short() { "❤️" } else { "💔" }
+    :school(_) => "🎓"
+    :orchard(_) => "🍎"
+    :room(_) => "👥"
+    :roots(_) => "📦"
+  }
 }
 
 pub fn describe(wish: Wish) -> Text {
@@ -35,7 +37,7 @@ pub fn describe(wish: Wish) -> Text {
 
 fn describe_errand(errand: Errand, goal: Str) -> Text {
   walk = "{errand.minutes} min to {goal}"
-  if errand.is_short() { walk } else { "{walk}, and they want {errand.limit} or less" }
+  if errand.is_short() { walk } else { "{walk}, {errand.minutes - errand.limit} too many" }
 }
 
 fn describe_place(place: Place, goal: Str, if_missing: Str) -> Text {
@@ -66,7 +68,7 @@ pub fn forecast(village: Village, prospect: Prospect) -> Text {
 // What a building is doing for the village.
 pub fn purpose(village: Village, households: [Household], id: BuildingId) -> Text {
   building = village.stock.buildings[id]
-  served = households.count(it => it.wishes_for(building.plot).any(wish => wish.is_met()))
+  served = wishes.families_served(households, building.plot)
   match building.kind {
     :home => if village.is_vacant(id) { "Vacant" } else { "Lived in" }
     :school => "Teaches {served} of the {wishes.families_per_school} families that it could"
