@@ -1,7 +1,6 @@
 // The passing of the years.
 import ./game
 import ./side
-import ./tools
 
 pub var is_playing = false
 pub var is_fast = false
@@ -32,13 +31,14 @@ fn is_new_couple_stuck() -> Bool {
   })
 }
 
-// The year starts over with each order, so it doesn't turn while the player is busy building.
 task pass_the_years {
-  run while @is_playing and not tools.take_down.running
-  restart on game.current.orders.size, @year_length
+  run while @is_playing
+  restart on @year_length
 
-  await sleep(@year_length)
-  if Window.is_visible() { next_year() } else { pause() }
+  loop {
+    await sleep(@year_length)
+    if Window.is_visible() { next_year() } else { pause() }
+  }
 }
 
 // If two tabs both ran the clock, each would keep overwriting the other's voyage.

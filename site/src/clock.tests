@@ -25,16 +25,19 @@ test "years pass only while it's playing, and four times as quickly when it's fa
   expect text_of(tab, "#year") == "2 of 200"
 }
 
-test "the year waits for an answer to a question, and stops in a hidden tab" {
+test "the clock stops when a tool is used, when a question is asked, and in a hidden tab" {
+  interruption = each("tool", "question", "hiding")
   tab = launch()
   tab.click("Play")
-  use_tool(tab, "Take down", "V2")
-  wait(6s)
-  tab.click("Cancel")
-  tab.hide()
-  wait(6s)
+  match interruption {
+    "tool" => use_tool(tab, "Take down", "A7")
+    "question" => use_tool(tab, "Take down", "V2")
+    else => tab.hide()
+  }
+
+  wait(3s)
   tab.show()
-  expect text_of(tab, "#year") == "0 of 200" and tab.is_visible("Play")
+  expect text_of(tab, "#year") == "0 of 200" and text_of(tab, ".play") == "Play"
 }
 
 test "nothing can be undone once the year has turned" {

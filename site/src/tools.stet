@@ -1,7 +1,9 @@
-// The player's tools, and what each does to the plots that it's used on.
+// The player's tools, and what each does to the plots that it's used on. Using one stops the clock,
+// so that there's time to finish a job or to undo it.
 import widgets/dialog
 import widgets/toasts
 
+import ./clock
 import ./game
 import ./rules/ring { Plot }
 import ./rules/stock { Kind }
@@ -35,6 +37,7 @@ pub fn open_plots(plots: [Plot]) -> List<Plot> {
 
 // Builds on whichever of the plots are open, so a lane can be drawn past a house.
 pub fn build(kind: Kind, plots: [Plot]) {
+  clock.pause()
   open = open_plots(plots)
   if open.is_empty() and game.scenery.lots[plots[0]] is some(there) {
     return warn("{places.title_of(game.village.stock, there.id)} is in the way.")
@@ -49,6 +52,7 @@ pub fn build(kind: Kind, plots: [Plot]) {
 pub action take_down(plot: Plot) {
   skip if running
 
+  clock.pause()
   there = game.scenery.lots[plot] else return warn("There's nothing there to take down.")
   if game.village.family_in(there.id) is some(family) {
     title = "Take down {places.name_of(game.village.stock, there.id)}?"
