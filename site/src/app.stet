@@ -3,16 +3,19 @@ import widgets/toasts
 import widgets/tooltips
 
 import ./bridge { Bridge }
+import ./commands
+import ./help { Help }
 import ./side { Side }
 import ./stage { Stage }
 import ./toolbar { Toolbar }
 
 view Page() {
-  <div class="app dark">
+  <div class="app dark" on.keydown={commands.press(event)}>
     <Bridge/>
     <Toolbar/>
     <main class="stage"><Stage/></main>
     <Side/>
+    <Help/>
     <dialog.ConfirmDialog/>
     <toasts.ToastList/>
     <tooltips.Tooltips/>

@@ -41,7 +41,13 @@ pub view Arrival() {
     <p id="verdict">{verdict(@score)}</p>
   </hgroup>
   if @tour.first() is some(first) {
-    <button class="primary" on.click={hand.inspect(first)}>
+    <button
+      class="primary"
+      on.click={
+        hand.inspect(first)
+        Window.focus("next-house")
+      }
+    >
       "Hear what each house used to be"
     </button>
   }
@@ -78,7 +84,12 @@ pub view TourButtons(plot: Plot) {
         <Icon name={icons.chevron_left}/>
       </button>
       <span>"House {stop + 1} of {@tour.size}"</span>
-      <button class="icon primary" aria-label="Next house" on.click={go_to_stop(stop + 1)}>
+      <button
+        class="icon primary"
+        id="next-house"
+        aria-label="Next house"
+        on.click={go_to_stop(stop + 1)}
+      >
         <Icon name={icons.chevron_right}/>
       </button>
     </nav>

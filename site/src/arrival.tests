@@ -41,7 +41,7 @@ test "the tour visits every house, and comes round again" {
   set_time_limit(120s)
   tab = launch(orders: orders_until(200))
   tab.click("Hear what each house used to be")
-  expect text_of(tab, ".tour") == "House 1 of 12"
+  expect text_of(tab, ".tour") == "House 1 of 12" and tab.is_focused("Next house")
   expect text_of(tab, ".story")
     .starts_with("I was raised in year 100. All six of my beams came from the cargo stack at D2.")
 

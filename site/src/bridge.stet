@@ -4,6 +4,8 @@ import widgets/dialog
 
 import ./clock
 import ./game
+import ./hand
+import ./help
 import ./rules/stock
 import ./rules/voyage { arrival_year }
 import ./rules/wishes
@@ -16,6 +18,7 @@ action start_over() {
   detail = "This village and its history will be lost."
   if await dialog.confirm(title, detail: detail, accept: "Begin again", is_destructive: true) {
     game.start_over()
+    hand.start_over()
   }
 }
 
@@ -40,13 +43,12 @@ pub view Bridge() {
     </dl>
     <div class="controls">
       if not game.has_arrived { <ClockButtons/> }
-      <button
-        class="ghost icon"
-        aria-label="New voyage"
-        data-tip="New voyage"
-        on.click={start_over()}
-      >
+      <button class="ghost icon" aria-label="How to play" data-tip="How to play" on.click={help.open()}>
+        <Icon name={icons.circle_question_mark}/>
+      </button>
+      <button class="ghost" class.icon={not game.has_arrived} aria-label="New voyage" data-tip="New voyage" on.click={start_over()}>
         <Icon name={icons.rotate_ccw}/>
+        if game.has_arrived { "New voyage" }
       </button>
     </div>
     <div class="progress" style.width="{F64(game.village.year) * 100.0 / F64(arrival_year)}%"></div>

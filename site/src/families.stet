@@ -3,6 +3,7 @@ import ./clock
 import ./game
 import ./guides
 import ./hand
+import ./help { Welcome }
 import ./rules/outlook { Prospect }
 import ./rules/ring
 import ./rules/wishes { Household, Wish }
@@ -13,6 +14,7 @@ pub view Families() {
   live wishing = @housed.filter(household => not household.unmet().is_empty())
   live content = @housed.filter(household => household.unmet().is_empty())
 
+  <Welcome/>
   if not game.prospects.is_empty() {
     <section id="waiting">
       <h2>"Looking for a home"</h2>

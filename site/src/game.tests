@@ -40,8 +40,10 @@ test "a new voyage is only begun after a question" {
   tab.click("New voyage")
   tab.click("Cancel")
   expect text_of(tab, "#year") == "3 of 200"
+  tab.click("Take down")
   tab.click("New voyage")
   tab.click("Begin again")
+  expect tab.attribute("Look", "aria-pressed") == "true"
   tab.reload()
   expect text_of(tab, "#year") == "0 of 200"
 }

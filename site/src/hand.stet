@@ -96,6 +96,13 @@ pub fn pick_up(tool: tools.Tool) {
   tools.pick_up(tool)
 }
 
+pub fn start_over() {
+  pick_up(:look)
+  @selected = none
+  side.show(:families)
+  viewpoint.turn_to(0)
+}
+
 pub fn leave() { @hovered = none }
 
 // Selects a plot and brings it underfoot.
@@ -124,7 +131,6 @@ pub fn press_key(event: KeyEvent) {
     return act_on(plot)
   }
 
-  if event.key == "Escape" { return pick_up(:look) }
   way = way_of(event.key) else return
   event.prevent_default()
   go_to(if @selected is some(plot) { ring.step(plot, way) } else { viewpoint.plot_underfoot() })

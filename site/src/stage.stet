@@ -89,10 +89,10 @@ pub view Stage() {
         <Icon name={icons.map}/>"Unroll"
       }
     </button>
-    <button class="icon" aria-label="Zoom in" on.click={viewpoint.zoom_by(1.45)}>
+    <button class="icon" aria-label="Zoom in" on.click={viewpoint.zoom_in()}>
       <Icon name={icons.zoom_in}/>
     </button>
-    <button class="icon" aria-label="Zoom out" on.click={viewpoint.zoom_by(1.0 / 1.45)}>
+    <button class="icon" aria-label="Zoom out" on.click={viewpoint.zoom_out()}>
       <Icon name={icons.zoom_out}/>
     </button>
   </div>

@@ -5,6 +5,7 @@ import ./rules/ring { Plot }
 import ./scene/camera { Camera, Lens, Point }
 
 const closest_zoom = 3.0
+const zoom_step = 1.45
 const seconds_to_unroll = 1.1
 
 pub var is_unrolled = false
@@ -47,8 +48,12 @@ pub fn turn_to(plot: Plot) {
   @heading = @turn + camera.short_way(F64(ring.column_of(plot)) - @turn)
 }
 
+pub fn zoom_in() { zoom_by(zoom_step) }
+
+pub fn zoom_out() { zoom_by(1.0 / zoom_step) }
+
 // Zooms toward the floor, since that's where `turn_to` brings things.
-pub fn zoom_by(scale: F64) {
+fn zoom_by(scale: F64) {
   follow_zoom(Motion { x: @width / 2.0, y: @height * if @is_unrolled { 0.5 } else { 0.85 }, scale })
 }
 

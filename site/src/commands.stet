@@ -1,0 +1,44 @@
+// The keyboard's shortcuts.
+import widgets/shortcuts { Command }
+
+import ./clock
+import ./game
+import ./hand
+import ./help
+import ./tools { Tool }
+import ./viewpoint
+
+pub type Action = pick_up(Tool) | play | next_year | undo | unroll | zoom_in | zoom_out | help
+
+pub live all: List<Command<Action>> = Tool.all.map(tool_command) + [
+  Command { id: Action.play, label: "Play or pause", keys: "p" },
+  Command { id: Action.next_year, label: "Next year", keys: "n" },
+  Command { id: Action.undo, label: "Undo", keys: "mod+z" },
+  Command { id: Action.unroll, label: "Unroll or roll up", keys: "u" },
+  Command { id: Action.zoom_in, label: "Zoom in", keys: "plus" },
+  Command { id: Action.zoom_out, label: "Zoom out", keys: "-" },
+  Command { id: Action.help, label: "How to play", keys: "?" },
+]
+
+var listener = shortcuts.Listener()
+
+fn tool_command(tool: Tool) -> Command<Action> {
+  Command { id: Action.pick_up(tool), label: tool.label, keys: "{Int(tool) + 1}" }
+}
+
+pub fn press(event: KeyEvent) {
+  if event.key == "Escape" { return hand.pick_up(:look) }
+  match (@listener.press(event, @all) else return) {
+    :pick_up(tool) => {
+      hand.pick_up(tool)
+      Window.focus("land")
+    }
+    :play => clock.toggle()
+    :next_year => clock.next_year()
+    :undo => game.undo_last()
+    :unroll => viewpoint.toggle_map()
+    :zoom_in => viewpoint.zoom_in()
+    :zoom_out => viewpoint.zoom_out()
+    :help => help.open()
+  }
+}

@@ -1,0 +1,91 @@
+// The rules, and a word of advice for the first year.
+import widgets/dialog
+import widgets/shortcuts
+
+import ./clock
+import ./commands
+import ./game
+import ./rules/census
+import ./rules/stock { Kind }
+import ./rules/walks
+import ./rules/wishes
+
+var is_open = false
+
+pub fn open() {
+  clock.pause()
+  @is_open = true
+}
+
+live next_step: Text = if game.prospects.all(prospect => prospect.is_good()) {
+  "That will suit them. Press Play, and keep the village fitting as its families change."
+} else if game.spare_beams < Kind.home.beams {
+  "Every beam is in use. Choose Take down, and click on some of the blue launch gear."
+} else {
+  "Now choose Home, and build on a numbered plot between the new couple’s parents."
+}
+
+pub view Welcome() {
+  if game.village.year == 0 {
+    <section class="welcome">
+      <h2 class="title">"Two hundred years to go"</h2>
+      <p>
+        "The ship has {stock.beam_count} beams, and will never have another. Whatever you build has "
+        "to come from something that you take down."
+      </p>
+      <p id="next-step" role="status">{@next_step}</p>
+    </section>
+  }
+}
+
+pub view Help() {
+  if @is_open {
+    <dialog.Dialog class="help" aria-label="How to play" on.close={@is_open = false}>
+      <header>
+        <h2>"How to play"</h2>
+        <button on.click={@is_open = false}>"Close"</button>
+      </header>
+      <div class="pages">
+        <div><Rules/></div>
+        <div>
+          <h3>"Keys"</h3>
+          <p>"On the land, the arrows move from plot to plot, and Enter uses the tool."</p>
+          <shortcuts.Sheet commands={commands.all}/>
+        </div>
+      </div>
+    </dialog.Dialog>
+  }
+}
+
+view Rules() {
+  <h3>"Building"</h3>
+  <p>
+    "Taking something down gives back all of its beams, which float in the sky until they’re used "
+    "again. Drag to lay a lane. It takes {walks.lane_minutes} minutes to cross a plot by lane, and "
+    "{walks.field_minutes} without one. Walks go round the ship in either direction."
+  </p>
+  <h3>"Moving in"</h3>
+  <p>
+    "When the year turns, each family without a home takes the vacant one with the shortest "
+    "combined walk to their parents. The couple who paired off first choose first. They stay for "
+    "life, unless you take the house down."
+  </p>
+  <h3>"What families wish for"</h3>
+  <ul>
+    <li>
+      "❤️ Parents within {wishes.to_parents} minutes, or {wishes.to_old_parents} once one of them "
+      "is {census.old_age}."
+    </li>
+    <li>
+      "🎓 A school within {wishes.to_school} minutes, for children from {census.school_age} to "
+      "{census.grown_age - 1}. Each takes {wishes.families_per_school} families."
+    </li>
+    <li>
+      "🍎 An orchard within {wishes.to_orchard} minutes. Each feeds {wishes.families_per_orchard} "
+      "families, after growing for {wishes.years_to_fruit} years."
+    </li>
+    <li>"👥 No more than {wishes.most_neighbors} families on the eight plots round them."</li>
+    <li>"📦 To stay put. They miss a lost home for {wishes.years_to_settle} years."</li>
+  </ul>
+  <p>"Contentment is the share of their wishes that families have. One with no home has none."</p>
+}

@@ -1,0 +1,38 @@
+import test_tabs { wait }
+
+import ./playing { launch, spare, text_of, use_tool }
+
+with test_tabs
+
+test "a newcomer who follows the advice houses the first couple" {
+  tab = launch()
+  expect text_of(tab, "#next-step").contains("Choose Take down")
+  use_tool(tab, "Take down", "V8")
+  expect text_of(tab, "#next-step").contains("choose Home")
+  use_tool(tab, "Home", "B5")
+  expect text_of(tab, "#next-step").contains("Press Play")
+  tab.click("Play")
+  wait(2500ms)
+  expect text_of(tab, "#next-step") == "" and text_of(tab, "#waiting") == ""
+}
+
+test "the help stops the clock, and keeps the shortcuts from acting behind it" {
+  tab = launch()
+  tab.press("p")
+  expect tab.is_visible("Pause")
+  tab.press("?")
+  tab.press("n")
+  tab.click("Close")
+  expect tab.is_visible("Play") and text_of(tab, "#year") == "0 of 200"
+}
+
+test "the whole game can be played by its keys" {
+  tab = launch()
+  for key in ["6", "up", "up", "up", "up", "enter"] { tab.press(key) }
+  expect spare(tab) == "1 of 240"
+  tab.press("control+z")
+  expect spare(tab) == "0 of 240"
+  for key in ["escape", "n", "u"] { tab.press(key) }
+  expect tab.attribute("Look", "aria-pressed") == "true"
+  expect text_of(tab, "#year") == "1 of 200" and tab.is_visible("Roll up")
+}
