@@ -72,3 +72,21 @@
     color: var(--foreground);
   }
 }
+
+/* On a narrow screen, the tools and the panels go under the village. */
+@media (max-width: 52rem) and (orientation: portrait) {
+  .app {
+    grid-template:
+      "bridge" auto
+      "stage" min(100vw, 52dvh)
+      "tools" auto
+      "side" minmax(0, 1fr)
+      / minmax(0, 1fr);
+  }
+
+  .side { border-left: 0; }
+}
+
+@media (max-width: 62rem) and (orientation: landscape) {
+  .app { grid-template-columns: auto minmax(0, 1fr) 18.5rem; }
+}

@@ -24,3 +24,19 @@ dd small { font-size: 0.75rem; font-weight: 400; color: var(--muted-foreground);
   height: 2px;
   background: var(--gold);
 }
+
+/* Where there isn't room for them, these words are only read aloud. */
+@media (max-width: 70rem) {
+  .ghost span { position: absolute; clip-path: inset(50%); }
+}
+
+@media (max-width: 58rem) {
+  .bridge { gap: 0.25rem 1rem; padding: 0.35rem 0.6rem; }
+  h1 { position: absolute; clip-path: inset(50%); }
+}
+
+@media (max-width: 38rem) {
+  .bridge { flex-wrap: wrap; }
+  dl { flex: 1 0 100%; justify-content: space-between; gap: 0.5rem; }
+  .controls, .play { flex: auto; }
+}

@@ -68,9 +68,9 @@ view ClockButtons() {
     }
   </button>
   <button class="ghost" aria-pressed={clock.is_fast} on.click={clock.toggle_speed()}>
-    <Icon name={icons.fast_forward}/>"Fast"
+    <Icon name={icons.fast_forward}/><span>"Fast"</span>
   </button>
   <button class="ghost" on.click={clock.next_year()}>
-    <Icon name={icons.step_forward}/>"Next year"
+    <Icon name={icons.step_forward}/><span>"Next year"</span>
   </button>
 }

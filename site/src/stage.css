@@ -29,3 +29,11 @@ canvas.working { cursor: crosshair; }
   display: flex;
   gap: 0.35rem;
 }
+
+/* In a small picture, these have to keep to the corners that the ring leaves free. */
+@media (max-width: 38rem), (max-height: 32rem) {
+  .caption { inset: 0.25rem auto auto 0.25rem; padding: 0.15rem 0.4rem; font-size: 0.75rem; }
+  .advice, .view-buttons .icon { display: none; }
+  .view-buttons { inset: auto 0.25rem 0.25rem auto; }
+  .view-buttons span { position: absolute; clip-path: inset(50%); }
+}

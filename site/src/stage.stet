@@ -84,9 +84,9 @@ pub view Stage() {
   <div class="view-buttons">
     <button on.click={viewpoint.toggle_map()}>
       if viewpoint.is_unrolled {
-        <Icon name={icons.cylinder}/>"Roll up"
+        <Icon name={icons.cylinder}/><span>"Roll up"</span>
       } else {
-        <Icon name={icons.map}/>"Unroll"
+        <Icon name={icons.map}/><span>"Unroll"</span>
       }
     </button>
     <button class="icon" aria-label="Zoom in" on.click={viewpoint.zoom_in()}>

@@ -34,3 +34,27 @@ button {
     small { color: inherit; }
   }
 }
+
+@media (max-width: 52rem) and (orientation: portrait) {
+  .tools {
+    flex-direction: row;
+    gap: 0;
+    padding: 0.25rem;
+    border-right: 0;
+    border-block: 1px solid var(--seam);
+  }
+
+  button {
+    flex: auto;
+    align-content: start;
+    padding: 0.3rem 0.15rem;
+    font-size: 0.72rem;
+
+    small { font-size: 0.65rem; }
+  }
+}
+
+@media (max-height: 34rem) and (orientation: landscape) {
+  .tools { display: grid; grid-template-columns: 1fr 1fr; align-content: safe center; gap: 0; }
+  button { padding: 0.3rem; font-size: 0.72rem; }
+}
