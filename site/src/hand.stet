@@ -32,6 +32,8 @@ pub live caption = if arrival.year_recalled is some(year) {
   places.caption(game.village, plot)
 } else if @selected is some(plot) {
   places.caption(game.village, plot)
+} else if tools.held == :lane {
+  "Drag to lay a lane"
 } else {
   "Drag to turn the ship"
 }

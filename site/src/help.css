@@ -16,6 +16,7 @@
   h3 { margin: 1rem 0 0.25rem; font-size: 1rem; color: var(--gold); }
   p { margin: 0 0 0.5rem; }
   ul { margin: 0 0 0.5rem; padding: 0; list-style: none; }
+  li { margin: 0.3rem 0; padding-left: 1.5rem; text-indent: -1.5rem; }
 }
 
 .pages {

@@ -73,7 +73,7 @@ view Rules() {
   <h3>"What families wish for"</h3>
   <ul>
     <li>
-      "❤️ Parents within {wishes.to_parents} minutes, or {wishes.to_old_parents} once one of them "
+      "💔 Parents within {wishes.to_parents} minutes, or {wishes.to_old_parents} once one of them "
       "is {census.old_age}."
     </li>
     <li>
@@ -87,5 +87,8 @@ view Rules() {
     <li>"👥 No more than {wishes.most_neighbors} families on the eight plots round them."</li>
     <li>"📦 To stay put. They miss a lost home for {wishes.years_to_settle} years."</li>
   </ul>
-  <p>"Contentment is the share of their wishes that families have. One with no home has none."</p>
+  <p>
+    "A sign over a house is a wish that isn’t met. Contentment is the average share of its wishes "
+    "that a family has, and a family that’s left without a home has none."
+  </p>
 }

@@ -66,3 +66,13 @@ test "the map can be unrolled, and zooming keeps what's under the pointer there"
   tab.point_at(land, place.x - 60.0, place.y)
   expect text_of(tab, ".caption") == "B1 · Open field"
 }
+
+test "a house that's asked for comes into view, even from a close look at somewhere else" {
+  tab = launch()
+  for _ in 0..3 { tab.click("Zoom in") }
+  tab.click(css(".household button", text: "Maud & Vera H6"))
+  redraw()
+  box = tab.bounding_box(land)
+  tab.point_at(land, box.width / 2.0, box.height / 2.0)
+  expect text_of(tab, ".caption") == "H6 · Sorrel Lodge · Maud & Vera"
+}

@@ -46,6 +46,13 @@ pub fn plot_underfoot() -> Plot { ring.plot_at(@turn.round().to_int_clamped(), 0
 
 pub fn turn_to(plot: Plot) {
   @heading = @turn + camera.short_way(F64(ring.column_of(plot)) - @turn)
+
+  // If we're zoomed in on some other part of the picture, the plot would arrive out of sight.
+  on_arrival = Lens(Camera { ..lens().camera, turn: F64(ring.column_of(plot)) })
+  goal = on_arrival.frame_of(plot).at(0.0, 0.0, 0.0)
+  @zoom.x = @width / 2.0 - goal.x * @zoom.scale
+  @zoom.y = @height / 2.0 - goal.y * @zoom.scale
+  keep_picture_in_frame()
 }
 
 pub fn zoom_in() { zoom_by(zoom_step) }

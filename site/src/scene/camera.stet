@@ -53,8 +53,9 @@ pub type Lens {
 pub fn Lens.new(camera: Camera) -> Lens {
   rolled_unit = min(camera.width, camera.height) / (2.0 * (radius + hull_thickness) + 0.15)
 
-  // The map is always wider than the screen, so its two ends are never seen.
-  flat_unit = max(camera.width / (circumference - 2.0), camera.height / (length + 5.0))
+  // The map runs off both sides of the screen, unless it would then be too tall to fit.
+  endless_unit = max(camera.width / (circumference - 2.0), camera.height / (length + 5.0))
+  flat_unit = min(endless_unit, camera.height / (length + 1.0))
   unit = mix(rolled_unit, flat_unit, camera.flatness)
   below_middle = mix(radius, length / 2.0, camera.flatness) * unit
   Lens {

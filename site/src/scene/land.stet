@@ -2,7 +2,7 @@
 import browser
 
 import ../rules/ring { Plot, Way }
-import ./camera { Lens }
+import ./camera { Lens, Point }
 import ./paint { Color, Pen, hsl }
 import ./scenery { Scenery }
 
@@ -94,4 +94,13 @@ pub fn draw_paving(
   offset = lens.offset_of(around)
   corners = [(across.0, back.0), (across.1, back.0), (across.1, back.1), (across.0, back.1)]
   paint.shape(pen, corners.map(((x, z)) => lens.on_land(offset + x, along + z)), color)
+}
+
+// The map has room for the rows' numbers, down its left edge.
+pub fn draw_row_numbers(pen: Pen, lens: Lens) {
+  for row in 0..ring.rows {
+    at = Point { x: 14.0, y: lens.on_land(0.0, F64(row) + 0.5).y }
+    paint.disc(pen, at, 9.0, "#323c61")
+    paint.label(pen, "{row + 1}", at, 11.0, "#c3cdf0")
+  }
 }

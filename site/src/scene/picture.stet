@@ -34,6 +34,7 @@ pub fn draw(pen: Pen, lens: Lens, scenery: Scenery, walkers: [Walker], marks: Ma
   figures = walkers.filter_map(walker => walker.figure_at(seconds))
   for row in reverse 0..ring.rows { draw_row(pen, lens, scenery, figures, row, seconds) }
   sky.draw_hull(pen, lens)
+  if lens.camera.flatness == 1.0 { land.draw_row_numbers(pen, lens) }
   marks.draw_in_air(pen, lens)
 }
 
