@@ -43,10 +43,21 @@ pub view Bridge() {
     </dl>
     <div class="controls">
       if not game.has_arrived { <ClockButtons/> }
-      <button class="ghost icon" aria-label="How to play" data-tip="How to play" on.click={help.open()}>
+      <button
+        class="ghost icon"
+        aria-label="How to play"
+        data-tip="How to play"
+        on.click={help.open()}
+      >
         <Icon name={icons.circle_question_mark}/>
       </button>
-      <button class="ghost" class.icon={not game.has_arrived} aria-label="New voyage" data-tip="New voyage" on.click={start_over()}>
+      <button
+        class="ghost"
+        class.icon={not game.has_arrived}
+        aria-label="New voyage"
+        data-tip="New voyage"
+        on.click={start_over()}
+      >
         <Icon name={icons.rotate_ccw}/>
         if game.has_arrived { "New voyage" }
       </button>

@@ -14,7 +14,10 @@ pub view Chart(scores: List<Int>, marked: Int? = none) {
       role="img"
       aria-label="Contentment, year by year"
     >
-      <path class="grid" d="M 0 0 H {arrival_year} M 0 50 H {arrival_year} M 0 100 H {arrival_year}"/>
+      <path
+        class="grid"
+        d="M 0 0 H {arrival_year} M 0 50 H {arrival_year} M 0 100 H {arrival_year}"
+      />
       <polygon points="0,100 {points_of(scores)} {scores.size - 1},100"/>
       <polyline points={points_of(scores)}/>
       if marked is some(year) { <path class="mark" d="M {year} 0 V 100"/> }

@@ -109,8 +109,10 @@ live plan = tools.held.builds.map(kind => {
   Plan { kind, plots: hand.sites, is_affordable: kind.beams * hand.sites.size <= game.spare_beams }
 })
 
-// After the arrival there's nothing left to wish for, and the house that's speaking is named instead.
-live name_tag: List<Bubble> = if hand.selected is some(plot) and game.scenery.lots[plot] is some(there) {
+// After the arrival there's nothing left to wish for, and the house that's speaking is named
+// instead.
+live name_tag: List<Bubble> = if hand.selected is some(plot)
+    and game.scenery.lots[plot] is some(there) {
   [Bubble { plot, text: places.title_of(game.village.stock, there.id) }]
 } else {
   []

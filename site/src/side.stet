@@ -9,7 +9,7 @@ import ./material { Material }
 import ./place { PlacePanel }
 
 pub table Panel | label: Str {
-  arrival | "Arrival"
+  arrival       | "Arrival"
   families      | "Families"
   place         | "Place"
   chronicle     | "Chronicle"

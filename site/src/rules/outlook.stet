@@ -48,7 +48,11 @@ pub fn best_sites(village: Village, family: FamilyId, count: Size) -> List<Site>
 }
 
 // The buildings that nobody would miss. A home that a family is about to take isn't among them.
-pub fn idle_buildings(village: Village, households: [Household], coming: [Prospect]) -> List<BuildingId> {
+pub fn idle_buildings(
+  village: Village,
+  households: [Household],
+  coming: [Prospect],
+) -> List<BuildingId> {
   var idle = List<BuildingId>()
   for id, building in village.stock.buildings {
     if not building.is_standing() { continue }

@@ -121,7 +121,10 @@ pub fn Stock.take_down(edit self, plot: Plot, year: Int) -> BuildingId {
   claim if fails { identical(self, old self) }
   claim if succeeds { (old @buildings)[result].stands_on(plot) }
   claim if succeeds { @spare == old @spare + (old @buildings)[result].beams }
-  claim if succeeds { @buildings[result].lowered == year }
+  claim if succeeds {
+    identical(@buildings[result], Building { ..(old @buildings)[result], lowered: year, beams: [] })
+  }
+
   claim @buildings.size == old @buildings.size
   claim if succeeds {
     every id, was in old @buildings { id == result or @buildings[id] == was }

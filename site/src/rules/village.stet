@@ -62,6 +62,10 @@ pub fn Village.is_vacant(self, id: BuildingId) -> Bool {
 }
 
 pub fn Village.ground(self) -> Ground {
+  claim every plot in 0..ring.plot_count {
+    result.is_lane[plot] == any it in @stock.buildings { it.kind == :lane and it.stands_on(plot) }
+  }
+
   var ground = Ground {}
   for building in @stock.buildings {
     if building.kind == :lane and building.is_standing() { ground.is_lane[building.plot] = true }
@@ -92,6 +96,9 @@ fn Village.childrens_plots(self, family: FamilyId) -> List<Plot> {
 }
 
 pub fn Village.walks_to(self, plots: [Plot]) -> List<Walks> {
+  claim result.size == plots.size
+  claim every i, walks in result { walks.goal == plots[i] and walks.ground == @ground() }
+
   ground = @ground()
   plots.map(plot => Walks(ground, plot))
 }
@@ -149,6 +156,13 @@ pub fn Village.settle(edit self, family: FamilyId) -> BuildingId? {
 }
 
 pub fn Village.settle_everyone(edit self) -> List<Move> {
+  // Nobody is left waiting while a home stands empty.
+  claim every family in (old self).waiting() {
+    @homes.has(family) or every id in 0..@stock.buildings.size { not @is_vacant(id) }
+  }
+
+  claim identical(@stock, old @stock)
+
   var moves = List<Move>()
   for family in @waiting() {
     if @settle(family) is some(home) { moves.push(Move { family, home }) }
@@ -166,6 +180,8 @@ pub fn Village.forecast(self) -> Village {
 
 // Everyone gets a year older, and a home falls vacant when the last of its family has gone.
 pub fn Village.grow_older(edit self, edit rng: Rng) -> List<LifeEvent> {
+  claim identical(@stock, old @stock)
+
   @year += 1
   events = @census.live_through(@year, edit rng)
   households = @census.households()

@@ -52,6 +52,9 @@ pub fn Voyage.new(seed: u32) -> Voyage {
 pub fn Voyage.has_arrived(self) -> Bool { @village.year >= arrival_year }
 
 pub fn Voyage.obey(edit self, order: Order) {
+  // Only building and taking down can touch a beam, and an order that's refused doesn't.
+  claim if fails or order == :wait { identical(@village.stock, old @village.stock) }
+
   if @has_arrived() { fail Forbidden.has_arrived }
   match order {
     :raise(kind, plot) => {
