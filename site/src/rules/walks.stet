@@ -117,13 +117,5 @@ proof fn no_detour_helps(walks: Walks, path: [Plot]) {
   if path.size > 1 {
     last = path.size - 1
     no_detour_helps(walks, path[..last])
-    no_step_helps(walks, path[last - 1], path[last])
   }
-}
-
-proof fn no_step_helps(walks: Walks, from: Plot, to: Plot) {
-  require ring.are_neighbors(from, to)
-  claim walks.minutes[from] <= walks.ground.step_minutes(from, to) + walks.minutes[to]
-
-  ring.steps_reach_every_neighbor(from, to)
 }
