@@ -91,3 +91,11 @@ test "asking for a site picks up the home tool and marks the nearest plots" {
   place = place_of(tab, "W3", turn: 22.0)
   expect tab.color_at(land, place.x, place.y - 6.0).r == short_walk.0
 }
+
+test "a sign stands over a house only while it has a wish that isn't met" {
+  tab = launch()
+  expect playing.color_over(tab, "V2", 0.0, 0.76, -0.2) != "#fffdf2"
+  use_tool(tab, "Take down", "X4")
+  tab.click("Look")
+  expect playing.color_over(tab, "V2", 0.0, 0.76, -0.2) == "#fffdf2"
+}

@@ -80,7 +80,7 @@ fn routes_to_parents(site: Plot) -> List<Route> {
 }
 
 live routes = if not @calls.is_empty() {
-  hand.sites.flat_map(routes_to_parents)
+  hand.footprint.flat_map(routes_to_parents)
 } else if hand.selected is some(plot) {
   routes_at(plot)
 } else {
@@ -106,7 +106,7 @@ live bubbles = if tools.held == :take_down {
 }
 
 live plan = tools.held.builds.map(kind => {
-  Plan { kind, plots: hand.sites, is_affordable: kind.beams * hand.sites.size <= game.spare_beams }
+  Plan { kind, plots: hand.footprint, is_affordable: kind.beams * hand.footprint.size <= game.spare_beams }
 })
 
 // After the arrival there's nothing left to wish for, and the house that's speaking is named

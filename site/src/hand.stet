@@ -18,7 +18,7 @@ var pointers = gestures.Pointers.new()
 var stroke: (Plot, Plot)? = none
 
 // The plots that would be built on, if the player clicked or let go now.
-pub live sites: List<Plot> = if @stroke is some((from, to)) {
+pub live footprint: List<Plot> = if @stroke is some((from, to)) {
   tools.open_plots(ring.line(from, to))
 } else if tools.held.builds is not none and @hovered is some(plot) {
   tools.open_plots([plot])

@@ -40,3 +40,14 @@ test "the panel follows its plot when the building is taken down or brought back
   tab.click("Undo")
   expect text_of(tab, ".title") == "The cargo stack at D2"
 }
+
+test "a house's timbers have the color of what they were, and its window lights when it's taken" {
+  tab = launch()
+  use_tool(tab, "Take down", "T3")
+  use_tool(tab, "Home", "A1")
+  tab.click("Look")
+  expect playing.color_over(tab, "A1", -0.27, 0.17, -0.26) == "#d9534a"
+  expect playing.color_over(tab, "A1", 0.12, 0.17, -0.26) == "#39446b"
+  tab.click("Next year")
+  expect playing.color_over(tab, "A1", 0.12, 0.17, -0.26) == "#ffc94d"
+}

@@ -60,3 +60,13 @@ pub fn caption_at(tab: BrowserTab, address: Str) -> Text {
   point_at(tab, address)
   text_of(tab, ".caption")
 }
+
+// The color on the canvas at a point that's measured from the middle of a plot.
+pub fn color_over(tab: BrowserTab, address: Str, across: F64, up: F64, back: F64) -> Text {
+  redraw()
+  box = tab.bounding_box(land)
+  frame = Lens(Camera { width: box.width, height: box.height }).frame_of(plot(address))
+  point = frame.at(across, up, back)
+  color = tab.color_at(land, point.x, point.y)
+  "#{color.r.hex(2)}{color.g.hex(2)}{color.b.hex(2)}"
+}
