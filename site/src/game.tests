@@ -47,3 +47,16 @@ test "a new voyage is only begun after a question" {
   tab.reload()
   expect text_of(tab, "#year") == "0 of 200"
 }
+
+test "a yes doesn't take down what another tab built while the question was open" {
+  first = launch()
+  second = open_tab("/")
+  second.set_frame_rate(5)
+  redraw()
+  use_tool(first, "Take down", "V2")
+  use_tool(second, "Take down", "V2")
+  second.click("Take it down")
+  use_tool(second, "Orchard", "V2")
+  first.click("Take it down")
+  expect spare(first) == "3 of 240"
+}

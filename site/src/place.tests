@@ -51,3 +51,15 @@ test "a house's timbers have the color of what they were, and its window lights 
   tab.click("Next year")
   expect playing.color_over(tab, "A1", 0.12, 0.17, -0.26) == "#ffc94d"
 }
+
+test "a new orchard says when it will bear, and a school how many it teaches" {
+  tab = launch(orders: years(1))
+  use_tool(tab, "Take down", "D2")
+  use_tool(tab, "Orchard", "A1")
+  use_tool(tab, "Look", "A1")
+  expect text_of(tab, "hgroup p") == "A1 · First fruit in year 4"
+
+  // Its pupils come from C6, W5, S5 and P6. The family at P6 is nearer to it than to K5.
+  use_tool(tab, "Look", "T3")
+  expect text_of(tab, "hgroup p") == "T3 · Teaches 4 of the 5 families that it could"
+}

@@ -98,3 +98,13 @@ test "the keyboard can take down and build" {
   for key in ["down", "enter"] { tab.press_in(land, key) }
   expect tab.texts(css(".caption")) == ["A3 · Lane"]
 }
+
+test "a lane stops following the pointer once it's let go" {
+  tab = launch()
+  use_tool(tab, "Take down", "A7")
+  field = playing.color_over(tab, "C1", 0.0, 0.0, 0.0)
+  drag_lane(tab, "A1", "B1")
+  tab.pointer_up()
+  point_at(tab, "E1")
+  expect playing.color_over(tab, "C1", 0.0, 0.0, 0.0) == field
+}

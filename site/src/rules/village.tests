@@ -71,3 +71,13 @@ test "a home falls vacant when its family has died, and the dead aren't visited"
   expect village.parents_plots(couple).is_empty()
   expect village.vacant_homes().map(id => ring.address(village.plot_of(id))) == ["C4", "K4"]
 }
+
+test "a house that's left to a child stays theirs, but there are no parents in it to visit" {
+  var rng = random.new(3), people = copy samples.three_families(parents_age: 92).census
+  _ = people.add_person(-15, left_parents, edit rng)
+  var village = Village(people)
+  house(edit village, left_parents, "C4")
+  expect village.parents_plots(couple) == [plot("C4")]
+  _ = village.grow_older(edit rng)
+  expect village.parents_plots(couple).is_empty() and address_of(village, left_parents) == "C4"
+}
