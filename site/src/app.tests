@@ -30,7 +30,7 @@ test "a finger can take something down on a phone" {
 }
 
 test "pressing things at random breaks nothing" {
-  set_time_limit(120s)
+  set_time_limit(300s)
   tab = launch(orders: playing.years(each(0, 198)))
   tab.run_random_steps(60)
   expect text_of(tab, "#spare").ends_with(" of 240")

@@ -106,7 +106,11 @@ live bubbles = if tools.held == :take_down {
 }
 
 live plan = tools.held.builds.map(kind => {
-  Plan { kind, plots: hand.footprint, is_affordable: kind.beams * hand.footprint.size <= game.spare_beams }
+  Plan {
+    kind,
+    plots: hand.footprint,
+    is_affordable: kind.beams * hand.footprint.size <= game.spare_beams,
+  }
 })
 
 // After the arrival there's nothing left to wish for, and the house that's speaking is named
