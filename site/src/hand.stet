@@ -3,6 +3,7 @@ import extra/gestures
 
 import ./arrival
 import ./game
+import ./guides
 import ./rules/ring { Plot, Way }
 import ./side
 import ./tools
@@ -38,14 +39,15 @@ pub live caption = if arrival.year_recalled is some(year) {
   "Drag to turn the ship"
 }
 
-// A builder points at the ground, even behind a house, and anyone else points at the house.
+// A builder points at the ground, even behind a house. Anyone else points at the house or its sign.
 fn plot_under(event: PointerEvent) -> Plot? {
   (lens, point) = (viewpoint.lens(), viewpoint.point_under(event.x, event.y))
-  if tools.held.builds is none {
-    game.scenery.plot_under(lens, point)
-  } else {
-    lens.plot_under(point)
+  if tools.held.builds is not none { return lens.plot_under(point) }
+  if guides.marks.bubbles.last_where(it => it.is_under(lens, point)) is some(bubble) {
+    return bubble.plot
   }
+
+  game.scenery.plot_under(lens, point)
 }
 
 pub fn press(event: PointerEvent) {

@@ -53,12 +53,12 @@ pub action take_down(plot: Plot) {
   skip if running
 
   clock.pause()
-  there = game.scenery.lots[plot] else return warn("There's nothing there to take down.")
+  there = game.scenery.lots[plot] else return warn("There’s nothing there to take down.")
   if game.village.family_in(there.id) is some(family) {
     title = "Take down {places.name_of(game.village.stock, there.id)}?"
     household = game.village.census.household_name(family)
     detail =
-      "It's home to {household}, who will have to choose another, and will miss it for years."
+      "It’s home to {household}, who will have to choose another, and will miss it for years."
     if not await dialog.confirm(
       title,
       detail: detail,
@@ -71,7 +71,7 @@ pub action take_down(plot: Plot) {
 
   // Another tab may have built something else there while we were asking.
   if game.scenery.lots[plot]?.id != there.id { return }
-  game.give([:take_down(plot)]) catch _ { warn("There's nothing there to take down.") }
+  game.give([:take_down(plot)]) catch _ { warn("There’s nothing there to take down.") }
 }
 
 fn warn(text: Str) { toasts.show(text, kind: :warning) }

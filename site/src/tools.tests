@@ -3,6 +3,9 @@ import test_tabs { BrowserTab, css }
 import ./playing {
   caption_at, click_plot, land, launch, place_of, point_at, redraw, spare, use_tool,
 }
+import ./rules/samples { plot }
+import ./scene/camera { Camera, Lens }
+import ./scene/signs { Bubble }
 
 with test_tabs
 
@@ -28,7 +31,7 @@ test "a home can only be built from something that has been taken down" {
 test "a second click in the same place does no harm" {
   tab = launch()
   use_tool(tab, "Take down", "D2 D2")
-  expect tab.is_visible("There's nothing there to take down.")
+  expect tab.is_visible("There’s nothing there to take down.")
   use_tool(tab, "Orchard", "B2 B2")
   expect tab.is_visible("Apricot Orchard is in the way.") and spare(tab) == "9 of 240"
 }
@@ -107,4 +110,16 @@ test "a lane stops following the pointer once it's let go" {
   tab.pointer_up()
   point_at(tab, "E1")
   expect playing.color_over(tab, "C1", 0.0, 0.0, 0.0) == field
+}
+
+test "a click on a sign takes down its building, and not whatever is behind it" {
+  tab = launch()
+  tab.click("Take down")
+  box = tab.bounding_box(land)
+  lens = Lens(Camera { width: box.width, height: box.height })
+  sign = Bubble { plot: plot("D2"), text: "+12" }.center(lens)
+  tab.point_at(land, sign.x, sign.y)
+  tab.pointer_down()
+  tab.pointer_up()
+  expect spare(tab) == "12 of 240"
 }

@@ -40,11 +40,20 @@ pub fn draw_route_time(pen: Pen, lens: Lens, route: Route) {
   draw_tag(pen, "{route.minutes} min", at, 11.0, color_for(route.is_met), "#ffffff")
 }
 
+pub fn Bubble.center(self, lens: Lens) -> Point {
+  frame = lens.frame_of(@plot)
+  frame.at(0.0, 0.72 + 10.0 / frame.scale(), -0.2)
+}
+
+pub fn Bubble.is_under(self, lens: Lens, point: Point) -> Bool {
+  center = @center(lens)
+  (point.x - center.x).abs() < 17.0 and (point.y - center.y).abs() < 10.0
+}
+
 pub fn draw_bubble(pen: Pen, lens: Lens, bubble: Bubble) {
-  frame = lens.frame_of(bubble.plot)
-  (roof, at) = (frame.at(0.0, 0.62, -0.2), frame.at(0.0, 0.72 + 10.0 / frame.scale(), -0.2))
-  paint.line(pen, [roof, at], 2.0, "#fffdf2")
-  draw_tag(pen, bubble.text, at, 11.0, "#fffdf2", ink)
+  roof = lens.frame_of(bubble.plot).at(0.0, 0.62, -0.2)
+  paint.line(pen, [roof, bubble.center(lens)], 2.0, "#fffdf2")
+  draw_tag(pen, bubble.text, bubble.center(lens), 11.0, "#fffdf2", ink)
 }
 
 pub fn draw_tag(pen: Pen, text: Str, at: Point, size: F64, ground: Str, color: Str) {
