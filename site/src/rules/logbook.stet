@@ -14,6 +14,8 @@ pub fn logbook_of(voyage: Voyage) -> Logbook {
 // Returns none if one of the orders can't be carried out. If the log only goes on from a voyage
 // that we already have, just its new orders are replayed.
 pub fn Logbook.replay(self, known: Voyage? = none) -> Voyage? {
+  claim if result is some(voyage) { voyage.seed == @seed and voyage.orders == @orders }
+
   var voyage = if known is some(start) and @goes_on_from(start) {
     copy start
   } else {

@@ -58,6 +58,11 @@ pub type Stock {
         and @buildings[earlier].stands_on(@buildings[later].plot))
     }
   }
+  // A beam's history ends with the building that it's in.
+  claim every id, building in @buildings {
+    every beam in building.beams { beam.uses.last() == id }
+  }
+  claim every method { @remembers(old self) }
 
 spec fn copies_of(number: Int, spare: [Beam], buildings: [Building]) -> Int {
   spare.count(beam => beam.number == number)
@@ -67,6 +72,65 @@ spec fn copies_of(number: Int, spare: [Beam], buildings: [Building]) -> Int {
 spec fn witnesses_of(id: BuildingId, spare: [Beam], buildings: [Building]) -> Int {
   spare.count(beam => beam.uses.has(id))
     + buildings.sum(building => building.beams.count(beam => beam.uses.has(id)))
+}
+
+spec fn Stock.beams(self) -> [Beam] { @spare + @buildings.flat_map(building => building.beams) }
+
+// Nothing of the past is lost or rewritten. Each beam's history begins with all that it had, and
+// the buildings that it names are still what and where they were, with the same years.
+pub spec fn Stock.remembers(self, earlier: Stock) -> Bool {
+  keeps_beams = every was in earlier.beams() {
+    any beam in @beams() {
+      beam.number == was.number and beam.uses.starts_with(was.uses)
+    }
+  }
+
+  keeps_buildings = earlier.buildings.size <= @buildings.size
+    and every id, was in earlier.buildings {
+      now = @buildings[id]
+      (now.kind, now.plot, now.raised) == (was.kind, was.plot, was.raised)
+        and (was.is_standing() or now.lowered == was.lowered)
+    }
+
+  keeps_beams and keeps_buildings
+}
+
+pub spec fn Stock.can_raise(self, kind: Kind, plot: Plot) -> Bool {
+  @spare.size >= kind.beams and every other in @buildings { not other.stands_on(plot) }
+}
+
+pub spec fn Stock.can_take_down(self, plot: Plot) -> Bool {
+  any building in @buildings { building.stands_on(plot) }
+}
+
+// The only change is one new building, made from the top of the pile. Each of those beams has added
+// the building to its history.
+pub spec fn is_raising(before: Stock, after: Stock, kind: Kind, plot: Plot, year: Int) -> Bool {
+  (id, left) = (before.buildings.size, before.spare.size - kind.beams)
+  if left < 0 or after.buildings.size != id + 1 { return false }
+  built = after.buildings[id]
+  after.spare == before.spare[..left]
+    and after.buildings[..id] == before.buildings
+    and built.kind == kind
+    and built.stands_on(plot)
+    and built.raised == year
+    and every i, beam in built.beams {
+      was = before.spare[left + i]
+      beam.number == was.number and beam.uses == was.uses + [id]
+    }
+}
+
+// The only change is that the building on this plot has come down, and its beams are on top of the
+// pile, just as they were.
+pub spec fn is_taking_down(before: Stock, after: Stock, plot: Plot, year: Int) -> Bool {
+  after.buildings.size == before.buildings.size and every id, was in before.buildings {
+    if was.stands_on(plot) {
+      after.spare == before.spare + was.beams
+        and after.buildings[id] == Building { ..was, lowered: year, beams: [] }
+    } else {
+      after.buildings[id] == was
+    }
+  }
 }
 
 pub fn Stock.new() -> Stock {
@@ -83,26 +147,10 @@ fn Beam.used_in(self, id: BuildingId) -> Beam { Beam { number: @number, uses: @u
 
 // Builds from the top of the pile. Each of those beams adds the building to its history.
 pub fn Stock.raise(edit self, kind: Kind, plot: Plot, year: Int) -> BuildingId {
-  spec left = old @spare.size - kind.beams
-  claim succeeds == (left >= 0 and every other in old @buildings { not other.stands_on(plot) })
+  claim succeeds == (old self).can_raise(kind, plot)
   claim if fails { identical(self, old self) }
   claim if succeeds {
-    result == old @buildings.size and @buildings.size == result + 1
-  }
-
-  claim if succeeds {
-    @spare == (old @spare)[..left] and @buildings[..result] == old @buildings
-  }
-
-  claim if succeeds {
-    @buildings[result].kind == kind and @buildings[result].stands_on(plot)
-  }
-
-  claim if succeeds {
-    every i, beam in @buildings[result].beams {
-      was = (old @spare)[left + i]
-      beam.number == was.number and beam.uses == was.uses + [result]
-    }
+    is_raising(old self, self, kind, plot, year) and result == old @buildings.size
   }
 
   if @standing_on(plot) is not none { fail Refusal.plot_is_taken }
@@ -117,18 +165,10 @@ pub fn Stock.raise(edit self, kind: Kind, plot: Plot, year: Int) -> BuildingId {
 
 // Puts every beam of a building on the pile, just as it is.
 pub fn Stock.take_down(edit self, plot: Plot, year: Int) -> BuildingId {
-  claim succeeds == any building in old @buildings { building.stands_on(plot) }
+  claim succeeds == (old self).can_take_down(plot)
   claim if fails { identical(self, old self) }
+  claim if succeeds { is_taking_down(old self, self, plot, year) }
   claim if succeeds { (old @buildings)[result].stands_on(plot) }
-  claim if succeeds { @spare == old @spare + (old @buildings)[result].beams }
-  claim if succeeds {
-    identical(@buildings[result], Building { ..(old @buildings)[result], lowered: year, beams: [] })
-  }
-
-  claim @buildings.size == old @buildings.size
-  claim if succeeds {
-    every id, was in old @buildings { id == result or @buildings[id] == was }
-  }
 
   id = @standing_on(plot) else fail Refusal.nothing_there
   was = copy @buildings[id]
@@ -139,5 +179,7 @@ pub fn Stock.take_down(edit self, plot: Plot, year: Int) -> BuildingId {
 
 // Every beam on the ship, in order of number.
 pub fn Stock.all_beams(self) -> List<Beam> {
+  claim is_permutation(result, @beams())
+
   (@spare + @buildings.flat_map(building => building.beams)).sorted_by(beam => beam.number)
 }

@@ -36,6 +36,8 @@ pub type Voyage {
   // The village's contentment at the end of each year that has passed.
   pub readonly scores: List<Int> = [],
 }
+  // Whatever is done to a voyage, every beam keeps the history that it had.
+  claim every method { @village.stock.remembers(old @village.stock) }
 
 pub fn Voyage.new(seed: u32) -> Voyage {
   var rng = random.stream(seed, 0)
@@ -51,9 +53,32 @@ pub fn Voyage.new(seed: u32) -> Voyage {
 
 pub fn Voyage.has_arrived(self) -> Bool { @village.year >= arrival_year }
 
+spec fn is_allowed(village: Village, order: Order) -> Bool {
+  village.year < 200 and match order {
+    :raise(kind, plot) =>
+      kind is :home | :school | :orchard | :lane and village.stock.can_raise(kind, plot)
+    :take_down(plot) => village.stock.can_take_down(plot)
+    :wait => true
+  }
+}
+
+// An order builds or takes down just what it says, and only waiting moves the calendar.
+spec fn is_carried_out(order: Order, before: Village, after: Village) -> Bool {
+  year = before.year
+  match order {
+    :raise(kind, plot) =>
+      after.year == year and stock.is_raising(before.stock, after.stock, kind, plot, year)
+    :take_down(plot) =>
+      after.year == year and stock.is_taking_down(before.stock, after.stock, plot, year)
+    :wait => after.year == year + 1 and identical(after.stock, before.stock)
+  }
+}
+
 pub fn Voyage.obey(edit self, order: Order) {
-  // Only building and taking down can touch a beam, and an order that's refused doesn't.
-  claim if fails or order == :wait { identical(@village.stock, old @village.stock) }
+  claim succeeds == is_allowed(old @village, order)
+  claim if fails { identical(self, old self) }
+  claim if succeeds { is_carried_out(order, old @village, @village) }
+  claim if succeeds { @seed == old @seed and @orders == old @orders + [order] }
 
   if @has_arrived() { fail Forbidden.has_arrived }
   match order {
