@@ -37,6 +37,93 @@ pub data Family { partners: [PersonId; 2], paired: Int, children: List<PersonId>
 pub type LifeEvent = died(PersonId) | paired(FamilyId) | born(PersonId)
 
 pub type Census { pub readonly people: List<Person> = [], pub readonly families: List<Family> = [] }
+  // Each family and its people point at one another.
+  claim every id, family in @families {
+    every partner in family.partners { partner < @people.size and @people[partner].pairing == id }
+  }
+  claim every id, family in @families {
+    every child in family.children { child < @people.size and @people[child].parents == id }
+  }
+  claim every id, person in @people {
+    if person.parents is some(family) {
+      family < @families.size and @families[family].children.has(id)
+    }
+  }
+  claim every id, person in @people {
+    if person.pairing is some(family) {
+      family < @families.size and @families[family].partners.has(id)
+    }
+  }
+  claim every method { @carries_on_from(old self) }
+
+// Nobody's parents or partner change, and each new couple comes after all of the earlier ones.
+pub spec fn Census.carries_on_from(self, earlier: Census) -> Bool {
+  earlier.people.size <= @people.size
+    and earlier.families.size <= @families.size
+    and (every id, was in earlier.people { @people[id].parents == was.parents })
+    and every id, was in earlier.families {
+      @families[id].partners == was.partners and @families[id].paired == was.paired
+    }
+}
+
+// A family lasts while one of its partners is alive, or a child who hasn't paired off.
+pub spec fn Census.is_living(self, family: FamilyId) -> Bool {
+  any person in @people {
+    person.is_alive
+      and (person.pairing == family or (person.pairing is none and person.parents == family))
+  }
+}
+
+spec fn Census.parents_of(self, id: PersonId) -> [PersonId] {
+  family = @people.get(id)?.parents else return []
+  @families[family].partners[..]
+}
+
+spec fn Census.are_siblings(self, a: PersonId, b: PersonId) -> Bool {
+  family = @people.get(a)?.parents else return false
+  @people.get(b)?.parents == family
+}
+
+// Whether `a` is a parent, a grandparent, a sibling, an aunt or uncle, or a first cousin of `b`.
+pub spec fn Census.is_close_kin(self, a: PersonId, b: PersonId) -> Bool {
+  @are_siblings(a, b) or any parent in @parents_of(b) {
+    a == parent
+      or @parents_of(parent).has(a)
+      or @are_siblings(a, parent)
+      or any other in @parents_of(a) { @are_siblings(other, parent) }
+  }
+}
+
+pub spec fn Census.are_unrelated(self, a: PersonId, b: PersonId) -> Bool {
+  a != b and not @is_close_kin(a, b) and not @is_close_kin(b, a)
+}
+
+// None of the couples from this one on are close kin.
+pub spec fn Census.are_unrelated_from(self, first: FamilyId) -> Bool {
+  every id in first..@families.size {
+    @are_unrelated(@families[id].partners[0], @families[id].partners[1])
+  }
+}
+
+proof fn kinship_never_changes(earlier: Census, later: Census) {
+  require later.carries_on_from(earlier)
+  claim every a in 0..earlier.people.size {
+    every b in 0..earlier.people.size { later.are_unrelated(a, b) == earlier.are_unrelated(a, b) }
+  }
+
+  prove every a in 0..earlier.people.size { later.parents_of(a) == earlier.parents_of(a) }
+  prove every a in 0..earlier.people.size {
+    every parent in earlier.parents_of(a) { parent < earlier.people.size }
+  }
+
+  prove every a in 0..earlier.people.size {
+    every b in 0..earlier.people.size { later.are_siblings(a, b) == earlier.are_siblings(a, b) }
+  }
+
+  prove every a in 0..earlier.people.size {
+    every b in 0..earlier.people.size { later.is_close_kin(a, b) == earlier.is_close_kin(a, b) }
+  }
+}
 
 pub fn Census.new() -> Census { Census {} }
 
@@ -55,6 +142,8 @@ fn Census.unused_name(self, edit rng: Rng) -> Text {
 }
 
 pub fn Census.pair(edit self, first: PersonId, second: PersonId, year: Int) -> FamilyId {
+  require @people[first].pairing is none and @people[second].pairing is none
+
   id = @families.size
   @families.push(Family { partners: [first, second], paired: year })
   @people[first].pairing = id
@@ -76,8 +165,15 @@ pub fn Census.members(self, family: FamilyId) -> List<Person> {
 
 // The families that still have members, in the order that they paired off.
 pub fn Census.households(self) -> List<FamilyId> {
+  claim every family: FamilyId { result.has(family) == @is_living(family) }
+  claim every i in 1..result.size { result[i - 1] < result[i] }
+
   var found = Set<FamilyId>()
-  for person in @people {
+  for at, person in @people {
+    invariant every family: FamilyId {
+      found.has(family) == any it in @people[..at] { it.is_alive and it.household() == family }
+    }
+
     if person.is_alive and person.household() is some(family) { found.add(family) }
   }
 
@@ -97,10 +193,20 @@ pub fn Census.couple_name(self, family: FamilyId) -> Text {
 
 // Brings everyone to the given year, and returns what happened on the way.
 pub fn Census.live_through(edit self, year: Int, edit rng: Rng) -> List<LifeEvent> {
-  @bury_the_dead(year) + @pair_off(year, edit rng) + @have_children(year, edit rng)
+  // Close kin never pair off.
+  claim @are_unrelated_from(old @families.size)
+
+  deaths = @bury_the_dead(year)
+  pairings = @pair_off(year, edit rng)
+  spec paired = self
+  births = @have_children(year, edit rng)
+  proof kinship_never_changes(paired, self)
+  deaths + pairings + births
 }
 
 fn Census.bury_the_dead(edit self, year: Int) -> List<LifeEvent> {
+  claim @families.size == old @families.size
+
   var events = List<LifeEvent>()
   for id, edit person in @people {
     if person.is_alive and person.age(year) >= person.lifespan {
@@ -113,17 +219,27 @@ fn Census.bury_the_dead(edit self, year: Int) -> List<LifeEvent> {
 }
 
 fn Census.pair_off(edit self, year: Int, edit rng: Rng) -> List<LifeEvent> {
+  claim @are_unrelated_from(old @families.size)
+
   var events = List<LifeEvent>()
   for id in @singles(year) {
+    invariant @carries_on_from(old self) and @are_unrelated_from(old @families.size)
+
     if @people[id].pairing is not none or not rng.chance(0.2) { continue }
     suitors = @singles(year).filter(other => @could_pair(id, other))
-    if rng.choice(suitors) is some(other) { events.push(:paired(@pair(id, other, year))) }
+    other = rng.choice(suitors) else continue
+    prove @are_unrelated(id, other)
+    spec before = self
+    events.push(:paired(@pair(id, other, year)))
+    proof kinship_never_changes(before, self)
   }
 
   events
 }
 
 fn Census.singles(self, year: Int) -> List<PersonId> {
+  claim every id in result { id < @people.size and @people[id].pairing is none }
+
   var found = List<PersonId>()
   for id, person in @people {
     if person.is_alive and person.pairing is none and person.age(year) >= pairing_age {
@@ -135,6 +251,10 @@ fn Census.singles(self, year: Int) -> List<PersonId> {
 }
 
 fn Census.could_pair(self, a: PersonId, b: PersonId) -> Bool {
+  claim if result and @people[a].pairing is none and @people[b].pairing is none {
+    @are_unrelated(a, b)
+  }
+
   are_kin = @forebears(a).any(family => @forebears(b).has(family))
   a != b and not are_kin and (@people[a].born - @people[b].born).abs() <= widest_age_gap
 }
@@ -155,6 +275,8 @@ table children_allowed(young_people: Int) -> Int {
 }
 
 fn Census.have_children(edit self, year: Int, edit rng: Rng) -> List<LifeEvent> {
+  claim @families.size == old @families.size
+
   allowed = children_allowed(@living().count(person => person.age(year) < 40))
   var events = List<LifeEvent>()
   for family in @households() {
