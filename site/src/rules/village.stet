@@ -2,9 +2,10 @@
 import random { Rng }
 
 import ./census { Census, FamilyId, LifeEvent }
+import ./choosing { Housing }
 import ./ring { Plot }
 import ./stock { BuildingId, Kind, Stock }
-import ./walks { Ground, Walks }
+import ./walks { Ground, Walks, shortest_walk }
 
 pub data Move { family: FamilyId, home: BuildingId }
 
@@ -27,6 +28,10 @@ fn is_standing_home(stock: Stock, id: BuildingId) -> Bool {
   id < stock.buildings.size
     and stock.buildings[id].kind == :home
     and stock.buildings[id].is_standing()
+}
+
+pub spec fn Village.housing(self) -> Housing {
+  Housing { stock: @stock, census: @census, homes: SpecMap.of(@homes) }
 }
 
 pub fn Village.new(take census: Census) -> Village { Village { stock: Stock(), census } }
@@ -58,16 +63,20 @@ pub fn Village.family_in(self, home: BuildingId) -> FamilyId? {
 }
 
 pub fn Village.is_vacant(self, id: BuildingId) -> Bool {
+  claim result == @housing().is_vacant(id)
+
   is_standing_home(@stock, id) and not @homes.any((_, home) => home == id)
 }
 
-pub fn Village.ground(self) -> Ground {
+pub fn Village.ground(self) -> Ground { ground_of(@stock) }
+
+pub fn ground_of(stock: Stock) -> Ground {
   claim every plot in 0..ring.plot_count {
-    result.is_lane[plot] == any it in @stock.buildings { it.kind == :lane and it.stands_on(plot) }
+    result.is_lane[plot] == any it in stock.buildings { it.kind == :lane and it.stands_on(plot) }
   }
 
   var ground = Ground {}
-  for building in @stock.buildings {
+  for building in stock.buildings {
     if building.kind == :lane and building.is_standing() { ground.is_lane[building.plot] = true }
   }
 
@@ -81,23 +90,53 @@ pub fn Village.waiting(self) -> List<FamilyId> {
 
 // Where a couple can be visited. A house in which only their children are left doesn't count.
 pub fn Village.doorstep_of(self, couple: FamilyId) -> Plot? {
+  claim result == @housing().door_of(couple)
+
   if @census.living_partners(couple).is_empty() { return none }
   @plot_of(try @homes.get(couple))
 }
 
 // The homes of each living partner's parents, for those who have parents to visit.
 pub fn Village.parents_plots(self, family: FamilyId) -> List<Plot> {
+  claim every from: Plot {
+    @walk_to_each(result, from) == @housing().walk_to_parents(family, from)
+  }
+
   @census.living_partners(family).filter_map(partner => @doorstep_of(try partner.parents))
 }
 
+// The homes of the living children who have paired off.
 fn Village.childrens_plots(self, family: FamilyId) -> List<Plot> {
+  claim every from: Plot {
+    @walk_to_each(result, from) == @housing().walk_to_children(family, from)
+  }
+
   children = @census.families[family].children
-  children.filter_map(child => @doorstep_of(try @census.people[child].pairing))
+  var plots = List<Plot>()
+  for at, id in children {
+    invariant every from: Plot {
+      @walk_to_each(plots, from) == children[..at].sum(it => @housing().walk_to_child(it, from))
+    }
+
+    child = @census.people[id]
+    if child.is_alive and child.pairing is some(couple) and @doorstep_of(couple) is some(plot) {
+      plots.push(plot)
+    }
+  }
+
+  plots
+}
+
+pub spec fn Village.walk_to_each(self, plots: [Plot], from: Plot) -> Int {
+  plots.sum(plot => shortest_walk(ground_of(@stock), from, plot))
 }
 
 pub fn Village.walks_to(self, plots: [Plot]) -> List<Walks> {
   claim result.size == plots.size
   claim every i, walks in result { walks.goal == plots[i] and walks.ground == @ground() }
+  claim every from: Plot {
+    result.sum(walks => walks.minutes_from(from)) == @walk_to_each(plots, from)
+  }
 
   ground = @ground()
   plots.map(plot => Walks(ground, plot))
@@ -110,16 +149,8 @@ pub fn combined_walk(from: Plot, relatives: [Walks]) -> Int {
 // The vacant home with the shortest combined walk to the family's parents. A tie goes to the home
 // that's nearest to their grown children, and then to the oldest.
 pub fn Village.choice_of(self, family: FamilyId) -> BuildingId? {
-  spec to_parents = @walks_to(@parents_plots(family))
-  claim (result is none) == every id in 0..@stock.buildings.size { not @is_vacant(id) }
-  claim if result is some(chosen) { @is_vacant(chosen) }
-  claim if result is some(chosen) {
-    every other in 0..@stock.buildings.size {
-      if @is_vacant(other) {
-        combined_walk(@plot_of(chosen), to_parents) <= combined_walk(@plot_of(other), to_parents)
-      }
-    }
-  }
+  claim (result is none) == every id in 0..@stock.buildings.size { not @housing().is_vacant(id) }
+  claim if result is some(chosen) { @housing().is_best_home(family, chosen) }
 
   parents = @walks_to(@parents_plots(family))
   children = @walks_to(@childrens_plots(family))
@@ -132,6 +163,10 @@ pub fn Village.vacant_homes(self) -> List<BuildingId> {
   claim every id in result { @is_vacant(id) }
   claim every id in 0..@stock.buildings.size {
     if @is_vacant(id) { result.has(id) }
+  }
+
+  claim every later in 0..result.size {
+    every earlier in 0..later { result[earlier] < result[later] }
   }
 
   var found = List<BuildingId>()

@@ -81,3 +81,24 @@ test "a house that's left to a child stays theirs, but there are no parents in i
   _ = village.grow_older(edit rng)
   expect village.parents_plots(couple).is_empty() and address_of(village, left_parents) == "C4"
 }
+
+test "a child who has died no longer breaks a tie, though their partner lives on" {
+  var rng = random.new(3), people = Census()
+  elders = people.pair(
+    people.add_person(-115, none, edit rng),
+    people.add_person(-115, none, edit rng),
+    -94,
+  )
+  child = people.add_person(-92, elders, edit rng)
+  childs_family = people.pair(child, people.add_person(-70, none, edit rng), -40)
+  _ = people.add_person(-70, elders, edit rng)
+
+  var village = Village(people)
+  house(edit village, childs_family, "P4")
+  build(edit village, :home, "C4 Q4")
+  expect chosen_address(village, elders) == "Q4"
+  _ = village.grow_older(edit rng)
+  expect not village.census.people[child].is_alive and village.waiting() == [elders]
+  expect village.doorstep_of(childs_family) == plot("P4")
+  expect chosen_address(village, elders) == "C4"
+}

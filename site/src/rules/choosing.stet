@@ -1,0 +1,74 @@
+// The rule for choosing a home, written out for the claims. None of this runs. It's kept apart from
+// the code in village.stet on purpose, so that one slip can't change both.
+import ./census { Census, FamilyId, PersonId }
+import ./ring { Plot }
+import ./stock { BuildingId, Stock }
+import ./village
+import ./walks { shortest_walk }
+
+// All that a choice depends on.
+pub spec data Housing { stock: Stock, census: Census, homes: SpecMap<FamilyId, BuildingId> }
+
+pub spec fn Housing.is_vacant(self, id: BuildingId) -> Bool {
+  building = @stock.buildings.get(id) else return false
+  building.kind == :home and building.lowered is none and every _, home in @homes { home != id }
+}
+
+// A couple can be visited if one of them is alive and they have a home.
+pub spec fn Housing.door_of(self, couple: FamilyId) -> Plot? {
+  partners = try @census.families.get(couple)?.partners
+  if not @census.people[partners[0]].is_alive and not @census.people[partners[1]].is_alive {
+    return none
+  }
+
+  @stock.buildings.get(try @homes.get(couple))?.plot
+}
+
+pub spec fn Housing.walk_to(self, couple: FamilyId?, from: Plot) -> Int {
+  id = couple else return 0
+  door = @door_of(id) else return 0
+  shortest_walk(village.ground_of(@stock), from, door)
+}
+
+// A partner who has died has no parents to visit.
+pub spec fn Housing.walk_to_parents_of(self, partner: PersonId, from: Plot) -> Int {
+  person = @census.people.get(partner) else return 0
+  if person.is_alive { @walk_to(person.parents, from) } else { 0 }
+}
+
+// The combined walk: to one partner's parents, plus to the other's.
+pub spec fn Housing.walk_to_parents(self, family: FamilyId, from: Plot) -> Int {
+  partners = @census.families.get(family)?.partners else return 0
+  @walk_to_parents_of(partners[0], from) + @walk_to_parents_of(partners[1], from)
+}
+
+pub spec fn Housing.walk_to_child(self, child: PersonId, from: Plot) -> Int {
+  person = @census.people.get(child) else return 0
+  if person.is_alive { @walk_to(person.pairing, from) } else { 0 }
+}
+
+pub spec fn Housing.walk_to_children(self, family: FamilyId, from: Plot) -> Int {
+  children = @census.families.get(family)?.children else return 0
+  children.sum(child => @walk_to_child(child, from))
+}
+
+// The shorter walk to the parents wins, then the shorter walk to the children, then the older home.
+pub spec fn Housing.prefers(self, family: FamilyId, a: BuildingId, b: BuildingId) -> Bool {
+  here = @stock.buildings.get(a)?.plot else return false
+  there = @stock.buildings.get(b)?.plot else return false
+  for_parents = @walk_to_parents(family, here) - @walk_to_parents(family, there)
+  for_children = @walk_to_children(family, here) - @walk_to_children(family, there)
+  if for_parents != 0 {
+    for_parents < 0
+  } else if for_children != 0 {
+    for_children < 0
+  } else {
+    a < b
+  }
+}
+
+pub spec fn Housing.is_best_home(self, family: FamilyId, id: BuildingId) -> Bool {
+  @is_vacant(id) and every other in 0..@stock.buildings.size {
+    if other != id and @is_vacant(other) { @prefers(family, id, other) }
+  }
+}
