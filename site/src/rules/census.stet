@@ -166,7 +166,7 @@ pub fn Census.members(self, family: FamilyId) -> List<Person> {
 // The families that still have members, in the order that they paired off.
 pub fn Census.households(self) -> List<FamilyId> {
   claim every family: FamilyId { result.has(family) == @is_living(family) }
-  claim every i in 1..result.size { result[i - 1] < result[i] }
+  claim result.strictly_sorted((a, b) => a < b)
 
   var found = Set<FamilyId>()
   for at, person in @people {

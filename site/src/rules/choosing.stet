@@ -38,6 +38,8 @@ pub spec fn Housing.walk_to_parents_of(self, partner: PersonId, from: Plot) -> I
 
 // The combined walk: to one partner's parents, plus to the other's.
 pub spec fn Housing.walk_to_parents(self, family: FamilyId, from: Plot) -> Int {
+  opaque
+
   partners = @census.families.get(family)?.partners else return 0
   @walk_to_parents_of(partners[0], from) + @walk_to_parents_of(partners[1], from)
 }
@@ -48,6 +50,8 @@ pub spec fn Housing.walk_to_child(self, child: PersonId, from: Plot) -> Int {
 }
 
 pub spec fn Housing.walk_to_children(self, family: FamilyId, from: Plot) -> Int {
+  opaque
+
   children = @census.families.get(family)?.children else return 0
   children.sum(child => @walk_to_child(child, from))
 }
@@ -72,3 +76,52 @@ pub spec fn Housing.is_best_home(self, family: FamilyId, id: BuildingId) -> Bool
     if other != id and @is_vacant(other) { @prefers(family, id, other) }
   }
 }
+
+pub spec fn Housing.best_home(self, family: FamilyId) -> BuildingId? {
+  opaque
+
+  id = try range_list(0, @stock.buildings.size).first_where(id => @is_best_home(family, id))
+  id
+}
+
+// The ties leave no room for two best homes.
+pub proof fn is_the_only_best(housing: Housing, family: FamilyId, home: BuildingId) {
+  require housing.is_best_home(family, home)
+  claim housing.best_home(family) == home
+}
+
+// The living families who have no home, in the order that they paired off.
+pub spec fn Housing.queue(self) -> [Int] {
+  opaque
+
+  range_list(0, @census.families.size).filter(family => @is_waiting(family))
+}
+
+pub spec fn Housing.is_waiting(self, family: FamilyId) -> Bool {
+  @census.is_living(family) and not @homes.has(family)
+}
+
+pub proof fn is_the_queue(housing: Housing, families: [FamilyId]) {
+  require every family: FamilyId { families.has(family) == housing.is_waiting(family) }
+  require families.strictly_sorted((a, b) => a < b)
+  claim families == housing.queue()
+
+  all = range_list(0, housing.census.families.size)
+  prove every family in families { family < all.size and all[family] == family }
+  prove every family in families { all.has(family) }
+  prove all.strictly_sorted((a, b) => a < b)
+  same_members_sorted<Int>(families, housing.queue(), (a, b) => a < b)
+}
+
+pub spec fn Housing.after_turn_of(self, family: FamilyId) -> Housing {
+  home = @best_home(family) else return self
+  Housing { ..self, homes: @homes.with_entry(family, home) }
+}
+
+// Each family in turn takes the best of the homes that those before it have left.
+pub spec fn Housing.after_turns_of(self, queue: [FamilyId]) -> Housing {
+  last = queue.last() else return self
+  @after_turns_of(queue[..queue.size - 1]).after_turn_of(last)
+}
+
+pub spec fn Housing.after_choosing(self) -> Housing { @after_turns_of(@queue()) }

@@ -85,7 +85,11 @@ pub fn ground_of(stock: Stock) -> Ground {
 
 // The families who have no home, in the order in which they'll choose.
 pub fn Village.waiting(self) -> List<FamilyId> {
-  @census.households().filter(family => not @homes.has(family))
+  claim result == @housing().queue()
+
+  found = @census.households().filter(family => not @homes.has(family))
+  proof choosing.is_the_queue(@housing(), found)
+  found
 }
 
 // Where a couple can be visited. A house in which only their children are left doesn't count.
@@ -154,6 +158,14 @@ pub fn Village.choice_of(self, family: FamilyId) -> BuildingId? {
 
   parents = @walks_to(@parents_plots(family))
   children = @walks_to(@childrens_plots(family))
+  prove every from: Plot {
+    combined_walk(from, parents) == @housing().walk_to_parents(family, from)
+  }
+
+  prove every from: Plot {
+    combined_walk(from, children) == @housing().walk_to_children(family, from)
+  }
+
   @vacant_homes().min_by(id => {
     (combined_walk(@plot_of(id), parents), combined_walk(@plot_of(id), children))
   })
@@ -180,26 +192,42 @@ pub fn Village.vacant_homes(self) -> List<BuildingId> {
 // Moves a waiting family into the home that it chooses, if any is vacant.
 pub fn Village.settle(edit self, family: FamilyId) -> BuildingId? {
   require not @homes.has(family)
-  claim result == (old self).choice_of(family) and @homes.get(family) == result
+  claim result == (old self).housing().best_home(family) and @homes.get(family) == result
+  claim identical(@housing(), (old self).housing().after_turn_of(family))
+  claim (result is none) == every id in 0..@stock.buildings.size { not (old self).is_vacant(id) }
+
+  claim identical(self, Village { ..old self, homes: @homes })
 
   // Nobody else is turned out to make room.
   claim every other, home in old @homes { @homes.get(other) == home }
 
   home = try @choice_of(family)
+  proof choosing.is_the_only_best(@housing(), family, home)
   @homes[family] = home
   home
 }
 
 pub fn Village.settle_everyone(edit self) -> List<Move> {
+  claim identical(@housing(), (old self).housing().after_choosing())
+
+  // Nobody is turned out to make room.
+  claim every family, home in old @homes { @homes.get(family) == home }
+
   // Nobody is left waiting while a home stands empty.
   claim every family in (old self).waiting() {
     @homes.has(family) or every id in 0..@stock.buildings.size { not @is_vacant(id) }
   }
 
-  claim identical(@stock, old @stock)
+  claim identical(self, Village { ..old self, homes: @homes })
+  claim every move in result {
+    @homes.get(move.family) == move.home and not (old @homes).has(move.family)
+  }
 
   var moves = List<Move>()
-  for family in @waiting() {
+  queue = @waiting()
+  for at, family in queue {
+    invariant identical(@housing(), (old self).housing().after_turns_of(queue[..at]))
+
     if @settle(family) is some(home) { moves.push(Move { family, home }) }
   }
 
@@ -208,6 +236,8 @@ pub fn Village.settle_everyone(edit self) -> List<Move> {
 
 // Who will live where when the year turns, unless something is built or taken down first.
 pub fn Village.forecast(self) -> Village {
+  claim identical(result.housing(), @housing().after_choosing())
+
   var trial = copy self
   _ = trial.settle_everyone()
   trial
@@ -215,7 +245,12 @@ pub fn Village.forecast(self) -> Village {
 
 // Everyone gets a year older, and a home falls vacant when the last of its family has gone.
 pub fn Village.grow_older(edit self, edit rng: Rng) -> List<LifeEvent> {
-  claim identical(@stock, old @stock)
+  claim identical(@stock, old @stock) and @year == old @year + 1
+  claim @census.carries_on_from(old @census)
+    and @census.are_unrelated_from(old @census.families.size)
+  claim every family: FamilyId {
+    @homes.get(family) == if @census.is_living(family) { (old @homes).get(family) } else { none }
+  }
 
   @year += 1
   events = @census.live_through(@year, edit rng)

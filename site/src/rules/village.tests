@@ -102,3 +102,22 @@ test "a child who has died no longer breaks a tie, though their partner lives on
   expect village.doorstep_of(childs_family) == plot("P4")
   expect chosen_address(village, elders) == "C4"
 }
+
+test "the family that paired off first gets the home that two of them want" {
+  var village = with_parents_at("C4", "K4")
+  _ = village.take_down(plot("C4"))
+
+  // The uprooted parents take the oldest home, which is also the nearest to the other parents.
+  build(edit village, :home, "L4 S4")
+  expect chosen_address(village, couple) == "L4"
+  expect village.settle_everyone().map(move => move.family) == [left_parents, couple]
+  expect address_of(village, left_parents) == "L4" and address_of(village, couple) == "S4"
+}
+
+test "a couple counts the walk to parents who have only just moved in" {
+  var village = samples.three_families()
+  build(edit village, :home, "C4 D4 P4 E4")
+  _ = village.settle_everyone()
+  expect [left_parents, right_parents, couple].filter_map(it => address_of(village, it))
+    == ["C4", "D4", "E4"]
+}

@@ -38,6 +38,7 @@ pub type Voyage {
 }
   // Whatever is done to a voyage, every beam keeps the history that it had.
   claim every method { @village.stock.remembers(old @village.stock) }
+  claim every method { @village.census.carries_on_from(old @village.census) }
 
 pub fn Voyage.new(seed: u32) -> Voyage {
   var rng = random.stream(seed, 0)
@@ -74,10 +75,38 @@ spec fn is_carried_out(order: Order, before: Village, after: Village) -> Bool {
   }
 }
 
+// When the year turns, those who are waiting choose in order, and then the families that have ended
+// give up their homes. Otherwise the only people who move are those whose home is taken down.
+spec fn is_housed_by_the_rules(order: Order, before: Village, after: Village) -> Bool {
+  match order {
+    :raise(_, _) => identical(after.homes, before.homes)
+    :take_down(plot) => every family: FamilyId {
+      was = before.homes.get(family)
+      is_lost = was is some(home) and before.stock.buildings[home].plot == plot
+      after.homes.get(family) == if is_lost { none } else { was }
+    }
+    :wait => every family: FamilyId {
+      chosen = before.housing().after_choosing().homes.get(family)
+      after.homes.get(family) == if after.census.is_living(family) { chosen } else { none }
+    }
+  }
+}
+
 pub fn Voyage.obey(edit self, order: Order) {
   claim succeeds == is_allowed(old @village, order)
   claim if fails { identical(self, old self) }
   claim if succeeds { is_carried_out(order, old @village, @village) }
+  claim if succeeds { is_housed_by_the_rules(order, old @village, @village) }
+
+  // No living family loses its home or is moved, unless the player takes that home down.
+  claim every family, home in old @village.homes {
+    @village.homes.get(family) == home
+      or not @village.census.is_living(family)
+      or order == :take_down(old @village.stock.buildings[home].plot)
+  }
+
+  // Close kin never pair off.
+  claim @village.census.are_unrelated_from(old @village.census.families.size)
   claim if succeeds { @seed == old @seed and @orders == old @orders + [order] }
 
   if @has_arrived() { fail Forbidden.has_arrived }
@@ -95,6 +124,15 @@ pub fn Voyage.obey(edit self, order: Order) {
 
 // Homes are chosen before anything else happens, so that the forecast always comes true.
 fn Voyage.turn_the_year(edit self) {
+  claim is_carried_out(:wait, old @village, @village)
+    and is_housed_by_the_rules(:wait, old @village, @village)
+  claim every family, home in old @village.homes {
+    @village.homes.get(family) == home or not @village.census.is_living(family)
+  }
+
+  claim @village.census.are_unrelated_from(old @village.census.families.size)
+  claim @seed == old @seed and @orders == old @orders
+
   @scores.push(wishes.contentment(wishes.survey(@village)))
   moves = @village.settle_everyone()
   var rng = random.stream(@seed, @village.year + 1)
@@ -115,7 +153,11 @@ fn Voyage.birthplace(self, child: PersonId) -> BuildingId? {
   @village.homes.get(try @village.census.people[child].parents)
 }
 
-fn Voyage.note(edit self, event: Event) { @chronicle.push(Entry { year: @village.year, event }) }
+fn Voyage.note(edit self, event: Event) {
+  claim identical(self, Voyage { ..old self, chronicle: @chronicle })
+
+  @chronicle.push(Entry { year: @village.year, event })
+}
 
 // The average of the yearly scores, rounded down.
 pub fn Voyage.overall_score(self) -> Int? {

@@ -104,6 +104,18 @@ test "under a reckless builder, every family chooses by the rule, and a replay c
   expect logbook.logbook_of(voyage).replay() == voyage
 }
 
+test "the same people are born, pair off and die, whatever is built" {
+  set_time_limit(120s)
+  var idle = Voyage(4), busy = Voyage(4), rng = random.new(4)
+  while not idle.has_arrived() {
+    meddle(edit busy, edit rng)
+    busy.obey(:wait)
+    idle.obey(:wait)
+  }
+
+  expect busy.village.census == idle.village.census and busy.village.homes != idle.village.homes
+}
+
 test "a village that's looked after is far happier than one that's left as it was" {
   set_time_limit(120s)
   var idle = Voyage(1)
