@@ -28,6 +28,15 @@ pub data Site { plot: Plot, minutes: Int, is_near_enough: Bool }
 // The open plots that would best suit a family, with the combined walk from each. There are none to
 // recommend if they have no parents to visit.
 pub fn best_sites(village: Village, family: FamilyId, count: Size) -> List<Site> {
+  // Each number is the very walk that the family would choose a home by.
+  claim every site in result {
+    site.minutes == village.housing().walk_to_parents(family, site.plot)
+  }
+
+  claim every site in result {
+    every it in village.stock.buildings { not it.stands_on(site.plot) }
+  }
+
   calls = wishes.calls_to_pay(village, family)
   if calls.is_empty() { return [] }
   parents = village.walks_to(calls.map(call => call.to))

@@ -3,7 +3,7 @@ import ./census { FamilyId, Person }
 import ./ring { Plot }
 import ./stock { Building, BuildingId, Kind }
 import ./village { Village }
-import ./walks { Walks }
+import ./walks { Walks, shortest_walk }
 
 // The longest walks that people are happy with, in minutes.
 pub const to_parents = 28
@@ -126,6 +126,11 @@ fn open_plots(village: Village, kind: Kind) -> List<Plot> {
 pub data Call { partner: Text, to: Plot, limit: Int }
 
 pub fn calls_to_pay(village: Village, family: FamilyId) -> List<Call> {
+  claim every from: Plot {
+    village.walk_to_each(result.map(call => call.to), from)
+      == village.housing().walk_to_parents(family, from)
+  }
+
   var calls = List<Call>()
   for partner in village.census.living_partners(family) {
     parents = partner.parents else continue
@@ -140,6 +145,17 @@ pub fn calls_to_pay(village: Village, family: FamilyId) -> List<Call> {
 }
 
 pub fn visits(village: Village, family: FamilyId, door: Walks) -> List<Wish> {
+  claim every wish in result {
+    wish is :parents(_, errand)
+      and errand.minutes == shortest_walk(door.ground, door.goal, errand.to)
+  }
+
+  prove every to: Plot {
+    door.minutes_from(to) == shortest_walk(door.ground, door.goal, to)
+  } by {
+    walks.is_the_shortest_walk(door, to)
+  }
+
   calls_to_pay(village, family).map(call => {
     errand = Errand { to: call.to, minutes: door.minutes_from(call.to), limit: call.limit }
     Wish.parents(call.partner, errand)
