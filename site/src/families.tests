@@ -90,6 +90,11 @@ test "asking for a site picks up the home tool and marks the nearest plots" {
   redraw()
   place = place_of(tab, "W3", turn: 22.0)
   expect tab.color_at(land, place.x, place.y - 6.0).r == short_walk.0
+
+  // Its number is written in white. The tests in guides.tests read what it says.
+  expect [-5.0, -4.0, -3.0, -2.0, 2.0, 3.0, 4.0, 5.0].any(
+    across => tab.color_at(land, place.x + across, place.y).r > 150
+  )
 }
 
 test "a sign stands over a house only while it has a wish that isn't met" {

@@ -49,7 +49,7 @@ pub fn advise(family: FamilyId) {
 }
 
 fn route_of(from: Plot, errand: Errand, is_met: Bool) -> Route {
-  plots = Walks(game.scenery.ground, errand.to).route_from(from)
+  plots = Walks(game.village.ground(), errand.to).route_from(from)
   Route { plots, minutes: errand.minutes, is_met }
 }
 
@@ -73,7 +73,7 @@ fn routes_at(plot: Plot) -> List<Route> {
 
 fn routes_to_parents(site: Plot) -> List<Route> {
   @calls.map(call => {
-    walks = Walks(game.scenery.ground, call.to)
+    walks = Walks(game.village.ground(), call.to)
     minutes = walks.minutes_from(site)
     Route { plots: walks.route_from(site), minutes, is_met: minutes <= call.limit }
   })

@@ -1,5 +1,6 @@
 import ./logbook
 import ./outlook
+import ./plain { plain_combined_walk }
 import ./samples { plot }
 import ./steward
 
@@ -23,44 +24,6 @@ test "launch gear can't be built again, and nothing changes after the arrival" {
   expect voyage.obey(:raise(:lane, plot("A1"))) fails Forbidden.has_arrived
 }
 
-// The walking time by Dijkstra's method, written from the rules and sharing nothing with
-// walks.stet.
-fn plain_minutes(village: Village, from: Plot, to: Plot) -> Int {
-  lanes = Set.of(
-    village.stock.buildings
-      .filter(it => it.kind == :lane and it.lowered is none)
-      .map(it => Int(it.plot))
-  )
-  var reached = Map<Int, Int>(), done = Set<Int>()
-  reached[from] = 0
-  loop {
-    at = reached.keys().min_by(it => reached.get(it) else 0) else panic("every plot can be reached")
-    minutes = reached.swap_remove(at) else panic("it was just found")
-    if at == to { return minutes }
-    done.add(at)
-    row_start = at / 24 * 24
-    for next in [row_start + (at + 1) % 24, row_start + (at + 23) % 24, at - 24, at + 24] {
-      if next < 0 or next >= 192 or done.has(next) { continue }
-      time = minutes + [at, next].sum(it => if lanes.has(it) { 1 } else { 3 })
-      reached[next] = min(time, reached.get(next) else time)
-    }
-  }
-}
-
-fn plain_combined_walk(village: Village, family: FamilyId, home: BuildingId) -> Int {
-  (people, families) = (village.census.people, village.census.families)
-  var total = 0
-  for partner in families[family].partners {
-    parents = people[partner].parents else continue
-    their_home = village.homes.get(parents) else continue
-    if people[partner].is_alive and families[parents].partners.any(id => people[id].is_alive) {
-      total += plain_minutes(village, village.plot_of(home), village.plot_of(their_home))
-    }
-  }
-
-  total
-}
-
 fn forecast_moves(village: Village) -> List<Move> {
   outlook.prospects(village).filter_map(it => Move { family: it.family, home: try it.home })
 }
@@ -68,9 +31,9 @@ fn forecast_moves(village: Village) -> List<Move> {
 // Makes the forecast's moves one at a time, and checks that no vacant home was better.
 fn check_choices(take village: Village) {
   for move in forecast_moves(village) {
-    walk = plain_combined_walk(village, move.family, move.home)
+    walk = plain_combined_walk(village, move.family, village.plot_of(move.home))
     expect village.vacant_homes()
-      .all(home => walk <= plain_combined_walk(village, move.family, home))
+      .all(home => walk <= plain_combined_walk(village, move.family, village.plot_of(home)))
     expect village.settle(move.family) == move.home
   }
 }

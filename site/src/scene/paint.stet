@@ -6,6 +6,17 @@ import ./camera { Point }
 
 pub type Pen = CanvasRenderingContext2D
 
+// All of the picture's text goes through this port, so that a test can read it back.
+pub port Lettering {
+  write(pen: Pen, text: Str, at: Point)
+}
+
+pub data CanvasLettering {}
+
+pub CanvasLettering is Lettering {
+  fn write(self, pen: Pen, text: Str, at: Point) { pen.fill_text(text, at.x, at.y) }
+}
+
 pub data Color { hue: F64, saturation: F64, lightness: F64 }
 
 pub fn hsl(hue: F64, saturation: F64, lightness: F64) -> Color {
@@ -83,5 +94,5 @@ pub fn label(pen: Pen, text: Str, at: Point, size: F64, color: Str) {
   pen.text_align = :center
   pen.text_baseline = :middle
   pen.fill_style = color
-  pen.fill_text(text, at.x, at.y + size * 0.05)
+  Lettering.write(pen, text, Point { x: at.x, y: at.y + size * 0.05 })
 }

@@ -1,0 +1,122 @@
+// These read back the numbers that are drawn on the canvas, and the plots that they're drawn at.
+import test_tabs { BrowserTab }
+
+import ./playing { click_plot, land, launch, point_at, redraw, use_tool, years }
+import ./rules/logbook { Logbook }
+import ./rules/plain { plain_combined_walk }
+import ./rules/samples { plot }
+import ./rules/voyage { Order }
+import ./scene/camera { Camera, Lens, Point }
+import ./scene/paint { Lettering, Pen }
+
+with test_tabs, Lettering = UnseenLettering {}
+
+data UnseenLettering {}
+
+UnseenLettering is Lettering {
+  fn write(self, _pen: Pen, _text: Str, _at: Point) {}
+}
+
+data Label { text: Text, at: Point }
+
+// What's written in the frames that follow, each label once.
+fn labels() -> List<Label> {
+  redraw()
+  earlier = Lettering.write.calls.size
+  redraw()
+  var found = List<Label>()
+  for call in Lettering.write.calls[earlier..] {
+    label = Label { text: call.args.text, at: call.args.at }
+    if not found.has(label) { found.push(label) }
+  }
+
+  found
+}
+
+// Gives some labels as "A3 30", in order of address. `spot` is where a plot's label belongs.
+fn by_address(found: [Label], spot: fn(Plot) -> Point) -> List<Text> {
+  plots = List.filled_by(ring.plot_count, it => Plot(it))
+  lines = found.map(label => {
+    owner = plots.first_where(it => spot(it).distance_to(label.at) < 1.0)
+    "{owner.map(ring.address) else "nowhere"} {label.text}"
+  })
+
+  lines.sorted()
+}
+
+fn lens_of(tab: BrowserTab, turn: F64) -> Lens {
+  box = tab.bounding_box(land)
+  Lens(Camera { width: box.width, height: box.height, turn })
+}
+
+fn site_numbers(tab: BrowserTab, turn: F64 = 0.0) -> List<Text> {
+  lens = lens_of(tab, turn)
+  numbers = labels().filter(label => label.text.parse_digits(10) is not none)
+  by_address(numbers, it => lens.frame_of(it).at(0.0, 0.0, 0.0))
+}
+
+// A route's time is written in front of the place where it ends.
+fn route_times(tab: BrowserTab) -> List<Text> {
+  lens = lens_of(tab, 0.0)
+  times = labels().filter(label => label.text.ends_with(" min"))
+  by_address(times, it => lens.frame_of(it).at(0.0, 0.0, -0.55))
+}
+
+// On the first ship, Cleo's parents live at V2 and Tariq's at C6. The lanes between them take 22
+// minutes, across the seam.
+
+test "each site is numbered with its walk to both sets of parents" {
+  set_time_limit(120s)
+  tab = launch()
+  expect site_numbers(tab).is_empty()
+  tab.click("Home")
+  expect site_numbers(tab)
+    == ["A3 30", "B3 30", "B5 26", "C3 30", "D5 30", "U3 30", "V5 30", "W2 30", "W3 26", "X3 30"]
+}
+
+test "pointing at a site shows the minutes to each partner's parents" {
+  set_time_limit(120s)
+  tab = launch()
+  tab.click("Home")
+  point_at(tab, "A3")
+  expect route_times(tab) == ["C6 14 min", "V2 16 min"]
+
+  use_tool(tab, "Take down", "X4")
+  tab.click("Home")
+  point_at(tab, "A3")
+  expect route_times(tab) == ["C6 14 min", "V2 20 min"]
+}
+
+test "a place shows the minutes of each walk that starts or ends there" {
+  set_time_limit(120s)
+  tab = launch()
+  expect route_times(tab).is_empty()
+  click_plot(tab, "W5")
+  expect route_times(tab) == ["A5 12 min", "T3 14 min", "V2 12 min"]
+  click_plot(tab, "A5")
+  expect route_times(tab) == ["C6 14 min", "V2 16 min", "W5 12 min"]
+}
+
+test "what's idle is marked with the beams that it would give" {
+  set_time_limit(120s)
+  tab = launch()
+  tab.click("Take down")
+  lens = lens_of(tab, 0.0)
+  signs = labels().filter(label => label.text.starts_with("+"))
+  expect by_address(signs, it => Bubble { plot: it, text: "" }.center(lens))
+    == ["A7 +18", "D2 +12", "D8 +9", "G1 +12", "J8 +9", "M7 +18", "P8 +9", "T7 +12", "V8 +9"]
+}
+
+test "later on, each waiting family's numbers agree with a plain path finder" {
+  set_time_limit(120s)
+  orders = [Order.take_down(plot("X4"))] + years(12)
+  village = (Logbook { seed: 1, orders }.replay() else panic("these orders are allowed")).village
+  tab = launch(orders: orders)
+  expect village.waiting().size >= 3
+  for family in village.waiting()[..3] {
+    tab.click("Find a site for {village.census.household_name(family)}")
+    best = outlook.best_sites(village, family, 10).map(site => site.plot)
+    expect site_numbers(tab, turn: F64(ring.column_of(best[0])))
+      == best.map(it => "{ring.address(it)} {plain_combined_walk(village, family, it)}").sorted()
+  }
+}
