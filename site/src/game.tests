@@ -18,6 +18,20 @@ test "a reload brings back the same village, without what was undone" {
   expect caption_at(tab, "A2") == home and not home.contains("Vacant")
 }
 
+test "undo takes a building out of its beams' histories, and out of the save" {
+  tab = launch()
+  use_tool(tab, "Take down", "D2")
+  saved_before = tab.stored(:local, "voyage")
+  use_tool(tab, "Orchard", "A2")
+  expect tab.stored(:local, "voyage") != saved_before
+  tab.click("Undo")
+  expect tab.stored(:local, "voyage") == saved_before
+
+  use_tool(tab, "Home", "B2")
+  use_tool(tab, "Look", "B2")
+  expect text_of(tab, ".timeline li") == "The cargo stack at D2 launch–0 | Pepper House 0–now"
+}
+
 test "a save that's damaged, or that builds from nothing, gives a new voyage" {
   tab = open_saved(each("not a voyage", `{"seed":1,"orders":["wait",{"raise":["home",0]}]}`))
   expect text_of(tab, "#year") == "0 of 200" and caption_at(tab, "A1") == "A1 · Open field"

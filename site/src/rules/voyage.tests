@@ -1,6 +1,6 @@
 import ./logbook
 import ./outlook
-import ./plain { plain_combined_walk }
+import ./plain { plain_combined_walk, plain_minutes }
 import ./samples { plot }
 import ./steward
 
@@ -38,6 +38,16 @@ fn check_choices(take village: Village) {
   }
 }
 
+// The minutes that the panels and the routes show.
+fn check_errands(village: Village) {
+  for household in wishes.survey(village) {
+    door = village.plot_of(household.home else continue)
+    for errand in household.wishes.filter_map(wish => wish.errand()) {
+      expect errand.minutes == plain_minutes(village, door, errand.to)
+    }
+  }
+}
+
 fn meddle(edit voyage: Voyage, edit rng: random.Rng) {
   standing = voyage.village.stock.buildings.filter(it => it.is_standing())
   if rng.choice(standing) is some(doomed) { voyage.obey(:take_down(doomed.plot)) }
@@ -54,6 +64,7 @@ test "under a reckless builder, every family chooses by the rule, and a replay c
   while not voyage.has_arrived() {
     meddle(edit voyage, edit rng)
     check_choices(voyage.village)
+    if voyage.village.year % 20 == 0 { check_errands(voyage.village) }
     forecast = forecast_moves(voyage.village)
     voyage.obey(:wait)
     this_year = voyage.chronicle.filter(entry => entry.year == voyage.village.year)

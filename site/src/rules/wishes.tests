@@ -68,6 +68,42 @@ test "when places run out, the nearest families get them, and the rest go to the
   expect roomy.get(0) == Place.given(Errand { to: plot("E1"), minutes: 12, limit: 16 })
 }
 
+// These plots lie on both sides of the seam, close enough for ties and for places to run out.
+type NearPlot = Int where 0 <= it < 14
+type Doors = List<NearPlot> where it.size <= 6
+type Goals = List<NearPlot> where it.size <= 3
+type Capacity = Int where 1 <= it <= 2
+
+fn near(index: NearPlot) -> Plot { ring.plot_at(index % 7 - 3, index / 7) }
+
+test "nobody goes without a place, or walks farther for one, while a longer walk is served" (
+  homes: Doors,
+  goals: Goals,
+  capacity: Capacity,
+) {
+  plots = Set.of(goals.map(near)).keys()
+  families = List.filled_by(homes.size, it => FamilyId(it))
+  doors = Map.of(families, it => (it, Walks(walks.Ground {}, near(homes[it]))))
+  places = share_out(doors, families, plots, capacity, 18)
+  given = families.map(family => if places.get(family) is some(:given(errand)) {
+    some(errand)
+  } else {
+    none
+  })
+
+  for goal in plots {
+    served = given.filter_map(it => it).filter(errand => errand.to == goal)
+    expect served.size <= capacity and served.all(errand => errand.minutes <= 18)
+    for family, door in doors {
+      minutes = door.minutes_from(goal)
+      if given[family]?.to == goal { expect given[family]?.minutes == minutes }
+      if minutes <= 18 and minutes < (given[family]?.minutes else 19) {
+        expect served.size == capacity and served.all(errand => errand.minutes <= minutes)
+      }
+    }
+  }
+}
+
 test "neighbors count across the seam and at corners, but empty houses don't" {
   var village = samples.three_families()
   house(edit village, left_parents, "X3")
