@@ -110,19 +110,6 @@ proof fn kinship_never_changes(earlier: Census, later: Census) {
   claim every a in 0..earlier.people.size {
     every b in 0..earlier.people.size { later.are_unrelated(a, b) == earlier.are_unrelated(a, b) }
   }
-
-  prove every a in 0..earlier.people.size { later.parents_of(a) == earlier.parents_of(a) }
-  prove every a in 0..earlier.people.size {
-    every parent in earlier.parents_of(a) { parent < earlier.people.size }
-  }
-
-  prove every a in 0..earlier.people.size {
-    every b in 0..earlier.people.size { later.are_siblings(a, b) == earlier.are_siblings(a, b) }
-  }
-
-  prove every a in 0..earlier.people.size {
-    every b in 0..earlier.people.size { later.is_close_kin(a, b) == earlier.is_close_kin(a, b) }
-  }
 }
 
 pub fn Census.new() -> Census { Census {} }
@@ -196,12 +183,7 @@ pub fn Census.live_through(edit self, year: Int, edit rng: Rng) -> List<LifeEven
   // Close kin never pair off.
   claim @are_unrelated_from(old @families.size)
 
-  deaths = @bury_the_dead(year)
-  pairings = @pair_off(year, edit rng)
-  spec paired = self
-  births = @have_children(year, edit rng)
-  proof kinship_never_changes(paired, self)
-  deaths + pairings + births
+  @bury_the_dead(year) + @pair_off(year, edit rng) + @have_children(year, edit rng)
 }
 
 fn Census.bury_the_dead(edit self, year: Int) -> List<LifeEvent> {

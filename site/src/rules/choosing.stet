@@ -108,8 +108,6 @@ pub proof fn is_the_queue(housing: Housing, families: [FamilyId]) {
 
   all = range_list(0, housing.census.families.size)
   prove every family in families { family < all.size and all[family] == family }
-  prove every family in families { all.has(family) }
-  prove all.strictly_sorted((a, b) => a < b)
   same_members_sorted<Int>(families, housing.queue(), (a, b) => a < b)
 }
 

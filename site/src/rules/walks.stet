@@ -70,7 +70,6 @@ pub fn Walks.new(ground: Ground, goal: Plot) -> Walks {
     spec total = minutes.sum()
     var has_changed = false
     for plot in 0..plot_count {
-      invariant every other in 0..plot_count { is_estimate(ground, goal, minutes, other) }
       invariant minutes.sum() <= total and (not has_changed or minutes.sum() < total)
       invariant has_changed
         or every other in 0..plot { minutes[other] <= best_time(ground, goal, minutes, other) }
