@@ -38,38 +38,71 @@ The brief gives the first four. Where it's silent, the details are this page's c
      down chooses again in the same way. If no home is vacant, they wait.
    - Parents count if one of them is alive and they have a home. A partner who has died has no
      parents to visit.
-   - A tie goes to the home that's nearest to the couple's grown children, and then to the oldest.
+   - A tie goes to the home with the shortest combined walk to the homes of the couple's living
+     children who have paired off, and then to the oldest.
 4. **Walks wrap round the cylinder,** but not through its end walls. Crossing a plot takes 2 minutes
    by lane and 6 otherwise, whatever is built there.
 5. A home holds one family, until its last member dies or pairs off.
 6. Places at schools and orchards go to the shortest walks first.
-7. Who is born, pairs off and dies depends on the voyage's seed, and not on what you build. Close kin
-   don't pair off.
+7. Who is born, pairs off and dies depends on the voyage's seed, and not on what you build. Nobody
+   pairs off with a parent, grandparent, sibling, aunt, uncle or first cousin.
 
 ## What's proved
 
-These hold for every input, in any call that returns. That the calls do return is only tested.
+These hold for every input, in any call that returns. Finding a walk's time is proved to return, and
+that the other calls do is only tested.
 
+**Beams**
 - There are always exactly 240 beams, each in just one place. A standing building has all the beams
   that its kind needs, and no plot has two buildings.
-- Building adds one entry to the history of each beam that it uses, and taking down changes no beam's
-  history. Every building that ever stood is remembered by as many beams as it took. A refused order
-  or a passing year changes no beam.
-- Given the lanes that are standing, the time for a walk is that of a real path, and no path is
-  quicker, whichever way round it goes.
-- A family is given a vacant home with the shortest combined walk to its parents' homes, and nobody
-  is turned out for it. When the choosing is over, no waiting family is left without a home while one
-  is vacant. Working out who is waiting and whose parents count, and breaking ties, is only tested.
+- An order is accepted just when the ship hasn't arrived and the order is possible. A refused one
+  changes nothing. An accepted one builds or takes down just what it says, on that plot and in that
+  year, and a building takes its beams from the top of the pile.
+- No order loses or rewrites any of a beam's history. Building adds one entry to each beam that it
+  uses, and taking down or a passing year adds none. Every building that ever stood is remembered by
+  as many beams as it took.
+
+**Walks**
+- Given the lanes that are standing, the time for a walk is that of a real path, at 2 minutes a plot
+  by lane and 6 otherwise. No path is quicker, whichever way round it goes, and the walk back takes
+  as long.
+
+**Homes**
+- When the year turns, each living family without a home, in the order that they paired off, takes
+  the best of the vacant homes that are left, and goes on waiting only if there are none. "Best" is
+  all of rule 3: whose parents count, the sum of both walks, and the ties. The claims take that from
+  rules/choosing.stet, which states it apart from the code that chooses.
+- A living family keeps its home unless the player takes that home down. A family that has ended
+  gives its home up, and nobody moves in except when the year turns.
 - Nobody lives anywhere but a standing home, and no home has two families.
+- A suggested site is an open plot, and the number that's worked out for it is the family's combined
+  walk from there, to the homes that their parents have now. Which sites are suggested, and drawing
+  the numbers, are only tested.
+
+**People**
+- No couple who pair off on the voyage are close kin, as rule 7 lists them. The founding couples are
+  only tested, and that none of the founders is paired twice is checked when a voyage begins.
+
+The proofs stop at `Voyage.obey` and the functions that give advice. That the page gives the order
+that the player meant, and shows what comes back, is only tested. So are the founding village's plan,
+and Undo, which puts back an earlier voyage. A save that loads is proved to have the seed and orders
+that were saved, and it's only tested that these play out as they did before.
 
 ## What's only tested
 
-- Whole voyages under a reckless builder, in which each choice of home is checked against a separate,
-  plain path finder, and the saved log has to replay to the same village.
-- Births, pairings and deaths, the wishes, contentment, the advice and the stories.
-- The page, in Chromium: the tools, interrupted gestures, the keys, saving, two tabs, small screens,
-  the figures and lists, and chosen pixels of the picture. The rest of the picture, including the
-  numbers drawn on it and its animation, was only checked by eye.
+- Whole voyages under a reckless builder. Each choice of home, and the minutes of the errands in
+  every twentieth year, are checked against a separate, plain path finder. The saved log has to
+  replay to the same village, and the same people have to live as if nothing had been built.
+- Who is born, pairs off and dies, the wishes, the places at schools and orchards, contentment, the
+  advice, the chronicle and the stories.
+- The page, in Chromium: the tools, interrupted gestures, the keys, undo, saving, two tabs, small
+  screens, the figures and lists, and chosen pixels of the picture.
+- The numbers on the canvas: each site's combined walk, the minutes on a route, and the beams that an
+  idle building would give. Their text and position are read back as they're written, with the ship
+  rolled up, and one test looks for a number's pixels.
+
+The rest of the picture was only checked by eye. That includes its animation, and whether one label
+covers another.
 
 ## The code
 
@@ -77,7 +110,7 @@ These hold for every input, in any call that returns. That the calls do return i
 |-|-|
 | rules/ | The game, with no vars or views. All of the claims are here |
 | words/ | Names, stories and other sentences, as plain functions |
-| scene/ | The camera, and the painting of the canvas |
+| scene/ | The camera, and the painting of the canvas. Its text goes through the `Lettering` port |
 | The rest | The page's state and views |
 
 A save is a seed and a list of orders, which is replayed on loading. So a change to the rules changes
