@@ -120,3 +120,11 @@ test "later on, each waiting family's numbers agree with a plain path finder" {
       == best.map(it => "{ring.address(it)} {plain_combined_walk(village, family, it)}").sorted()
   }
 }
+
+test "parents who have lost their home are visited at the one that they'll take" {
+  set_time_limit(120s)
+  tab = launch(orders: [Order.take_down(plot("V2"))])
+  tab.click("Home")
+  point_at(tab, "G3")
+  expect route_times(tab) == ["C6 18 min", "M1 32 min"]
+}

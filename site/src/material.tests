@@ -41,3 +41,12 @@ test "a house is idle once no family means to take it, and a school once it has 
   use_tool(tab, "Orchard", "F8")
   expect text_of(tab, "#idle button") == "Marigold Cottage 6 | Hypatia School 12"
 }
+
+test "a school isn't idle if a family that's about to move in will need it" {
+  tab = launch()
+  tab.click("Beams")
+  use_tool(tab, "Take down", "A7 D2 G1 M7 T7 D8 J8 P8 V8 W5")
+  tab.click("Take it down")
+  use_tool(tab, "School", "N1")
+  expect text_of(tab, "#idle button") == ""
+}

@@ -46,3 +46,11 @@ test "no open plot that's left out is better than a site that's shown" {
   expect shown == ranks.values().sorted()[..10]
   expect shown == sites.filter_map(site => ranks.get(site.plot))
 }
+
+test "a site counts the walk to parents who are about to move in" {
+  var village = samples.three_families(parents_age: 70)
+  house(edit village, left_parents, "W1")
+  build(edit village, :home, "C1")
+  expect best_sites(village, couple, 1).map(it => "{ring.address(it.plot)} {it.minutes}")
+    == ["A1 24"]
+}
