@@ -28,9 +28,9 @@ pub data Site { plot: Plot, minutes: Int, is_near_enough: Bool }
 // The open plots that would best suit a family, with the combined walk from each. There are none to
 // recommend if they have no parents to visit.
 pub fn best_sites(village: Village, family: FamilyId, count: Size) -> List<Site> {
-  // Each number is the very walk that the family would choose a home by.
+  // Each number is the walk to where the parents will be living once the year has turned.
   claim every site in result {
-    site.minutes == village.housing().walk_to_parents(family, site.plot)
+    site.minutes == village.housing().after_choosing().walk_to_parents(family, site.plot)
   }
 
   claim every site in result {

@@ -1,5 +1,8 @@
+import random
+
 import ./plain { plain_combined_walk, plain_minutes }
 import ./samples { build, couple, house, left_parents, right_parents }
+import ./voyage { Voyage }
 
 fn with_parents_apart() -> Village {
   var village = samples.three_families(parents_age: 70)
@@ -53,4 +56,58 @@ test "a site counts the walk to parents who are about to move in" {
   build(edit village, :home, "C1")
   expect best_sites(village, couple, 1).map(it => "{ring.address(it.plot)} {it.minutes}")
     == ["A1 24"]
+}
+
+// A village some years out, in which many families have lost their homes. There's a new home for
+// each family that's waiting, as well as a new school and a new orchard.
+fn uprooted_village(seed: u32) -> Village {
+  var voyage = Voyage(seed), rng = random.new(seed)
+  for _ in 0..rng.below(8) { voyage.obey(:wait) }
+  var village = copy voyage.village
+  for building in voyage.village.stock.buildings {
+    if building.kind is :gantry | :cargo | :mast or (building.kind == :home and rng.chance(0.5)) {
+      _ = village.take_down(building.plot)
+    }
+  }
+
+  kinds = [stock.Kind.school, stock.Kind.orchard] + village.waiting().map(_ => stock.Kind.home)
+  for kind in kinds {
+    // The plot may be taken, which leaves a family without a home.
+    _ = village.raise_before_launch(kind, rng.below(ring.plot_count)) catch _ { continue }
+  }
+
+  village
+}
+
+test "a family that takes a suggested site has the walk that was promised" (seed: u32) {
+  set_time_limit(120s)
+  village = uprooted_village(seed)
+  for family in village.waiting() {
+    site = best_sites(village, family, 1).first() else continue
+    var built = copy village
+    home = built.raise(:home, site.plot)
+    _ = built.settle_everyone()
+    if built.homes.get(family) == home {
+      expect site.minutes == plain_combined_walk(built, family, site.plot)
+    }
+  }
+}
+
+// Where each family lives, and how many of its wishes are met.
+fn fortunes(village: Village) -> List<(FamilyId, BuildingId?, Int)> {
+  wishes.survey(village).map(it => (it.family, it.home, it.wishes.count(wish => wish.is_met())))
+}
+
+test "nobody misses what's idle, either now or once those who are waiting have moved in" (
+  seed: u32,
+) {
+  set_time_limit(120s)
+  village = uprooted_village(seed)
+  var stripped = copy village
+  for id in idle_buildings(village, wishes.survey(village), prospects(village)) {
+    _ = stripped.take_down(village.plot_of(id))
+  }
+
+  expect fortunes(stripped) == fortunes(village)
+  expect fortunes(stripped.forecast()) == fortunes(village.forecast())
 }
