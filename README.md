@@ -76,8 +76,9 @@ that the other calls do is only tested.
   gives its home up, and nobody moves in except when the year turns.
 - Nobody lives anywhere but a standing home, and no home has two families.
 - A suggested site is an open plot, and the number that's worked out for it is the family's combined
-  walk from there, to the homes that their parents have now. Which sites are suggested, and drawing
-  the numbers, are only tested.
+  walk from there, to the homes that their parents will have once the year turns, as things stand.
+  Which sites are suggested, that the walk is the same once the family lives there, and drawing the
+  numbers, are only tested.
 
 **People**
 - No couple who pair off on the voyage are close kin, as rule 7 lists them. The founding couples are

@@ -21,7 +21,7 @@ pub live scenery = scenery_in(@village, @village.year)
 pub live spare_beams = @village.stock.spare.size
 pub live households = wishes.survey(@village)
 pub live prospects = outlook.prospects(@village)
-pub live idle = outlook.idle_buildings(@village, @households, @prospects)
+pub live idle = outlook.idle_buildings(@village)
 pub live has_arrived = @current.has_arrived()
 pub live can_undo = @history.can_undo()
 

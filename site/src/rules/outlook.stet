@@ -4,7 +4,7 @@ import ./ring { Plot }
 import ./stock { BuildingId }
 import ./village { Village, combined_walk }
 import ./walks
-import ./wishes { Household, Wish }
+import ./wishes { Wish }
 
 // The home that a family will take when the year turns, and their walks to their parents from it.
 pub data Prospect { key family: FamilyId, home: BuildingId?, visits: List<Wish> }
@@ -37,9 +37,11 @@ pub fn best_sites(village: Village, family: FamilyId, count: Size) -> List<Site>
     every it in village.stock.buildings { not it.stands_on(site.plot) }
   }
 
-  calls = wishes.calls_to_pay(village, family)
+  // Parents who are waiting too will choose first, since they paired off first.
+  settled = village.forecast()
+  calls = wishes.calls_to_pay(settled, family)
   if calls.is_empty() { return [] }
-  parents = village.walks_to(calls.map(call => call.to))
+  parents = settled.walks_to(calls.map(call => call.to))
   var sites = List<Site>()
   for plot in 0..ring.plot_count {
     if village.stock.standing_on(plot) is not none { continue }
@@ -56,17 +58,15 @@ pub fn best_sites(village: Village, family: FamilyId, count: Size) -> List<Site>
   sites
 }
 
-// The buildings that nobody would miss. A home that a family is about to take isn't among them.
-pub fn idle_buildings(
-  village: Village,
-  households: [Household],
-  coming: [Prospect],
-) -> List<BuildingId> {
+// The buildings that nobody would miss, either now or once those who are waiting have moved in.
+pub fn idle_buildings(village: Village) -> List<BuildingId> {
+  settled = village.forecast()
+  households = wishes.survey(village) + wishes.survey(settled)
   var idle = List<BuildingId>()
   for id, building in village.stock.buildings {
     if not building.is_standing() { continue }
     is_idle = match building.kind {
-      :home => village.is_vacant(id) and not coming.any(prospect => prospect.home == id)
+      :home => settled.is_vacant(id)
       :school | :orchard => wishes.is_open(building, village.year)
         and wishes.families_served(households, building.plot) == 0
       :lane => false

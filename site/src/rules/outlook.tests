@@ -104,9 +104,7 @@ test "nobody misses what's idle, either now or once those who are waiting have m
   set_time_limit(120s)
   village = uprooted_village(seed)
   var stripped = copy village
-  for id in idle_buildings(village, wishes.survey(village), prospects(village)) {
-    _ = stripped.take_down(village.plot_of(id))
-  }
+  for id in idle_buildings(village) { _ = stripped.take_down(village.plot_of(id)) }
 
   expect fortunes(stripped) == fortunes(village)
   expect fortunes(stripped.forecast()) == fortunes(village.forecast())
