@@ -74,3 +74,10 @@ test "a yes doesn't take down what another tab built while the question was open
   first.click("Take it down")
   expect spare(first) == "3 of 240"
 }
+
+test "a save that can't be replayed isn't lost when the new voyage is saved" {
+  log = `{"seed":1,"orders":["wait",{"raise":["home",0]}]}`
+  tab = open_saved(log)
+  tab.click("Next year")
+  expect tab.stored(:local, "voyage.unread") == log
+}
