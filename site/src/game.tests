@@ -1,6 +1,8 @@
+import json
 import test_tabs { open_tab, wait }
 
 import ./playing { caption_at, launch, open_saved, redraw, spare, text_of, use_tool }
+import ./rules/logbook { Logbook }
 
 with test_tabs
 
@@ -80,4 +82,36 @@ test "a save that can't be replayed isn't lost when the new voyage is saved" {
   tab = open_saved(log)
   tab.click("Next year")
   expect tab.stored(:local, "voyage.unread") == log
+}
+
+const refusal_notice =
+  "The saved voyage couldn’t be loaded. A copy is kept in this browser, and you can play on."
+
+// Each way that a save can be refused, and one that's fine.
+const saves: List<Text> = [
+  "not a voyage",
+  `{"seed":2,"orders":["sleep"]}`,
+  `{"seed":2,"orders":[{"take_down":192}]}`,
+  `{"seed":2,"orders":[{"take_down":0}]}`,
+  `{"seed":2,"orders":[{"raise":["lane",0]}]}`,
+  `{"seed":2,"orders":[{"take_down":144},{"raise":["lane",72]}]}`,
+  `{"seed":2,"orders":[{"take_down":144},{"raise":["mast",0]}]}`,
+  `{"seed":2,"orders":[{"take_down":144},{"raise":["lane",0]}]}`,
+]
+
+test "whatever is saved is either played on from, or else kept, and the player is told" {
+  set_time_limit(120s)
+  (index, is_from_another_tab) = (each(0..saves.size), each(false, true))
+  tab = if is_from_another_tab { launch() } else { open_saved(saves[index]) }
+  if is_from_another_tab { tab.store(:local, "voyage", saves[index]) }
+  tab.click("Next year")
+
+  is_fine = index == saves.size - 1
+  expect tab.stored(:local, "voyage.unread") == if is_fine { none } else { some(saves[index]) }
+  expect tab.is_visible(refusal_notice) == not is_fine
+  if is_fine {
+    before = json.decode<Logbook>(saves[index])
+    expect json.decode<Logbook>(tab.stored(:local, "voyage") else "")
+      == Logbook { ..before, orders: before.orders + playing.years(1) }
+  }
 }
