@@ -115,7 +115,8 @@ covers another.
 | The rest | The page's state and views |
 
 A save is a seed and a list of orders, which is replayed on loading. So a change to the rules changes
-how old saves play out, and one that can no longer be replayed gives way to a new voyage.
+how old saves play out. If one can't be loaded, the page says so and plays on without it, and keeps
+its text in the browser's storage, under `voyage.unread`.
 
 The page uses Stet's look, icons, dialogs, toasts, tabs, tooltips and shortcuts, and extra/gestures,
 extra/undo and extra/data_table. It leaves extra/zoomable, which pans a picture that has edges, since

@@ -1,6 +1,7 @@
 // The voyage that's being played, which is saved after every change.
 import storage
 import extra/undo
+import widgets/toasts
 
 import ./rules/logbook { Logbook, logbook_of }
 import ./rules/outlook
@@ -36,7 +37,32 @@ fn switch_to(take voyage: Voyage) {
 }
 
 fn catch_up() {
-  if @saved.found?.replay(known: @current) is some(voyage) { switch_to(voyage) }
+  log = @saved.found else return
+  if log.replay(known: @current) is some(voyage) { switch_to(voyage) } else { set_save_aside() }
+}
+
+task check_the_first_log {
+  if @saved.found is some(log) and log != logbook_of(@current) { set_save_aside() }
+}
+
+// The slot doesn't count text that it can't read as an outside change.
+task watch_for_unreadable_text {
+  run while @saved.is_unreadable
+
+  set_save_aside()
+}
+
+// A save that we can't load may be from another version of the page, and our next one will replace
+// it. The copy goes where the slot itself puts text that it can't read.
+fn set_save_aside() {
+  text = Storage.get(:local, "voyage") else return
+  outcome = if Storage.set(:local, "voyage.unread", text) {
+    "A copy is kept in this browser, and you can play on."
+  } else {
+    "There’s no room for a copy, so playing on will replace it."
+  }
+
+  toasts.show("The saved voyage couldn’t be loaded. {outcome}", kind: :warning, duration: 0s)
 }
 
 pub fn start_over() {

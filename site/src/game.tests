@@ -115,3 +115,17 @@ test "whatever is saved is either played on from, or else kept, and the player i
       == Logbook { ..before, orders: before.orders + playing.years(1) }
   }
 }
+
+test "a first visit has no save to complain of" {
+  tab = open_tab("/")
+  expect text_of(tab, "#year") == "0 of 200" and not tab.is_visible(refusal_notice)
+}
+
+test "if there's no room to keep a save that was refused, the player is told so" {
+  tab = open_saved(saves[3])
+  tab.set_storage_full(true)
+  tab.reload()
+  expect tab.is_visible(
+    "The saved voyage couldn’t be loaded. There’s no room for a copy, so playing on will replace it."
+  )
+}
