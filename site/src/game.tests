@@ -77,6 +77,15 @@ test "a yes doesn't take down what another tab built while the question was open
   expect spare(first) == "3 of 240"
 }
 
+test "a yes doesn't take down a home in the new voyage that another tab has begun" {
+  set_time_limit(120s)
+  tab = launch()
+  use_tool(tab, "Take down", "V2")
+  tab.store(:local, "voyage", `{"seed":2,"orders":[]}`)
+  tab.click("Take it down")
+  expect spare(tab) == "0 of 240"
+}
+
 test "a save that can't be replayed isn't lost when the new voyage is saved" {
   log = `{"seed":1,"orders":["wait",{"raise":["home",0]}]}`
   tab = open_saved(log)
