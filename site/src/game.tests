@@ -3,6 +3,7 @@ import test_tabs { open_tab, wait }
 
 import ./playing { caption_at, launch, open_saved, redraw, spare, text_of, use_tool }
 import ./rules/logbook { Logbook }
+import ./rules/samples { plot }
 
 with test_tabs
 
@@ -84,6 +85,22 @@ test "a yes doesn't take down a home in the new voyage that another tab has begu
   tab.store(:local, "voyage", `{"seed":2,"orders":[]}`)
   tab.click("Take it down")
   expect spare(tab) == "0 of 240"
+}
+
+test "no yes acts on a village that has changed since the question was asked" {
+  set_time_limit(120s)
+  answer = each("Take it down", "Begin again")
+  other = each(
+    Logbook { seed: 2, orders: [] },
+    Logbook { seed: 1, orders: playing.years(40) },
+    Logbook { seed: 1, orders: [:take_down(plot("V2")), :raise(:home, plot("V2"))] },
+  )
+  tab = launch()
+  if answer == "Begin again" { tab.click("New voyage") } else { use_tool(tab, "Take down", "V2") }
+  tab.store(:local, "voyage", json.encode(other))
+  tab.click(answer)
+  expect tab.stored(:local, "voyage") == json.encode(other)
+  expect tab.is_visible("Another tab changed the village meanwhile, so nothing was done.")
 }
 
 test "a save that can't be replayed isn't lost when the new voyage is saved" {
