@@ -1,6 +1,5 @@
 // The bar along the top, with the voyage's figures and its clock.
 import icons { Icon }
-import widgets/dialog
 
 import ./clock
 import ./game
@@ -16,7 +15,7 @@ action start_over() {
   clock.pause()
   title = "Begin a new voyage?"
   detail = "This village and its history will be lost."
-  if await dialog.confirm(title, detail: detail, accept: "Begin again", is_destructive: true) {
+  if await game.confirm(title, detail, "Begin again") {
     game.start_over()
     hand.start_over()
   }

@@ -1,6 +1,7 @@
 // The voyage that's being played, which is saved after every change.
 import storage
 import extra/undo
+import widgets/dialog
 import widgets/toasts
 
 import ./rules/logbook { Logbook, logbook_of }
@@ -63,6 +64,18 @@ fn set_save_aside() {
   }
 
   toasts.show("The saved voyage couldn’t be loaded. {outcome}", kind: :warning, duration: 0s)
+}
+
+// Asks before something is destroyed. A yes only counts for the village that it was asked about.
+pub fn confirm(title: Str, detail: Str, accept: Str) -> Bool {
+  when_asked = copy @replacements
+  if not await dialog.confirm(title, detail: detail, accept: accept, is_destructive: true) {
+    return false
+  }
+
+  if @replacements == when_asked { return true }
+  toasts.show("Another tab changed the village meanwhile, so nothing was done.", kind: :warning)
+  false
 }
 
 pub fn start_over() {

@@ -1,6 +1,5 @@
 // The player's tools, and what each does to the plots that it's used on. Using one stops the clock,
 // so that there's time to finish a job or to undo it.
-import widgets/dialog
 import widgets/toasts
 
 import ./clock
@@ -59,18 +58,9 @@ pub action take_down(plot: Plot) {
     household = game.village.census.household_name(family)
     detail =
       "It’s home to {household}, who will have to choose another, and will miss it for years."
-    if not await dialog.confirm(
-      title,
-      detail: detail,
-      accept: "Take it down",
-      is_destructive: true,
-    ) {
-      return
-    }
+    if not await game.confirm(title, detail, "Take it down") { return }
   }
 
-  // Another tab may have built something else there while we were asking.
-  if game.scenery.lots[plot]?.id != there.id { return }
   game.give([:take_down(plot)]) catch _ { warn("There’s nothing there to take down.") }
 }
 
