@@ -1,9 +1,10 @@
-import test_tabs { BrowserTab, css }
+import test_tabs { BrowserTab, css, wait }
 
 import ./playing {
   caption_at, click_plot, land, launch, place_of, point_at, redraw, spare, use_tool,
 }
 import ./rules/samples { plot }
+import ./rules/voyage { Order }
 import ./scene/camera { Camera, Lens }
 import ./scene/signs { Bubble }
 
@@ -122,4 +123,16 @@ test "a click on a sign takes down its building, and not whatever is behind it" 
   tab.pointer_down()
   tab.pointer_up()
   expect spare(tab) == "12 of 240"
+}
+
+fn last_year_with_beams() -> List<Order> { [Order.take_down(plot("A7"))] + playing.years(199) }
+
+test "the ship doesn't arrive in the middle of dragging a lane" {
+  set_time_limit(120s)
+  tab = launch(orders: last_year_with_beams())
+  tab.click("Play")
+  drag_lane(tab, "A1", "C1")
+  wait(3s)
+  tab.pointer_up()
+  expect spare(tab) == "15 of 240"
 }
