@@ -1,6 +1,6 @@
 import test_tabs { wait }
 
-import ./playing { launch, text_of, use_tool }
+import ./playing { land, launch, place_of, point_at, text_of, use_tool }
 
 with test_tabs
 
@@ -38,6 +38,27 @@ test "the clock stops when a tool is used, when a question is asked, and in a hi
   wait(3s)
   tab.show()
   expect text_of(tab, "#year") == "0 of 200" and text_of(tab, ".play") == "Play"
+}
+
+test "the clock stops as soon as any tool starts work, even if the work is refused" {
+  set_time_limit(120s)
+  how = each("Home", "School", "Orchard", "Lane", "Take down", "mouse drag", "finger drag")
+  tab = launch()
+  tab.click("Play")
+  match how {
+    "mouse drag" => {
+      tab.click("Lane")
+      point_at(tab, "A1")
+      tab.pointer_down()
+    }
+    "finger drag" => {
+      tab.click("Lane")
+      tab.finger_down(land, place_of(tab, "A1").x, place_of(tab, "A1").y)
+    }
+    else => use_tool(tab, how, "A1")
+  }
+
+  expect text_of(tab, ".play") == "Play"
 }
 
 test "nothing can be undone once the year has turned" {

@@ -1,8 +1,10 @@
+import json
 import test_tabs { BrowserTab, css, wait }
 
 import ./playing {
   caption_at, click_plot, land, launch, place_of, point_at, redraw, spare, use_tool,
 }
+import ./rules/logbook { Logbook }
 import ./rules/samples { plot }
 import ./rules/voyage { Order }
 import ./scene/camera { Camera, Lens }
@@ -135,4 +137,20 @@ test "the ship doesn't arrive in the middle of dragging a lane" {
   wait(3s)
   tab.pointer_up()
   expect spare(tab) == "15 of 240"
+}
+
+test "a lane that's let go after the arrival is refused for that reason" {
+  set_time_limit(120s)
+  is_by_another_tab = each(false, true)
+  tab = launch(orders: last_year_with_beams())
+  drag_lane(tab, "A1", "C1")
+  if is_by_another_tab {
+    log = Logbook { seed: 1, orders: last_year_with_beams() + playing.years(1) }
+    tab.store(:local, "voyage", json.encode(log))
+  } else {
+    tab.press("n")
+  }
+
+  tab.pointer_up()
+  expect tab.is_visible("The ship has arrived, so the village stays as it is.")
 }
