@@ -2,6 +2,7 @@
 import extra/gestures
 
 import ./arrival
+import ./clock
 import ./game
 import ./guides
 import ./rules/ring { Plot, Way }
@@ -57,6 +58,7 @@ pub fn press(event: PointerEvent) {
   // A second finger means a pinch, and not a lane.
   is_drawing = tools.held == :lane and @pointers.count() == 1
   @stroke = if is_drawing { plot_under(event).map(plot => (plot, plot)) } else { none }
+  if @stroke is not none { clock.pause() }
 }
 
 pub fn move(event: PointerEvent) {

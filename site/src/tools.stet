@@ -5,8 +5,8 @@ import widgets/toasts
 import ./clock
 import ./game
 import ./rules/ring { Plot }
-import ./rules/stock { Kind }
-import ./rules/voyage { Order }
+import ./rules/stock { Kind, Refusal }
+import ./rules/voyage { Forbidden, Order }
 import ./words/places
 
 pub table Tool | label: Str  | builds: Kind? {
@@ -42,9 +42,14 @@ pub fn build(kind: Kind, plots: [Plot]) {
     return warn("{places.title_of(game.village.stock, there.id)} is in the way.")
   }
 
-  game.give(open.map(plot => Order.raise(kind, plot))) catch _ {
+  game.give(open.map(plot => Order.raise(kind, plot))) catch refusal {
     needed = (kind.beams * open.size).with_noun("beam", "beams")
-    warn("That takes {needed}, and you have {game.spare_beams} spare. Take something down first.")
+    warn(match refusal {
+      Refusal(:too_few_beams) =>
+        "That takes {needed}, and you have {game.spare_beams} spare. Take something down first."
+      Forbidden(:has_arrived) => "The ship has arrived, so the village stays as it is."
+      else => panic("a tool only builds what it may, on open plots")
+    })
   }
 }
 
@@ -61,7 +66,7 @@ pub action take_down(plot: Plot) {
     if not await game.confirm(title, detail, "Take it down") { return }
   }
 
-  game.give([:take_down(plot)]) catch _ { warn("There’s nothing there to take down.") }
+  game.give([:take_down(plot)]) catch _ { panic("it's standing, and the ship hasn't arrived") }
 }
 
 fn warn(text: Str) { toasts.show(text, kind: :warning) }
