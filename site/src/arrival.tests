@@ -56,6 +56,14 @@ test "the tour visits every house, and comes round again" {
   expect text_of(tab, ".tour") == "House 12 of 12"
 }
 
+test "the key for the next year doesn't end the tour" {
+  set_time_limit(120s)
+  tab = launch(orders: orders_until(200))
+  tab.click("Hear what each house used to be")
+  tab.press("n")
+  expect text_of(tab, ".tour") == "House 1 of 12"
+}
+
 fn is_paved(tab: BrowserTab, address: Str) -> Bool {
   redraw()
   place = place_of(tab, address)
