@@ -56,12 +56,16 @@ test "the tour visits every house, and comes round again" {
   expect text_of(tab, ".tour") == "House 12 of 12"
 }
 
-test "the key for the next year doesn't end the tour" {
+test "after the arrival, the keys for the clock, the tools and Undo leave the tour as it is" {
   set_time_limit(120s)
   tab = launch(orders: orders_until(200))
   tab.click("Hear what each house used to be")
-  tab.press("n")
-  expect text_of(tab, ".tour") == "House 1 of 12"
+  screen = tab.screen()
+  for key in ["n", "p", "2", "3", "4", "5", "6", "control+z"] {
+    tab.press(key)
+    expect text_of(tab, ".tour") == "House 1 of 12" and tab.screen() == screen
+    expect tab.is_focused("Next house")
+  }
 }
 
 fn is_paved(tab: BrowserTab, address: Str) -> Bool {
