@@ -10,7 +10,12 @@ import ./viewpoint
 
 pub type Action = pick_up(Tool) | play | next_year | undo | unroll | zoom_in | zoom_out | help
 
-pub live all: List<Command<Action>> = Tool.all.map(tool_command) + [
+// After the arrival, there's only looking left to do.
+pub live all = @during_the_voyage.filter(command => {
+  not game.has_arrived or command.id is :pick_up(:look) | :unroll | :zoom_in | :zoom_out | :help
+})
+
+live during_the_voyage: List<Command<Action>> = Tool.all.map(tool_command) + [
   Command { id: Action.play, label: "Play or pause", keys: "p" },
   Command { id: Action.next_year, label: "Next year", keys: "n" },
   Command { id: Action.undo, label: "Undo", keys: "mod+z" },

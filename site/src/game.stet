@@ -97,7 +97,7 @@ pub fn undo_last() {
 
 // What's done can only be undone until the year turns.
 pub fn turn_the_year() {
-  @current.obey(:wait) catch _ { return }
+  @current.obey(:wait) catch _ { panic("the clock stops at the arrival") }
   @history.clear()
   save()
 }
