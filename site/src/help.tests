@@ -36,3 +36,9 @@ test "the whole game can be played by its keys" {
   expect tab.attribute("Look", "aria-pressed") == "true"
   expect text_of(tab, "#year") == "1 of 200" and tab.is_visible("Roll up")
 }
+
+test "the advice doesn't say that every beam is in use when one is spare" {
+  tab = launch()
+  use_tool(tab, "Take down", "L4")
+  expect spare(tab) == "1 of 240" and not text_of(tab, "#next-step").contains("Every beam")
+}
