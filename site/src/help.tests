@@ -37,8 +37,16 @@ test "the whole game can be played by its keys" {
   expect text_of(tab, "#year") == "1 of 200" and tab.is_visible("Roll up")
 }
 
-test "the advice doesn't say that every beam is in use when one is spare" {
+test "the advice agrees with the spare beams, all the way up to a home's worth" {
+  set_time_limit(120s)
   tab = launch()
-  use_tool(tab, "Take down", "L4")
-  expect spare(tab) == "1 of 240" and not text_of(tab, "#next-step").contains("Every beam")
+  expect text_of(tab, "#next-step").starts_with("Every beam is in use. Choose Take down")
+  for i, lane in ["L4", "M4", "N4", "O4", "P4"] {
+    use_tool(tab, "Take down", lane)
+    expect text_of(tab, "#next-step")
+      .starts_with("A home takes 6 beams, and you have {i + 1}. Choose Take down")
+  }
+
+  use_tool(tab, "Take down", "F4")
+  expect text_of(tab, "#next-step").starts_with("Now choose Home")
 }
