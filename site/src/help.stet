@@ -20,7 +20,13 @@ pub fn open() {
 live next_step: Text = if game.prospects.all(prospect => prospect.is_good()) {
   "That will suit them. Press Play, and keep the village fitting as its families change."
 } else if game.spare_beams < Kind.home.beams {
-  "Every beam is in use. Choose Take down, and click on some of the blue launch gear."
+  shortage = if game.spare_beams == 0 {
+    "Every beam is in use."
+  } else {
+    "A home takes {Kind.home.beams} beams, and you have {game.spare_beams}."
+  }
+
+  "{shortage} Choose Take down, and click on some of the blue launch gear."
 } else {
   "Now choose Home, and build on a numbered plot between the new couple’s parents."
 }
