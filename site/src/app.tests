@@ -29,6 +29,17 @@ test "a finger can take something down on a phone" {
   expect spare(tab) == "12 of 240"
 }
 
+test "a finger takes down what it's on, after a small phone is turned on its side" {
+  tab = launch()
+  tab.resize(568, 320)
+  redraw()
+  tab.click("Take down")
+  cargo = place_of(tab, "G1")
+  tab.finger_down(land, cargo.x, cargo.y)
+  tab.finger_up()
+  expect spare(tab) == "12 of 240"
+}
+
 test "pressing things at random breaks nothing" {
   set_time_limit(300s)
   tab = launch(orders: playing.years(each(0, 198)))
