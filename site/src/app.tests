@@ -40,6 +40,21 @@ test "a finger takes down what it's on, after a small phone is turned on its sid
   expect spare(tab) == "12 of 240"
 }
 
+test "however little room the picture has, it's painted to fit and the pointer finds its plots" {
+  set_time_limit(120s)
+  tab = launch()
+  for (width, height) in [
+    (568, 320), (480, 300), (320, 568), (200, 220), (1280, 160), (1280, 800),
+  ] {
+    tab.resize(width, height)
+    redraw()
+    box = tab.bounding_box(land)
+    painted = ["width", "height"].map(side => (tab.attribute(land, side) else "").to_float() else 0)
+    expect painted[0].is_near(box.width, 1.0) and painted[1].is_near(box.height, 1.0)
+    expect playing.caption_at(tab, "T1") == "T1 · Open field"
+  }
+}
+
 test "pressing things at random breaks nothing" {
   set_time_limit(300s)
   tab = launch(orders: playing.years(each(0, 198)))
