@@ -47,7 +47,7 @@ fn animate(canvas: HTMLCanvasElement) {
 // Sizes the canvas and zooms the pen. Returns false if there's no room to draw.
 fn prepare(canvas: HTMLCanvasElement, pen: CanvasRenderingContext2D) -> Bool {
   (width, height) = (F64(canvas.client_width), F64(canvas.client_height))
-  if width < 120.0 or height < 120.0 { return false }
+  if width < 1.0 or height < 1.0 { return false }
   ratio = min(window.device_pixel_ratio, 2.0)
   fit(canvas, width * ratio, height * ratio)
   viewpoint.resize(width, height)
