@@ -76,3 +76,11 @@ test "a house that's asked for comes into view, even from a close look at somewh
   tab.point_at(land, box.width / 2.0, box.height / 2.0)
   expect text_of(tab, ".caption") == "H6 · Sorrel Lodge · Maud & Vera"
 }
+
+test "the caption follows the land when it's unrolled under a resting pointer" {
+  tab = launch()
+  point_at(tab, "D2")
+  tab.press("u")
+  redraw()
+  expect text_of(tab, ".caption") == "D1 · Open field"
+}
