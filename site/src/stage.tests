@@ -1,6 +1,8 @@
 import test_tabs { css }
 
 import ./playing { click_plot, land, launch, place_of, point_at, redraw, text_of }
+import ./rules/samples { plot }
+import ./scene/camera { Camera, Lens }
 
 with test_tabs
 
@@ -83,4 +85,31 @@ test "the caption follows the land when it's unrolled under a resting pointer" {
   tab.press("u")
   redraw()
   expect text_of(tab, ".caption") == "D1 · Open field"
+}
+
+test "whatever changes under a resting pointer, the caption names what a click would act on" {
+  set_time_limit(120s)
+  change = each("u", "2", "zoom", "click", "resize")
+  tab = launch()
+  tab.click("Take down")
+
+  // This is the top of the gantry at M7, which stands in front of the sky.
+  box = tab.bounding_box(land)
+  top = Lens(Camera { width: box.width, height: box.height }).frame_of(plot("M7")).at(0, 0.8, -0.1)
+  tab.point_at(land, top.x, top.y)
+  before = text_of(tab, ".caption")
+  match change {
+    "zoom" => tab.press_in("Zoom in", "enter")
+    "click" => {
+      tab.pointer_down()
+      tab.pointer_up()
+    }
+    "resize" => tab.resize(1280, 600)
+    else => tab.press(change)
+  }
+
+  redraw()
+  resting = text_of(tab, ".caption")
+  tab.point_at(land, top.x + 0.5, top.y)
+  expect resting == text_of(tab, ".caption") and resting != before
 }
