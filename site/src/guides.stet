@@ -97,7 +97,9 @@ fn salvage_bubble(building: Building) -> Bubble {
   Bubble { plot: building.plot, text: "+{building.kind.beams}" }
 }
 
-live bubbles = if tools.held == :take_down {
+pub live bubbles = if game.has_arrived {
+  @name_tag
+} else if tools.held == :take_down {
   game.idle.map(id => salvage_bubble(game.village.stock.buildings[id]))
 } else if @calls.is_empty() {
   game.households.filter_map(wish_bubble)
@@ -129,5 +131,5 @@ pub live marks = Marks {
   plan: @plan,
   routes: if game.has_arrived { [] } else { @routes },
   sites: @sites,
-  bubbles: if game.has_arrived { @name_tag } else { @bubbles },
+  bubbles: @bubbles,
 }

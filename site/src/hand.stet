@@ -6,13 +6,17 @@ import ./clock
 import ./game
 import ./guides
 import ./rules/ring { Plot, Way }
+import ./scene/camera { Point }
 import ./side
 import ./tools
 import ./viewpoint
 import ./words/places
 
 pub var selected: Plot? = none
-pub var hovered: Plot? = none
+
+// Where the mouse is on the canvas. What's under it can change while it rests.
+var mouse: Point? = none
+pub live hovered: Plot? = if @mouse is some(at) { plot_at(at) } else { none }
 
 var pointers = gestures.Pointers.new()
 
@@ -41,15 +45,19 @@ pub live caption = if arrival.year_recalled is some(year) {
 }
 
 // A builder points at the ground, even behind a house. Anyone else points at the house or its sign.
-fn plot_under(event: PointerEvent) -> Plot? {
-  (lens, point) = (viewpoint.lens(), viewpoint.point_under(event.x, event.y))
+fn plot_at(on_canvas: Point) -> Plot? {
+  (lens, point) = (viewpoint.lens(), viewpoint.point_under(on_canvas.x, on_canvas.y))
   if tools.held.builds is not none { return lens.plot_under(point) }
-  if guides.marks.bubbles.last_where(it => it.is_under(lens, point)) is some(bubble) {
+  if guides.bubbles.last_where(it => it.is_under(lens, point)) is some(bubble) {
     return bubble.plot
   }
 
   game.scenery.plot_under(lens, point)
 }
+
+fn position_of(event: PointerEvent) -> Point { Point { x: event.x, y: event.y } }
+
+fn plot_under(event: PointerEvent) -> Plot? { plot_at(position_of(event)) }
 
 pub fn press(event: PointerEvent) {
   if event.button != 0 { return }
@@ -69,7 +77,7 @@ pub fn move(event: PointerEvent) {
     viewpoint.follow_drag(drag)
   }
 
-  @hovered = if event.touch { none } else { plot_under(event) }
+  @mouse = if event.touch { none } else { position_of(event) }
 }
 
 pub fn lift(event: PointerEvent) {
@@ -109,11 +117,11 @@ pub fn start_over() {
   viewpoint.turn_to(0)
 }
 
-pub fn leave() { @hovered = none }
+pub fn leave() { @mouse = none }
 
 // Selects a plot and brings it underfoot.
 pub fn go_to(plot: Plot) {
-  (@selected, @hovered) = (plot, none)
+  (@selected, @mouse) = (plot, none)
   viewpoint.turn_to(plot)
 }
 
