@@ -113,3 +113,10 @@ test "whatever changes under a resting pointer, the caption names what a click w
   tab.point_at(land, top.x + 0.5, top.y)
   expect resting == text_of(tab, ".caption") and resting != before
 }
+
+test "the + key zooms in, where it's typed with Shift" {
+  tab = launch()
+  tab.press("shift++")
+  redraw()
+  expect playing.caption_at(tab, "F1") == "E3 · Open field"
+}
