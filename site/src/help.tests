@@ -50,3 +50,43 @@ test "the advice agrees with the spare beams, all the way up to a home's worth" 
   use_tool(tab, "Take down", "F4")
   expect text_of(tab, "#next-step").starts_with("Now choose Home")
 }
+
+const keys_and_buttons: List<(Text, Text)> = [
+  ("control+z", "Undo"),
+  ("1", "Look"),
+  ("2", "Home"),
+  ("3", "School"),
+  ("4", "Orchard"),
+  ("5", "Lane"),
+  ("6", "Take down"),
+  ("+", "Zoom in"),
+  ("-", "Zoom out"),
+  ("u", "Unroll"),
+  ("n", "Next year"),
+  ("p", "Play"),
+]
+
+// What the page says after each step, including which plot is at one point of the picture.
+fn screens_after_each_step(is_by_keys: Bool) -> List<Text> {
+  tab = launch()
+  use_tool(tab, "Take down", "D2")
+  var screens = List<Text>()
+  for (key, button) in keys_and_buttons {
+    if is_by_keys { tab.press(key) } else { tab.click(button) }
+    playing.redraw()
+    playing.point_at(tab, "F1")
+    screens.push(tab.screen())
+  }
+
+  tab.close()
+  screens
+}
+
+test "each key in the help does just what its button does" {
+  set_time_limit(120s)
+  (by_keys, by_buttons) = (screens_after_each_step(true), screens_after_each_step(false))
+  for i, (key, _) in keys_and_buttons {
+    expect (key, by_keys[i]) == (key, by_buttons[i])
+    expect i == 0 or by_keys[i] != by_keys[i - 1]
+  }
+}
