@@ -25,6 +25,9 @@ live during_the_voyage: List<Command<Action>> = Tool.all.map(tool_command) + [
   Command { id: Action.help, label: "How to play", keys: "?" },
 ]
 
+// Many keyboards need Shift to type +, and that counts as another shortcut.
+const shifted_plus = Command { id: Action.zoom_in, label: "Zoom in", keys: "shift+plus" }
+
 var listener = shortcuts.Listener()
 
 fn tool_command(tool: Tool) -> Command<Action> {
@@ -33,7 +36,7 @@ fn tool_command(tool: Tool) -> Command<Action> {
 
 pub fn press(event: KeyEvent) {
   if event.key == "Escape" { return hand.pick_up(:look) }
-  match (@listener.press(event, @all) else return) {
+  match (@listener.press(event, @all + [shifted_plus]) else return) {
     :pick_up(tool) => {
       hand.pick_up(tool)
       Window.focus("land")
