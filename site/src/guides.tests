@@ -87,6 +87,13 @@ test "pointing at a site shows the minutes to each partner's parents" {
   expect route_times(tab) == ["C6 14 min", "V2 20 min"]
 }
 
+test "the arrow keys show a site's minutes to each partner's parents too" {
+  set_time_limit(120s)
+  tab = launch()
+  for key in ["2", "up", "up", "up"] { tab.press(key) }
+  expect route_times(tab) == ["C6 14 min", "V2 16 min"]
+}
+
 test "a place shows the minutes of each walk that starts or ends there" {
   set_time_limit(120s)
   tab = launch()
