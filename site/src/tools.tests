@@ -154,3 +154,22 @@ test "a lane that's let go after the arrival is refused for that reason" {
   tab.pointer_up()
   expect tab.is_visible("The ship has arrived, so the village stays as it is.")
 }
+
+// Some colors from the ground of a plot, and from the space above it.
+fn colors_at(tab: BrowserTab, address: Str) -> List<Text> {
+  [(0.3, 0.0), (0.0, 0.0), (0.0, 0.3)].map(
+    ((across, up)) => playing.color_over(tab, address, across, up, 0.0)
+  )
+}
+
+test "each tool shows what it would do to the plot that the keys are on, as it does for a mouse" {
+  set_time_limit(120s)
+  tool = each(Tool.home, Tool.school, Tool.orchard, Tool.lane, Tool.take_down)
+  tab = launch()
+  for key in ["{Int(tool) + 1}", "up"] { tab.press(key) }
+  by_keys = colors_at(tab, "A1")
+  point_at(tab, "A1")
+  expect colors_at(tab, "A1") == by_keys
+  point_at(tab, "M2")
+  expect colors_at(tab, "A1") != by_keys
+}
