@@ -126,7 +126,7 @@ live name_tag: List<Bubble> = if hand.selected is some(plot)
 
 pub live marks = Marks {
   selected: hand.selected,
-  hovered: hand.hovered,
+  aimed_at: hand.aimed_at,
   is_wrecking: tools.held == :take_down,
   plan: @plan,
   routes: if game.has_arrived { [] } else { @routes },

@@ -16,17 +16,20 @@ pub var selected: Plot? = none
 
 // Where the mouse is on the canvas. What's under it can change while it rests.
 var mouse: Point? = none
-pub live hovered: Plot? = if @mouse is some(at) { plot_at(at) } else { none }
+live hovered: Plot? = if @mouse is some(at) { plot_at(at) } else { none }
+
+// The plot that a click would act on, or failing that the one that Enter would.
+pub live aimed_at = if @hovered is none { @selected } else { @hovered }
 
 var pointers = gestures.Pointers.new()
 
 // The two ends of a lane that's being dragged out.
 var stroke: (Plot, Plot)? = none
 
-// The plots that would be built on, if the player clicked or let go now.
+// The plots that would be built on, if the player used the tool or let go now.
 pub live footprint: List<Plot> = if @stroke is some((from, to)) {
   tools.open_plots(ring.line(from, to))
-} else if tools.held.builds is not none and @hovered is some(plot) {
+} else if tools.held.builds is not none and @aimed_at is some(plot) {
   tools.open_plots([plot])
 } else {
   []
@@ -34,9 +37,7 @@ pub live footprint: List<Plot> = if @stroke is some((from, to)) {
 
 pub live caption = if arrival.year_recalled is some(year) {
   "The village in year {year}"
-} else if @hovered is some(plot) {
-  places.caption(game.village, plot)
-} else if @selected is some(plot) {
+} else if @aimed_at is some(plot) {
   places.caption(game.village, plot)
 } else if tools.held == :lane {
   "Drag to lay a lane"

@@ -16,7 +16,7 @@ pub data Plan { kind: Kind, plots: List<Plot>, is_affordable: Bool }
 
 pub data Marks {
   selected: Plot? = none,
-  hovered: Plot? = none,
+  aimed_at: Plot? = none,
   is_wrecking: Bool = false,
   plan: Plan? = none,
   routes: List<Route> = [],
@@ -27,7 +27,7 @@ pub data Marks {
 // These lie on the ground, so buildings hide them.
 pub fn Marks.draw_on_land(self, pen: Pen, lens: Lens) {
   for site in @sites { highlight(pen, lens, site.plot, "#ffffff55", "#ffffff00") }
-  if @hovered is some(plot) {
+  if @aimed_at is some(plot) {
     if @is_wrecking { warn_of(pen, lens, plot) } else { point_out(pen, lens, plot) }
   }
 
