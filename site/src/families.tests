@@ -1,6 +1,7 @@
 import test_tabs { BrowserTab, wait }
 
 import ./playing { click_plot, land, launch, place_of, redraw, text_of, use_tool, years }
+import ./rules/samples
 
 with test_tabs
 
@@ -95,6 +96,14 @@ test "asking for a site picks up the home tool and marks the nearest plots" {
   expect [-5.0, -4.0, -3.0, -2.0, 2.0, 3.0, 4.0, 5.0].any(
     across => tab.color_at(land, place.x + across, place.y).r > 150
   )
+}
+
+test "the number on a site just behind the parents' home isn't hidden by their sign" {
+  tab = launch(orders: [:take_down(samples.plot("V3"))])
+  tab.click("Home")
+  redraw()
+  place = place_of(tab, "V3")
+  expect tab.color_at(land, place.x, place.y - 6.0).r == short_walk.0
 }
 
 test "a sign stands over a house only while it has a wish that isn't met" {
