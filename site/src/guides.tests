@@ -135,3 +135,30 @@ test "parents who have lost their home are visited at the one that they'll take"
   point_at(tab, "G3")
   expect route_times(tab) == ["C6 18 min", "M1 32 min"]
 }
+
+// No font makes a character narrower than this, on average, or a label shorter.
+fn surely_overlap(a: Label, b: Label) -> Bool {
+  (a.at.x - b.at.x).abs() < 2.7 * F64(a.text.char_count() + b.text.char_count())
+    and (a.at.y - b.at.y).abs() < 17.0
+}
+
+test "the parents' signs cover neither a site's number nor each other, on any screen" {
+  set_time_limit(120s)
+  orders: List<Order> = each(
+    [:take_down(plot("V3")), :take_down(plot("C5"))],
+    [:take_down(plot("V2")), :raise(:home, plot("D6"))],
+  )
+  tab = launch(orders: orders)
+  tab.click("Home")
+  for button in ["Unroll", "Roll up"] {
+    tab.click(button)
+    for (width, height) in [(1280, 800), (390, 800)] {
+      tab.resize(width, height)
+      found = labels()
+      signs = found.filter(label => label.text.ends_with("parents"))
+      numbers = found.filter(label => label.text.parse_digits(10) is not none)
+      expect signs.size == 2 and numbers.size >= 10 and not surely_overlap(signs[0], signs[1])
+      expect signs.all(sign => not numbers.any(number => surely_overlap(sign, number)))
+    }
+  }
+}
