@@ -9,7 +9,9 @@ import ./camera { Lens }
 import ./land
 import ./paint { Pen }
 import ./scenery { Structure }
-import ./signs { Bubble, Route }
+import ./signs { Bubble, Extent, Route }
+
+const number_size = 10.0
 
 // What the player is about to build.
 pub data Plan { kind: Kind, plots: List<Plot>, is_affordable: Bool }
@@ -43,12 +45,23 @@ pub fn Marks.draw_on_land(self, pen: Pen, lens: Lens) {
 
 pub fn Marks.draw_in_air(self, pen: Pen, lens: Lens) {
   if @plan is some(plan) { draw_ghosts(pen, lens, plan) }
-  for site in @sites {
-    at = lens.frame_of(site.plot).at(0.0, 0.0, 0.0)
-    signs.draw_tag(pen, "{site.minutes}", at, 10.0, signs.color_for(site.is_near_enough), "#ffffff")
+  numbers = @sites.map(site => {
+    signs.extent_of(pen, "{site.minutes}", lens.frame_of(site.plot).at(0.0, 0.0, 0.0), number_size)
+  })
+
+  // Bubbles only make way while sites are shown. At other times they can be clicked, and stay put.
+  var places = List<Extent>()
+  for bubble in @bubbles {
+    in_the_way = if numbers.is_empty() { List<Extent>() } else { numbers + places }
+    places.push(bubble.place(pen, lens, in_the_way))
   }
 
-  for bubble in @bubbles { signs.draw_bubble(pen, lens, bubble) }
+  signs.draw_bubbles(pen, lens, @bubbles, places)
+  for i, site in @sites {
+    ground = signs.color_for(site.is_near_enough)
+    signs.draw_tag(pen, "{site.minutes}", numbers[i].center, number_size, ground, "#ffffff")
+  }
+
   for route in @routes { signs.draw_route_time(pen, lens, route) }
 }
 

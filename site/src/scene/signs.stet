@@ -11,6 +11,7 @@ pub data Route { plots: List<Plot>, minutes: Int, is_met: Bool }
 pub data Bubble { plot: Plot, text: Text }
 
 const ink = "#141b38"
+const bubble_size = 11.0
 
 pub table color_for(is_met: Bool) -> Literal {
   true  => "#17683a"
@@ -40,9 +41,10 @@ pub fn draw_route_time(pen: Pen, lens: Lens, route: Route) {
   draw_tag(pen, "{route.minutes} min", at, 11.0, color_for(route.is_met), "#ffffff")
 }
 
-pub fn Bubble.center(self, lens: Lens) -> Point {
+// `rise` is in pixels.
+pub fn Bubble.center(self, lens: Lens, rise: F64 = 0.0) -> Point {
   frame = lens.frame_of(@plot)
-  frame.at(0.0, 0.72 + 10.0 / frame.scale(), -0.2)
+  frame.at(0.0, 0.72 + (10.0 + rise) / frame.scale(), -0.2)
 }
 
 pub fn Bubble.is_under(self, lens: Lens, point: Point) -> Bool {
@@ -50,10 +52,40 @@ pub fn Bubble.is_under(self, lens: Lens, point: Point) -> Bool {
   (point.x - center.x).abs() < 17.0 and (point.y - center.y).abs() < 10.0
 }
 
-pub fn draw_bubble(pen: Pen, lens: Lens, bubble: Bubble) {
-  roof = lens.frame_of(bubble.plot).at(0.0, 0.62, -0.2)
-  paint.line(pen, [roof, bubble.center(lens)], 2.0, "#fffdf2")
-  draw_tag(pen, bubble.text, bubble.center(lens), 11.0, "#fffdf2", ink)
+// The room that a tag takes up.
+pub data Extent { center: Point, width: F64, height: F64 }
+
+pub fn extent_of(pen: Pen, text: Str, center: Point, size: F64) -> Extent {
+  paint.set_font(pen, size)
+  Extent { center, width: pen.measure_text(text).width + size + 2.0, height: size * 1.7 + 2.0 }
+}
+
+fn Extent.overlaps(self, other: Extent) -> Bool {
+  (@center.x - other.center.x).abs() < (@width + other.width) / 2.0
+    and (@center.y - other.center.y).abs() < (@height + other.height) / 2.0
+}
+
+// A bubble rises on its stalk until it's clear of the given tags.
+pub fn Bubble.place(self, pen: Pen, lens: Lens, clear_of: [Extent]) -> Extent {
+  var extent = extent_of(pen, @text, @center(lens), bubble_size), rise = 0.0
+  while clear_of.any(other => other.overlaps(extent)) {
+    rise += 3.0
+    extent.center = @center(lens, rise: rise)
+  }
+
+  extent
+}
+
+// The stalks come first, so that none crosses another bubble's words.
+pub fn draw_bubbles(pen: Pen, lens: Lens, bubbles: [Bubble], places: [Extent]) {
+  for i, bubble in bubbles {
+    roof = lens.frame_of(bubble.plot).at(0.0, 0.62, -0.2)
+    paint.line(pen, [roof, places[i].center], 2.0, "#fffdf2")
+  }
+
+  for i, bubble in bubbles {
+    draw_tag(pen, bubble.text, places[i].center, bubble_size, "#fffdf2", ink)
+  }
 }
 
 pub fn draw_tag(pen: Pen, text: Str, at: Point, size: F64, ground: Str, color: Str) {
