@@ -44,13 +44,13 @@ fn by_address(found: [Label], spot: fn(Plot) -> Point) -> List<Text> {
   lines.sorted()
 }
 
-fn lens_of(tab: BrowserTab, turn: F64) -> Lens {
+fn lens_of(tab: BrowserTab, turn: F64, flatness: F64 = 0.0) -> Lens {
   box = tab.bounding_box(land)
-  Lens(Camera { width: box.width, height: box.height, turn })
+  Lens(Camera { width: box.width, height: box.height, turn, flatness })
 }
 
-fn site_numbers(tab: BrowserTab, turn: F64 = 0.0) -> List<Text> {
-  lens = lens_of(tab, turn)
+fn site_numbers(tab: BrowserTab, turn: F64 = 0.0, flatness: F64 = 0.0) -> List<Text> {
+  lens = lens_of(tab, turn, flatness: flatness)
   numbers = labels().filter(label => label.text.parse_digits(10) is not none)
   by_address(numbers, it => lens.frame_of(it).at(0.0, 0.0, 0.0))
 }
@@ -72,6 +72,12 @@ test "each site is numbered with its walk to both sets of parents" {
   tab.click("Home")
   expect site_numbers(tab)
     == ["A3 30", "B3 30", "B5 26", "C3 30", "D5 30", "U3 30", "V5 30", "W2 30", "W3 26", "X3 30"]
+
+  // The map also has the rows' numbers, down its edge.
+  on_the_cylinder = site_numbers(tab)
+  tab.click("Unroll")
+  expect site_numbers(tab, flatness: 1.0)
+    == on_the_cylinder + List.filled_by(8, row => "nowhere {row + 1}")
 }
 
 test "pointing at a site shows the minutes to each partner's parents" {
