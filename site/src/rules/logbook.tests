@@ -1,3 +1,4 @@
+import ./ring
 import ./samples { plot }
 
 fn replayed(seed: u32, orders: List<Order>) -> Voyage {
@@ -17,4 +18,32 @@ test "a log comes out the same whatever voyage is already known" {
     replayed(1, log.orders + [Order.wait]),
   )
   expect log.replay(known: known) == log.replay()
+}
+
+// The answers here were recorded, and not worked out. If this test fails, a change has rewritten
+// the villages that players have already saved.
+test "a voyage that was saved by an earlier version still ends with the same village" {
+  set_time_limit(120s)
+  fifty_years = `,"wait"`.repeat(50)
+  orders = [
+    `{"take_down":144},{"raise":["home",48]},{"raise":["home",97]},{"raise":["orchard",0]}`,
+    `{"take_down":45},{"take_down":156},{"raise":["school",30]},{"raise":["home",46]}`,
+    `{"take_down":95},{"raise":["lane",47]},{"raise":["home",1]},{"take_down":122}`,
+    `{"take_down":27},{"raise":["home",27]},{"raise":["home",150]},{"take_down":48}`,
+  ].map(year => year + fifty_years)
+  voyage = json.decode<Logbook>(`{"seed":3,"orders":[` + orders.join(",") + "]}").replay()
+    else panic("it was saved by the page")
+
+  village = voyage.village
+  homes = village.homes.map((family, home) => {
+    "{ring.address(village.plot_of(home))} {village.census.couple_name(family)}"
+  })
+
+  expect homes.sorted() == [
+    "B1 Ines & Wolf", "B5 Jude & Dot", "D2 Zuri & Oona", "G7 Gita & Nell", "H3 Una & Leif",
+    "H6 Paz & Omar", "J3 Nico & Ximena", "J6 Vita & Hattie", "M1 Finn & Farah", "P2 Sami & Kaia",
+    "P6 Tove & Yusuf", "S5 Jia & Delphi", "W2 Kit & Priya", "W5 Kofi & Emeka",
+  ]
+  expect voyage.scores.sum() == 10484 and village.stock.spare.size == 15
+  expect village.census.people.size == 194
 }
