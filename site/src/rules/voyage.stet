@@ -105,6 +105,9 @@ pub fn Voyage.obey(edit self, order: Order) {
       or order == :take_down(old @village.stock.buildings[home].plot)
   }
 
+  // People are only born, pair off or die when the year turns.
+  claim order == :wait or identical(@village.census, old @village.census)
+
   // Close kin never pair off.
   claim @village.census.are_unrelated_from(old @village.census.families.size)
   claim if succeeds { @seed == old @seed and @orders == old @orders + [order] }
