@@ -50,10 +50,11 @@ pub fn Marks.draw_in_air(self, pen: Pen, lens: Lens) {
   })
 
   // Bubbles only make way while sites are shown. At other times they can be clicked, and stay put.
-  var places = List<Extent>()
+  var places = List<Extent>(), in_the_way = copy numbers
   for bubble in @bubbles {
-    in_the_way = if numbers.is_empty() { List<Extent>() } else { numbers + places }
-    places.push(bubble.place(pen, lens, in_the_way))
+    place = bubble.place(pen, lens, in_the_way)
+    places.push(place)
+    if not @sites.is_empty() { in_the_way.push(place) }
   }
 
   signs.draw_bubbles(pen, lens, @bubbles, places)
