@@ -12,18 +12,38 @@ one has only been tried in Chromium.
     stet prove          # proves the claims
     stet test           # runs the tests, which need Node 22.15 or later and Chromium
 
+## Open questions
+
+The brief is silent on these. Each says what the page does today.
+
+- **Should a change to the rules leave old voyages alone?** A save is replayed by today's rules, so
+  its families could end up in other homes. A test shows when one saved voyage changes. The
+  alternative is to save the rules' version, and keep the old rules.
+- **Should Undo outlast a reload?** It doesn't, though the save has the orders that it would need.
+- **Should the save outlast a killed browser?** That can lose the last minute of play. Stet's
+  `:unsent` storage wouldn't, but existing saves would have to be moved there.
+- **Should advice look further ahead?** It goes by this year's ages, so a site that's green while a
+  parent is 64 can be too far as soon as the couple move in. Nor does it warn that a family ahead of
+  them in the queue would take the new home. The forecast shows that once it's built.
+- **How small a screen should it suit?** On a phone, the numbers of neighboring sites can overlap
+  until the ship is unrolled. At 568 by 320 the picture is about 120 pixels wide, and the tools'
+  labels overlap.
+
 ## How to play
 
 - **Take down** some of the blue launch gear, and build a **Home**, a **School** or an **Orchard**
   with its beams, or drag out a **Lane**. With Home in hand, the best plots for a waiting couple are
   numbered with their combined walk.
 - **Play** lets the years pass. It pauses when you use a tool, or when a new couple has no home near
-  their parents. You can undo until the year turns.
+  their parents. You can undo up to 100 steps, until the year turns, the page is reloaded or another
+  tab plays.
 - **Look** at anything to see its family's walks, its story and the lives of its beams.
 - Drag to turn the ship, scroll or pinch to zoom, and **Unroll** it into a map. Press `?` for the
   families' wishes and the keys.
 
-The voyage is saved in the browser after every change.
+The voyage is saved in the browser after every change, and until the first, a reload brings other
+people. Every tab plays the same voyage. If another tab changes it while a question is open, a yes
+does nothing.
 
 ## The rules
 
@@ -81,6 +101,7 @@ that the other calls do is only tested.
   numbers, are only tested.
 
 **People**
+- Building and taking down change nothing about who is alive or paired off.
 - No couple who pair off on the voyage are close kin, as rule 7 lists them. The founding couples are
   only tested, and that none of the founders is paired twice is checked when a voyage begins.
 
@@ -94,16 +115,19 @@ that were saved, and it's only tested that these play out as they did before.
 - Whole voyages under a reckless builder. Each choice of home, and the minutes of the errands in
   every twentieth year, are checked against a separate, plain path finder. The saved log has to
   replay to the same village, and the same people have to live as if nothing had been built.
+- Following the advice, in drawn villages where many families are waiting. A family that takes a
+  suggested site has the walk that was promised, and nobody misses what was called idle.
 - Who is born, pairs off and dies, the wishes, the places at schools and orchards, contentment, the
   advice, the chronicle and the stories.
-- The page, in Chromium: the tools, interrupted gestures, the keys, undo, saving, two tabs, small
-  screens, the figures and lists, and chosen pixels of the picture.
+- The page, in Chromium: the tools, interrupted gestures, the keys, undo, saving, saves that can't
+  be loaded, two tabs, small screens, the figures and lists, and chosen pixels of the picture.
 - The numbers on the canvas: each site's combined walk, the minutes on a route, and the beams that an
   idle building would give. Their text and position are read back as they're written, with the ship
-  rolled up, and one test looks for a number's pixels.
+  rolled up, and the sites' numbers on the map too. Two tests look for a number's pixels, and one
+  checks that the parents' signs cover no site's number.
 
-The rest of the picture was only checked by eye. That includes its animation, and whether one label
-covers another.
+The rest of the picture was only checked by eye. That includes its animation, and whether any other
+label covers another.
 
 ## The code
 
