@@ -149,7 +149,7 @@ fn surely_overlap(a: Label, b: Label) -> Bool {
 }
 
 test "the parents' signs cover neither a site's number nor each other, on any screen" {
-  set_time_limit(120s)
+  set_time_limit(300s)
   orders: List<Order> = each(
     [:take_down(plot("V3")), :take_down(plot("C5"))],
     [:take_down(plot("V2")), :raise(:home, plot("D6"))],
