@@ -12,22 +12,14 @@ one has only been tried in Chromium.
     stet prove          # proves the claims
     stet test           # runs the tests, which need Node 22.15 or later and Chromium
 
-## Open questions
+## What the owner has settled
 
-The brief is silent on these. Each says what the page does today.
-
-- **Should a change to the rules leave old voyages alone?** A save is replayed by today's rules, so
-  its families could end up in other homes. A test shows when one saved voyage changes. The
-  alternative is to save the rules' version, and keep the old rules.
-- **Should Undo outlast a reload?** It doesn't, though the save has the orders that it would need.
-- **Should the save outlast a killed browser?** That can lose the last minute of play. Stet's
-  `:unsent` storage wouldn't, but existing saves would have to be moved there.
-- **Should advice look further ahead?** It goes by this year's ages, so a site that's green while a
-  parent is 64 can be too far as soon as the couple move in. Nor does it warn that a family ahead of
-  them in the queue would take the new home. The forecast shows that once it's built.
-- **How small a screen should it suit?** On a phone, the numbers of neighboring sites can overlap
-  until the ship is unrolled. At 568 by 320 the picture is about 120 pixels wide, and the tools'
-  labels overlap.
+- A saved voyage must always replay to the same village. Later work may add new kinds of order, but
+  may not change what the old ones do.
+- Undo needn't outlast a reload, or 100 steps.
+- A killed browser may lose the last minute of play.
+- The page suits screens from 360 by 640 upright, and 844 by 390 sideways. On those, neighboring
+  numbers may overlap until the ship is unrolled. Smaller screens may be cramped.
 
 ## How to play
 
@@ -138,9 +130,10 @@ label covers another.
 | scene/ | The camera, and the painting of the canvas. Its text goes through the `Lettering` port |
 | The rest | The page's state and views |
 
-A save is a seed and a list of orders, which is replayed on loading. So a change to the rules changes
-how old saves play out. If one can't be loaded, the page says so and plays on without it, and keeps
-its text in the browser's storage, under `voyage.unread`.
+A save is a seed and a list of orders, which is replayed on loading. So the rules that old orders
+follow mustn't change, and a test pins how one whole save plays out. If a save can't be loaded, the
+page says so and plays on without it, and keeps its text in the browser's storage, under
+`voyage.unread`.
 
 The page uses Stet's look, icons, dialogs, toasts, tabs, tooltips and shortcuts, and extra/gestures,
 extra/undo and extra/data_table. It leaves extra/zoomable, which pans a picture that has edges, since

@@ -6,7 +6,7 @@ with test_tabs
 
 test "everything fits the screen, from a phone to a laptop" {
   set_time_limit(120s)
-  (width, height) = each((360, 740), (844, 390), (820, 1180), (1024, 700))
+  (width, height) = each((360, 640), (360, 740), (844, 390), (820, 1180), (1024, 700))
   tab = launch()
   tab.resize(width, height)
   redraw()
