@@ -1,7 +1,12 @@
+import json
 import test_tabs { BrowserTab, wait }
 
-import ./playing { click_plot, land, launch, place_of, redraw, text_of, use_tool, years }
+import ./playing {
+  click_plot, land, launch, place_of, redraw, salvaging_in, text_of, use_tool, years,
+}
+import ./rules/logbook { Logbook }
 import ./rules/samples
+import ./rules/voyage { Order }
 
 with test_tabs
 
@@ -35,6 +40,38 @@ test "the clock stops for a couple who have no home, unless it's told not to" {
   expect text_of(tab, ".seeker p").starts_with("There’s no vacant home for them.")
   expect text_of(tab, ".seeker small")
     .starts_with(if stops { "Just paired off" } else { "Waiting since year 4" })
+}
+
+// The elder of Isak's parents is 64 in year 9.
+
+test "a waiting family's card goes by next year's ages" {
+  tab = launch(orders: salvaging_in(9))
+  use_tool(tab, "Home", "C3")
+  walks = "22 min to Basil’s parents | 20 min to Isak’s parents, 6 too many"
+  expect text_of(tab, ".seeker:not(.good) li") == walks
+  tab.click("Next year")
+  use_tool(tab, "Look", "C3")
+  expect text_of(tab, "#residents li").starts_with("{walks} | ")
+}
+
+test "a housed family's wishes go by this year's ages" {
+  tab = launch(orders: salvaging_in(8))
+  use_tool(tab, "Home", "C3")
+  walks = "22 min to Basil’s parents | 20 min to Isak’s parents"
+  expect text_of(tab, ".seeker.good li") == walks
+  tab.click("Next year")
+  use_tool(tab, "Look", "C3")
+  expect text_of(tab, "#residents li").starts_with("{walks} | ")
+}
+
+test "the clock stops for a couple whose home will be too far by the time they move in" {
+  orders = salvaging_in(1) + [Order.raise(:home, samples.plot("A3"))] + years(2)
+  tab = playing.open_saved(json.encode(Logbook { seed: 21, orders }))
+  tab.click("Play")
+  wait(5s)
+  expect text_of(tab, "#year") == "4 of 200" and text_of(tab, ".play") == "Play"
+  expect text_of(tab, ".seeker h3") == "Uma & Tariq"
+  expect text_of(tab, ".seeker li.unmet") == "28 min to Uma’s parents, 14 too many"
 }
 
 fn color_of(tab: BrowserTab, address: Str) -> (Int, Int, Int) {

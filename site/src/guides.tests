@@ -1,7 +1,9 @@
 // These read back the numbers that are drawn on the canvas, and the plots that they're drawn at.
 import test_tabs { BrowserTab }
 
-import ./playing { click_plot, land, launch, point_at, redraw, use_tool, years }
+import ./playing {
+  click_plot, color_at, land, launch, point_at, redraw, salvaging_in, text_of, use_tool, years,
+}
 import ./rules/logbook { Logbook }
 import ./rules/plain { plain_combined_walk }
 import ./rules/samples { plot }
@@ -53,6 +55,24 @@ fn site_numbers(tab: BrowserTab, turn: F64 = 0.0, flatness: F64 = 0.0) -> List<T
   lens = lens_of(tab, turn, flatness: flatness)
   numbers = labels().filter(label => label.text.parse_digits(10) is not none)
   by_address(numbers, it => lens.frame_of(it).at(0.0, 0.0, 0.0))
+}
+
+const green = "#17683a"
+const red = "#c92f22"
+
+// The words themselves aren't painted in these tests, so this is the color that's behind them.
+fn ground_of(tab: BrowserTab, label: Label) -> Text { color_at(tab, label.at.x, label.at.y) }
+
+fn green_and_red_sites(tab: BrowserTab, turn: F64 = 0.0) -> (Text, Text) {
+  lens = lens_of(tab, turn)
+  numbers = labels().filter(label => label.text.parse_digits(10) is not none)
+  lists = [green, red].map(color => {
+    found = numbers.filter(label => ground_of(tab, label) == color)
+    by_address(found, it => lens.frame_of(it).at(0.0, 0.0, 0.0))
+  })
+
+  expect lists[0].size + lists[1].size == numbers.size
+  (lists[0].join(", "), lists[1].join(", "))
 }
 
 // A route's time is written in front of the place where it ends.
@@ -140,6 +160,41 @@ test "parents who have lost their home are visited at the one that they'll take"
   tab.click("Home")
   point_at(tab, "G3")
   expect route_times(tab) == ["C6 18 min", "M1 32 min"]
+}
+
+// Basil & Isak pair off in year 4. The elder of Isak's parents is 63 in year 8, and 64 in year 9.
+
+test "a parent who will only be 64 next year is near enough at 28 minutes" {
+  set_time_limit(120s)
+  tab = launch(orders: salvaging_in(8))
+  tab.click("Home")
+  expect green_and_red_sites(tab)
+    == ("A3 42, B3 42, C3 42, D3 42, E3 42, F3 42, G3 42, M3 42, N3 42, O3 42", "")
+}
+
+test "a site is green only within 14 minutes of a parent who will be 65 next year" {
+  set_time_limit(120s)
+  tab = launch(orders: salvaging_in(9))
+  tab.click("Home")
+  expect green_and_red_sites(tab)
+    == ("T5 42, X3 42, X5 42", "A3 42, I2 42, K3 38, U2 42, U3 38, W2 42, W3 38")
+
+  click_plot(tab, "X3")
+  tab.click("Next year")
+  use_tool(tab, "Look", "X3")
+  expect text_of(tab, "#residents p").starts_with("Basil ")
+  expect text_of(tab, "#residents li:not(.unmet)")
+    .starts_with("28 min to Basil’s parents | 14 min to Isak’s parents")
+}
+
+test "the previewed walk to a parent who is 64 is red if it's over 14 minutes" {
+  set_time_limit(120s)
+  (year, to_isaks) = each((8, green), (9, red))
+  tab = launch(orders: salvaging_in(year))
+  tab.click("Home")
+  point_at(tab, "C3")
+  times = labels().filter(label => label.text.ends_with(" min"))
+  expect times.map(it => (it.text, ground_of(tab, it))) == [("22 min", green), ("20 min", to_isaks)]
 }
 
 // No font makes a character narrower than this, on average, or a label shorter.

@@ -16,6 +16,9 @@ pub fn launch(orders: List<Order> = []) -> BrowserTab {
 
 pub fn years(count: Size) -> List<Order> { List.filled(count, Order.wait) }
 
+// Nothing is done until this year, and then the gantry at A7 is taken down for its beams.
+pub fn salvaging_in(year: Size) -> List<Order> { years(year) + [Order.take_down(plot("A7"))] }
+
 // The page's animations are off, so that the picture holds still.
 pub fn open_saved(saved: Str) -> BrowserTab {
   tab = open_blank_tab()
@@ -67,6 +70,10 @@ pub fn color_over(tab: BrowserTab, address: Str, across: F64, up: F64, back: F64
   box = tab.bounding_box(land)
   frame = Lens(Camera { width: box.width, height: box.height }).frame_of(plot(address))
   point = frame.at(across, up, back)
-  color = tab.color_at(land, point.x, point.y)
+  color_at(tab, point.x, point.y)
+}
+
+pub fn color_at(tab: BrowserTab, x: F64, y: F64) -> Text {
+  color = tab.color_at(land, x, y)
   "#{color.r.hex(2)}{color.g.hex(2)}{color.b.hex(2)}"
 }
