@@ -56,11 +56,15 @@ pub type Census { pub readonly people: List<Person> = [], pub readonly families:
   }
   claim every method { @carries_on_from(old self) }
 
-// Nobody's parents or partner change, and each new couple comes after all of the earlier ones.
+// Nobody's parents, partner or year of birth change, the dead stay dead, and each new couple comes
+// after all of the earlier ones.
 pub spec fn Census.carries_on_from(self, earlier: Census) -> Bool {
   earlier.people.size <= @people.size
     and earlier.families.size <= @families.size
-    and (every id, was in earlier.people { @people[id].parents == was.parents })
+    and (every id, was in earlier.people {
+      now = @people[id]
+      now.parents == was.parents and now.born == was.born and (was.is_alive or not now.is_alive)
+    })
     and every id, was in earlier.families {
       @families[id].partners == was.partners and @families[id].paired == was.paired
     }

@@ -44,6 +44,44 @@ pub spec fn Housing.walk_to_parents(self, family: FamilyId, from: Plot) -> Int {
   @walk_to_parents_of(partners[0], from) + @walk_to_parents_of(partners[1], from)
 }
 
+pub spec fn Housing.has_old_partner(self, couple: FamilyId?, year: Int) -> Bool {
+  id = couple else return false
+  partners = @census.families.get(id)?.partners else return false
+  any partner in partners {
+    @census.people[partner].is_alive and year - @census.people[partner].born >= 65
+  }
+}
+
+// Parents should be within 28 minutes, or 14 if one of them is at least 65 in the given year.
+pub spec fn Housing.is_near_parents_of(self, partner: PersonId, from: Plot, year: Int) -> Bool {
+  person = @census.people.get(partner) else return true
+  @walk_to_parents_of(partner, from) <= if @has_old_partner(person.parents, year) { 14 } else { 28 }
+}
+
+pub spec fn Housing.is_near_parents(self, family: FamilyId, from: Plot, year: Int) -> Bool {
+  opaque
+
+  partners = @census.families.get(family)?.partners else return true
+  @is_near_parents_of(partners[0], from, year) and @is_near_parents_of(partners[1], from, year)
+}
+
+// A death can only take away a walk, or allow a longer one.
+pub proof fn deaths_leave_it_near(
+  before: Housing,
+  after: Housing,
+  family: FamilyId,
+  from: Plot,
+  year: Int,
+) {
+  require identical(after.stock, before.stock) and after.census.carries_on_from(before.census)
+  require every couple: FamilyId {
+    not after.homes.has(couple) or after.homes.get(couple) == before.homes.get(couple)
+  }
+
+  require family < before.census.families.size
+  claim if before.is_near_parents(family, from, year) { after.is_near_parents(family, from, year) }
+}
+
 pub spec fn Housing.walk_to_child(self, child: PersonId, from: Plot) -> Int {
   person = @census.people.get(child) else return 0
   if person.is_alive { @walk_to(person.pairing, from) } else { 0 }

@@ -12,6 +12,15 @@ pub data Prospect { key family: FamilyId, home: BuildingId?, visits: List<Wish> 
 pub fn Prospect.is_good(self) -> Bool { @home is not none and @visits.all(visit => visit.is_met()) }
 
 pub fn prospects(village: Village) -> List<Prospect> {
+  // A prospect is good just if the home will be near enough in the year that they move in.
+  spec next_year = village.housing().after_choosing()
+  claim every prospect in result {
+    prospect.home == next_year.homes.get(prospect.family)
+      and prospect.is_good()
+        == (prospect.home is some(home)
+          and next_year.is_near_parents(prospect.family, village.plot_of(home), village.year + 1))
+  }
+
   if village.waiting().is_empty() { return [] }
   settled = village.forecast()
   village.waiting().map(family => prospect_of(settled, family))
@@ -31,6 +40,12 @@ pub fn best_sites(village: Village, family: FamilyId, count: Size) -> List<Site>
   // Each number is the walk to where the parents will be living once the year has turned.
   claim every site in result {
     site.minutes == village.housing().after_choosing().walk_to_parents(family, site.plot)
+  }
+
+  // A site is green just if it will be near enough in the year that they move in.
+  claim every site in result {
+    site.is_near_enough
+      == village.housing().after_choosing().is_near_parents(family, site.plot, village.year + 1)
   }
 
   claim every site in result {

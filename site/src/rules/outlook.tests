@@ -93,6 +93,35 @@ test "a family that takes a suggested site has the walk that was promised" (seed
   }
 }
 
+// The village in the next year, with whatever births and deaths this seed brings.
+fn a_year_on(take village: Village, seed: u32) -> Village {
+  var rng = random.new(seed)
+  _ = village.settle_everyone()
+  _ = village.grow_older(edit rng)
+  village
+}
+
+// The partners whose parents are too far away.
+fn too_far_for(visits: [Wish]) -> List<Text> {
+  visits.filter_map(it => if it is :parents(partner, _) and not it.is_met() {
+    partner
+  } else {
+    none
+  })
+}
+
+test "no walk to parents that a family's card is happy with is too long once they've moved in" (
+  seed: u32,
+) {
+  set_time_limit(120s)
+  village = uprooted_village(seed)
+  households = wishes.survey(a_year_on(village, seed))
+  for prospect in prospects(village) {
+    household = households.first_where(it => it.family == prospect.family) else continue
+    expect too_far_for(household.wishes).all(partner => too_far_for(prospect.visits).has(partner))
+  }
+}
+
 // Where each family lives, and how many of its wishes are met.
 fn fortunes(village: Village) -> List<(FamilyId, BuildingId?, Int)> {
   wishes.survey(village).map(it => (it.family, it.home, it.wishes.count(wish => wish.is_met())))

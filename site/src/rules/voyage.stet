@@ -3,6 +3,7 @@ import json { Json }
 import random
 
 import ./census { FamilyId, LifeEvent, PersonId }
+import ./choosing
 import ./founders
 import ./ring { Plot }
 import ./stock { BuildingId, Kind }
@@ -92,6 +93,16 @@ spec fn is_housed_by_the_rules(order: Order, before: Village, after: Village) ->
   }
 }
 
+spec fn stays_near_enough(before: Village, after: Village) -> Bool {
+  every family in 0..before.census.families.size {
+    every plot: Plot {
+      if before.housing().after_choosing().is_near_parents(family, plot, after.year) {
+        after.housing().is_near_parents(family, plot, after.year)
+      }
+    }
+  }
+}
+
 pub fn Voyage.obey(edit self, order: Order) {
   claim succeeds == is_allowed(old @village, order)
   claim if fails { identical(self, old self) }
@@ -104,6 +115,9 @@ pub fn Voyage.obey(edit self, order: Order) {
       or not @village.census.is_living(family)
       or order == :take_down(old @village.stock.buildings[home].plot)
   }
+
+  // A plot that was going to be near enough to a family's parents is, whoever has died meanwhile.
+  claim if succeeds and order == :wait { stays_near_enough(old @village, @village) }
 
   // People are only born, pair off or die when the year turns.
   claim order == :wait or identical(@village.census, old @village.census)
@@ -133,13 +147,25 @@ fn Voyage.turn_the_year(edit self) {
     @village.homes.get(family) == home or not @village.census.is_living(family)
   }
 
+  claim stays_near_enough(old @village, @village)
   claim @village.census.are_unrelated_from(old @village.census.families.size)
   claim @seed == old @seed and @orders == old @orders
 
   @scores.push(wishes.contentment(wishes.survey(@village)))
   moves = @village.settle_everyone()
+  spec settled = @village.housing()
   var rng = random.stream(@seed, @village.year + 1)
   life_events = @village.grow_older(edit rng)
+  prove every family in 0..settled.census.families.size {
+    every plot: Plot {
+      if settled.is_near_parents(family, plot, @village.year) {
+        @village.housing().is_near_parents(family, plot, @village.year)
+      }
+    }
+  } by {
+    choosing.deaths_leave_it_near(settled, @village.housing(), family, plot, @village.year)
+  }
+
   for move in moves { @note(:moved(move)) }
   for life_event in life_events { @note(@event_for(life_event)) }
 }
