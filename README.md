@@ -59,6 +59,15 @@ The brief gives the first four. Where it's silent, the details are this page's c
 7. Who is born, pairs off and dies depends on the voyage's seed, and not on what you build. Nobody
    pairs off with a parent, grandparent, sibling, aunt, uncle or first cousin.
 
+## The advice
+
+Advice changes nothing about who takes which home.
+
+- **It looks one year ahead.** A waiting family is advised by the ages that their parents will have
+  next year, when they move in, so a parent who is 64 now means 14 minutes. That goes for the sites'
+  colors and ranking, the previewed walks, the family's card and the pause for a new couple. It
+  foresees no deaths. Housed families' wishes, and contentment, go by this year's ages.
+
 ## What's proved
 
 These hold for every input, in any call that returns. Finding a walk's time is proved to return, and

@@ -23,7 +23,7 @@ live client = game.prospects.min_by(it => (it.family != @asked_for, it.is_good()
 live is_siting = tools.held == :home
 
 live calls = if @is_siting and @client is some(family) {
-  wishes.calls_to_pay(game.village.forecast(), family)
+  outlook.calls_ahead(game.village, family)
 } else {
   []
 }

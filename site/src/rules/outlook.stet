@@ -1,10 +1,11 @@
-// Advice about the families who are looking for a home.
+// Advice about the families who are looking for a home. It goes by the ages that their parents will
+// have next year, when they move in, and foresees no deaths.
 import ./census { FamilyId }
 import ./ring { Plot }
 import ./stock { BuildingId }
 import ./village { Village, combined_walk }
 import ./walks
-import ./wishes { Wish }
+import ./wishes { Call, Wish }
 
 // The home that a family will take when the year turns, and their walks to their parents from it.
 pub data Prospect { key family: FamilyId, home: BuildingId?, visits: List<Wish> }
@@ -29,7 +30,14 @@ pub fn prospects(village: Village) -> List<Prospect> {
 fn prospect_of(settled: Village, family: FamilyId) -> Prospect {
   home = settled.homes.get(family) else return Prospect { family, home: none, visits: [] }
   door = walks.Walks(settled.ground(), settled.plot_of(home))
-  Prospect { family, home, visits: wishes.visits(settled, family, door) }
+  Prospect { family, home, visits: wishes.visits(settled, family, door, moving_year(settled)) }
+}
+
+fn moving_year(village: Village) -> Int { village.year + 1 }
+
+// Where a waiting family's parents will be living, and how near to them a home has to be.
+pub fn calls_ahead(village: Village, family: FamilyId) -> List<Call> {
+  wishes.calls_to_pay(village.forecast(), family, moving_year(village))
 }
 
 pub data Site { plot: Plot, minutes: Int, is_near_enough: Bool }
@@ -54,7 +62,7 @@ pub fn best_sites(village: Village, family: FamilyId, count: Size) -> List<Site>
 
   // Parents who are waiting too will choose first, since they paired off first.
   settled = village.forecast()
-  calls = wishes.calls_to_pay(settled, family)
+  calls = wishes.calls_to_pay(settled, family, moving_year(village))
   if calls.is_empty() { return [] }
   parents = settled.walks_to(calls.map(call => call.to))
   var sites = List<Site>()
@@ -62,6 +70,10 @@ pub fn best_sites(village: Village, family: FamilyId, count: Size) -> List<Site>
     if village.stock.standing_on(plot) is not none { continue }
     var is_near_enough = true
     for i, call in calls {
+      invariant is_near_enough
+        == calls[..i].all(it => walks.shortest_walk(settled.ground(), plot, it.to) <= it.limit)
+
+      proof walks.is_the_shortest_walk(parents[i], plot)
       if parents[i].minutes_from(plot) > call.limit { is_near_enough = false }
     }
 

@@ -31,7 +31,7 @@ test "the best sites are open, and near enough to both, before they're nearest o
 }
 
 test "no open plot that's left out is better than a site that's shown" {
-  (age, limit) = each((64, 28), (65, 14))
+  (age, limit) = each((63, 28), (64, 14), (65, 14))
   var village = samples.three_families(parents_age: age)
   house(edit village, left_parents, "V2")
   house(edit village, right_parents, "B4")

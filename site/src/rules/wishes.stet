@@ -1,5 +1,5 @@
 // What each household wants from the village, and whether it has it.
-import ./census { FamilyId, Person }
+import ./census { FamilyId, Person, PersonId }
 import ./ring { Plot }
 import ./stock { Building, BuildingId, Kind }
 import ./village { Village }
@@ -90,7 +90,7 @@ pub fn survey(village: Village) -> List<Household> {
   var households = List<Household>()
   for family in village.census.households() {
     if doors.get(family) is some(door) {
-      var wishes = visits(village, family, door)
+      var wishes = visits(village, family, door, village.year)
       if schools.get(family) is some(place) { wishes.push(:school(place)) }
       if orchards.get(family) is some(place) { wishes.push(:orchard(place)) }
       wishes.append(comforts(village, family, door.goal))
@@ -125,26 +125,50 @@ fn open_plots(village: Village, kind: Kind) -> List<Plot> {
 // Where one partner's parents live, and the longest walk there that would do.
 pub data Call { partner: Text, to: Plot, limit: Int }
 
-pub fn calls_to_pay(village: Village, family: FamilyId) -> List<Call> {
+// The limits go by the ages that the parents have in the given year.
+pub fn calls_to_pay(village: Village, family: FamilyId, year: Int) -> List<Call> {
+  claim every from: Plot {
+    result.all(call => shortest_walk(village.ground(), from, call.to) <= call.limit)
+      == village.housing().is_near_parents(family, from, year)
+  }
+
   claim every from: Plot {
     village.walk_to_each(result.map(call => call.to), from)
       == village.housing().walk_to_parents(family, from)
   }
 
-  var calls = List<Call>()
-  for partner in village.census.living_partners(family) {
-    parents = partner.parents else continue
-    to = village.doorstep_of(parents) else continue
-    elders = village.census.living_partners(parents)
-    is_old = elders.any(elder => elder.age(village.year) >= census.old_age)
-    limit = if is_old { to_old_parents } else { to_parents }
-    calls.push(Call { partner: partner.name, to, limit })
-  }
-
-  calls
+  village.census.families[family].partners.filter_map(id => call_to_pay(village, id, year))
 }
 
-pub fn visits(village: Village, family: FamilyId, door: Walks) -> List<Wish> {
+fn call_to_pay(village: Village, id: PersonId, year: Int) -> Call? {
+  claim every from: Plot {
+    village.housing().walk_to_parents_of(id, from)
+      == if result is some(call) { shortest_walk(village.ground(), from, call.to) } else { 0 }
+  }
+
+  claim if result is some(call) {
+    call.limit
+      == if village.housing().has_old_partner(village.census.people[id].parents, year) {
+        14
+      } else {
+        28
+      }
+  }
+
+  partner = village.census.people[id]
+  if not partner.is_alive { return none }
+  parents = try partner.parents
+  to = try village.doorstep_of(parents)
+  elders = village.census.living_partners(parents)
+  is_old = elders.any(elder => elder.age(year) >= census.old_age)
+  Call { partner: partner.name, to, limit: if is_old { to_old_parents } else { to_parents } }
+}
+
+pub fn visits(village: Village, family: FamilyId, door: Walks, year: Int) -> List<Wish> {
+  claim if door.ground == village.ground() {
+    result.all(wish => wish.is_met()) == village.housing().is_near_parents(family, door.goal, year)
+  }
+
   claim every wish in result {
     wish is :parents(_, errand)
       and errand.minutes == shortest_walk(door.ground, door.goal, errand.to)
@@ -156,7 +180,7 @@ pub fn visits(village: Village, family: FamilyId, door: Walks) -> List<Wish> {
     walks.is_the_shortest_walk(door, to)
   }
 
-  calls_to_pay(village, family).map(call => {
+  calls_to_pay(village, family, year).map(call => {
     errand = Errand { to: call.to, minutes: door.minutes_from(call.to), limit: call.limit }
     Wish.parents(call.partner, errand)
   })
