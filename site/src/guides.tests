@@ -197,6 +197,33 @@ test "the previewed walk to a parent who is 64 is red if it's over 14 minutes" {
   expect times.map(it => (it.text, ground_of(tab, it))) == [("22 min", green), ("20 min", to_isaks)]
 }
 
+// Find a site turns the ship to the best one.
+fn turn_to(address: Str) -> F64 { F64(ring.column_of(plot(address))) }
+
+test "a plot that a family would pass over for a vacant home has no number" {
+  set_time_limit(120s)
+  tab = launch(orders: salvaging_in(9) + [Order.raise(:home, plot("C3"))])
+  tab.click("Find a site for Basil & Isak")
+
+  // X3 is near enough, but it ties with C3, and they'd take the older home.
+  expect green_and_red_sites(tab, turn: turn_to("K3")) == ("", "K3 38, U3 38, W3 38")
+}
+
+test "a plot that a family ahead would take has no number" {
+  set_time_limit(120s)
+  tab = launch(orders: salvaging_in(5) + [Order.raise(:home, plot("C3"))])
+  tab.click("Find a site for Otto & Sol")
+
+  // Basil & Isak would rather have U3 or W3 than C3.
+  turn = turn_to("R3")
+  expect green_and_red_sites(tab, turn: turn)
+    == ("R3 38", "A3 42, B3 42, B5 38, D5 42, P3 38, Q1 42, R2 42, S3 42, X3 42")
+
+  click_plot(tab, "R3", turn: turn)
+  tab.click("Next year")
+  expect ["Otto & Sol R3", "Basil & Isak C3"].all(home => playing.homes_listed(tab).has(home))
+}
+
 // No font makes a character narrower than this, on average, or a label shorter.
 fn surely_overlap(a: Label, b: Label) -> Bool {
   (a.at.x - b.at.x).abs() < 2.7 * F64(a.text.char_count() + b.text.char_count())

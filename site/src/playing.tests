@@ -59,6 +59,9 @@ pub fn use_tool(tab: BrowserTab, tool: Str, addresses: Str) {
 
 pub fn spare(tab: BrowserTab) -> Text { text_of(tab, "#spare") }
 
+// Such as "Saul & Hal V2".
+pub fn homes_listed(tab: BrowserTab) -> List<Text> { tab.texts(css(".household button")) }
+
 pub fn caption_at(tab: BrowserTab, address: Str) -> Text {
   point_at(tab, address)
   text_of(tab, ".caption")
