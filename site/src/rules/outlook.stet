@@ -1,8 +1,9 @@
 // Advice about the families who are looking for a home. It goes by the ages that their parents will
 // have next year, when they move in, and foresees no deaths.
 import ./census { FamilyId }
+import ./choosing { Housing }
 import ./ring { Plot }
-import ./stock { BuildingId }
+import ./stock { BuildingId, Stock }
 import ./village { Village, combined_walk }
 import ./walks
 import ./wishes { Call, Wish }
@@ -42,9 +43,24 @@ pub fn calls_ahead(village: Village, family: FamilyId) -> List<Call> {
 
 pub data Site { plot: Plot, minutes: Int, is_near_enough: Bool }
 
+// If a home is built on the site, and nothing else is done, the family takes it when the year
+// turns, and their walk is as the site says.
+spec fn comes_true(site: Site, village: Village, family: FamilyId) -> Bool {
+  every built: Stock {
+    if stock.is_raising(village.stock, built, :home, site.plot, village.year) {
+      next_year = Housing { ..village.housing(), stock: built }.after_choosing()
+      next_year.homes.get(family) == village.stock.buildings.size
+        and next_year.walk_to_parents(family, site.plot) == site.minutes
+        and next_year.is_near_parents(family, site.plot, village.year + 1) == site.is_near_enough
+    }
+  }
+}
+
 // The open plots that would best suit a family, with the combined walk from each. There are none to
 // recommend if they have no parents to visit.
 pub fn best_sites(village: Village, family: FamilyId, count: Size) -> List<Site> {
+  claim every site in result { comes_true(site, village, family) }
+
   // Each number is the walk to where the parents will be living once the year has turned.
   claim every site in result {
     site.minutes == village.housing().after_choosing().walk_to_parents(family, site.plot)

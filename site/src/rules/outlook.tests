@@ -79,17 +79,54 @@ fn uprooted_village(seed: u32) -> Village {
   village
 }
 
-test "a family that takes a suggested site has the walk that was promised" (seed: u32) {
+// The village with one more home, once those who are waiting have chosen.
+fn with_a_home_on(take village: Village, plot: Plot) -> Village {
+  _ = village.raise(:home, plot) catch _ { panic("the plot is open, and there are beams to spare") }
+  _ = village.settle_everyone()
+  village
+}
+
+test "a home on a suggested site goes to that family, with the walk that was promised" (seed: u32) {
   set_time_limit(120s)
   village = uprooted_village(seed)
   for family in village.waiting() {
-    site = best_sites(village, family, 1).first() else continue
-    var built = copy village
-    home = built.raise(:home, site.plot)
-    _ = built.settle_everyone()
-    if built.homes.get(family) == home {
+    sites = best_sites(village, family, 10)
+    for site in [sites.first(), sites.last()].filter_map(it => it) {
+      built = with_a_home_on(village, site.plot)
+      expect samples.address_of(built, family) == ring.address(site.plot)
       expect site.minutes == plain_combined_walk(built, family, site.plot)
     }
+  }
+}
+
+// Builds a home on each open plot in turn, and ranks the plots for the family that takes it.
+fn sites_by_trial(village: Village) -> Map<FamilyId, List<Site>> {
+  var found = Map<FamilyId, List<Site>>()
+  for plot in 0..ring.plot_count {
+    if village.stock.buildings.any(it => it.plot == plot and it.lowered is none) { continue }
+    built = with_a_home_on(village, plot)
+    family = built.family_in(village.stock.buildings.size) else continue
+    walks = plain.plain_walks_to_parents(built, family, plot)
+    if walks.is_empty() { continue }
+    minutes = walks.sum(walk => walk.minutes)
+    is_near_enough = walks.all(walk => walk.minutes <= if walk.eldest < 64 { 28 } else { 14 })
+    found.get_or_insert(family, []).push(Site { plot, minutes, is_near_enough })
+  }
+
+  for _, edit sites in found {
+    sites.sort_by(it => (not it.is_near_enough, it.minutes, it.plot))
+  }
+
+  found
+}
+
+test "a family's sites are the ten best of the plots where they'd take a home" {
+  set_time_limit(120s)
+  village = uprooted_village(u32(each(0..12)))
+  by_trial = sites_by_trial(village)
+  for family in village.waiting() {
+    theirs = by_trial.get(family) else []
+    expect best_sites(village, family, 10) == theirs[..min(10, theirs.size)]
   }
 }
 

@@ -27,16 +27,26 @@ pub fn plain_minutes(village: Village, from: Plot, to: Plot) -> Int {
   }
 }
 
-pub fn plain_combined_walk(village: Village, family: FamilyId, from: Plot) -> Int {
+// The walk to one partner's parents, and this year's age of the elder of those who are alive.
+pub data WalkToParents { minutes: Int, eldest: Int }
+
+pub fn plain_walks_to_parents(village: Village, family: FamilyId, from: Plot) -> List<WalkToParents> {
   (people, families) = (village.census.people, village.census.families)
-  var total = 0
+  var found = List<WalkToParents>()
   for partner in families[family].partners {
     parents = people[partner].parents else continue
     their_home = village.homes.get(parents) else continue
-    if people[partner].is_alive and families[parents].partners.any(id => people[id].is_alive) {
-      total += plain_minutes(village, from, village.plot_of(their_home))
+    living = families[parents].partners.filter(id => people[id].is_alive)
+    eldest = living.map(id => village.year - people[id].born).max() else continue
+    if people[partner].is_alive {
+      minutes = plain_minutes(village, from, village.plot_of(their_home))
+      found.push(WalkToParents { minutes, eldest })
     }
   }
 
-  total
+  found
+}
+
+pub fn plain_combined_walk(village: Village, family: FamilyId, from: Plot) -> Int {
+  plain_walks_to_parents(village, family, from).sum(walk => walk.minutes)
 }
