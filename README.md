@@ -67,6 +67,10 @@ Advice changes nothing about who takes which home.
   next year, when they move in, so a parent who is 64 now means 14 minutes. That goes for the sites'
   colors and ranking, the previewed walks, the family's card and the pause for a new couple. It
   foresees no deaths. Housed families' wishes, and contentment, go by this year's ages.
+- **A plot is numbered only if that family would take a home that's built there now,** with nothing
+  else changed. That leaves out the plots that a family ahead would take, and those that they'd pass
+  over for a vacant home. The ten best that remain are shown: green first, then the shortest combined
+  walk, and then by row and by letter. A family with no parents to visit gets no numbers.
 
 ## What's proved
 

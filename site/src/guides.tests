@@ -142,15 +142,21 @@ test "what's idle is marked with the beams that it would give" {
 
 test "later on, each waiting family's numbers agree with a plain path finder" {
   set_time_limit(120s)
-  orders = [Order.take_down(plot("X4"))] + years(12)
-  village = (Logbook { seed: 1, orders }.replay() else panic("these orders are allowed")).village
+  orders = [Order.take_down(plot("X4"))] + salvaging_in(12)
+  var village =
+    copy (Logbook { seed: 1, orders }.replay() else panic("these orders are allowed")).village
   tab = launch(orders: orders)
   expect village.waiting().size >= 3
-  for family in village.waiting()[..3] {
+  for family in copy village.waiting()[..3] {
     tab.click("Find a site for {village.census.household_name(family)}")
     best = outlook.best_sites(village, family, 10).map(site => site.plot)
-    expect site_numbers(tab, turn: F64(ring.column_of(best[0])))
+    turn = F64(ring.column_of(best[0]))
+    expect site_numbers(tab, turn: turn)
       == best.map(it => "{ring.address(it)} {plain_combined_walk(village, family, it)}").sorted()
+
+    // Until they have a home to go to, they'd take any that was built for the next family.
+    click_plot(tab, ring.address(best[0]), turn: turn)
+    _ = village.raise(:home, best[0])
   }
 }
 

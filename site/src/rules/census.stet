@@ -54,6 +54,12 @@ pub type Census { pub readonly people: List<Person> = [], pub readonly families:
       family < @families.size and @families[family].partners.has(id)
     }
   }
+  // Parents paired off before their children did, so they choose a home first.
+  claim every id, family in @families {
+    every partner in family.partners {
+      if @people[partner].parents is some(parents) { parents < id }
+    }
+  }
   claim every method { @carries_on_from(old self) }
 
 // Nobody's parents, partner or year of birth change, the dead stay dead, and each new couple comes

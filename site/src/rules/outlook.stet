@@ -2,6 +2,7 @@
 // have next year, when they move in, and foresees no deaths.
 import ./census { FamilyId }
 import ./choosing { Housing }
+import ./new_home
 import ./ring { Plot }
 import ./stock { BuildingId, Stock }
 import ./village { Village, combined_walk }
@@ -56,8 +57,32 @@ spec fn comes_true(site: Site, village: Village, family: FamilyId) -> Bool {
   }
 }
 
-// The open plots that would best suit a family, with the combined walk from each. There are none to
-// recommend if they have no parents to visit.
+proof fn is_promised(site: Site, village: Village, family: FamilyId) {
+  spec now = village.housing()
+
+  require new_home.taker_among(now, now.queue(), site.plot) == family
+  require site.minutes == now.after_choosing().walk_to_parents(family, site.plot)
+  require site.is_near_enough
+    == now.after_choosing().is_near_parents(family, site.plot, village.year + 1)
+
+  claim comes_true(site, village, family)
+
+  prove every built: Stock {
+    if stock.is_raising(village.stock, built, :home, site.plot, village.year) {
+      next_year = Housing { ..now, stock: built }.after_choosing()
+      next_year.homes.get(family) == village.stock.buildings.size
+        and next_year.walk_to_parents(family, site.plot) == site.minutes
+        and next_year.is_near_parents(family, site.plot, village.year + 1) == site.is_near_enough
+    }
+  } by {
+    if stock.is_raising(village.stock, built, :home, site.plot, village.year) {
+      new_home.goes_to_its_taker(now, built, site.plot, family, village.year + 1)
+    }
+  }
+}
+
+// The plots that would best suit a family, of those where they'd take a home that was built now.
+// There are none to recommend if they have no parents to visit.
 pub fn best_sites(village: Village, family: FamilyId, count: Size) -> List<Site> {
   claim every site in result { comes_true(site, village, family) }
 
@@ -76,14 +101,74 @@ pub fn best_sites(village: Village, family: FamilyId, count: Size) -> List<Site>
     every it in village.stock.buildings { not it.stands_on(site.plot) }
   }
 
-  // Parents who are waiting too will choose first, since they paired off first.
-  settled = village.forecast()
-  calls = wishes.calls_to_pay(settled, family, moving_year(village))
+  open = open_plots(village)
+  taker_of = takers(village, open)
+  var sites = ranked(village.forecast(), family, open.filter(plot => taker_of.get(plot) == family))
+  sites.truncate(count)
+  prove every site in sites { comes_true(site, village, family) } by {
+    is_promised(site, village, family)
+  }
+
+  sites
+}
+
+fn open_plots(village: Village) -> List<Plot> {
+  claim every plot: Plot {
+    result.has(plot) == every it in village.stock.buildings { not it.stands_on(plot) }
+  }
+
+  List
+    .filled_by(ring.plot_count, plot => Plot(plot))
+    .filter(plot => village.stock.standing_on(plot) is none)
+}
+
+// Who would take a home that was built on each of these plots, with nothing else changed. Until
+// somebody takes it, everyone chooses just as they would have, so one pass serves for every plot.
+fn takers(village: Village, plots: [Plot]) -> Map<Plot, FamilyId> {
+  claim every plot in plots {
+    result.get(plot) == new_home.taker_among(village.housing(), village.housing().queue(), plot)
+  }
+
+  var found = Map<Plot, FamilyId>(), trial = copy village
+  queue = village.waiting()
+  for at, family in queue {
+    invariant identical(trial.housing(), village.housing().after_turns_of(queue[..at]))
+    invariant every plot in plots {
+      found.get(plot) == new_home.taker_among(village.housing(), queue[..at], plot)
+    }
+
+    preferred = trial.plots_preferred_by(family, plots)
+    spec before = found
+    for i, plot in preferred {
+      invariant every it in plots {
+        found.get(it)
+          == if not before.has(it) and preferred[..i].has(it) { family } else { before.get(it) }
+      }
+
+      if not found.has(plot) { found[plot] = family }
+    }
+
+    _ = trial.settle(family)
+  }
+
+  found
+}
+
+// The plots as sites for a family, with the green ones first, and then the shortest combined walks.
+// Parents who are waiting too will choose first, so the walks are to their homes in the forecast.
+fn ranked(settled: Village, family: FamilyId, plots: [Plot]) -> List<Site> {
+  claim every site in result {
+    plots.has(site.plot)
+      and site.minutes == settled.housing().walk_to_parents(family, site.plot)
+      and site.is_near_enough
+        == settled.housing().is_near_parents(family, site.plot, settled.year + 1)
+  }
+
+  calls = wishes.calls_to_pay(settled, family, moving_year(settled))
   if calls.is_empty() { return [] }
   parents = settled.walks_to(calls.map(call => call.to))
   var sites = List<Site>()
-  for plot in 0..ring.plot_count {
-    if village.stock.standing_on(plot) is not none { continue }
+  for plot in plots {
     var is_near_enough = true
     for i, call in calls {
       invariant is_near_enough
@@ -97,7 +182,6 @@ pub fn best_sites(village: Village, family: FamilyId, count: Size) -> List<Site>
   }
 
   sites.sort_by(site => (not site.is_near_enough, site.minutes))
-  sites.truncate(count)
   sites
 }
 

@@ -30,7 +30,11 @@ pub fn plain_minutes(village: Village, from: Plot, to: Plot) -> Int {
 // The walk to one partner's parents, and this year's age of the elder of those who are alive.
 pub data WalkToParents { minutes: Int, eldest: Int }
 
-pub fn plain_walks_to_parents(village: Village, family: FamilyId, from: Plot) -> List<WalkToParents> {
+pub fn plain_walks_to_parents(
+  village: Village,
+  family: FamilyId,
+  from: Plot,
+) -> List<WalkToParents> {
   (people, families) = (village.census.people, village.census.families)
   var found = List<WalkToParents>()
   for partner in families[family].partners {

@@ -3,6 +3,7 @@ import random { Rng }
 
 import ./census { Census, FamilyId, LifeEvent }
 import ./choosing { Housing }
+import ./new_home
 import ./ring { Plot }
 import ./stock { BuildingId, Kind, Stock }
 import ./walks { Ground, Walks, shortest_walk }
@@ -150,6 +151,11 @@ pub fn combined_walk(from: Plot, relatives: [Walks]) -> Int {
   relatives.sum(walks => walks.minutes_from(from))
 }
 
+// What a family compares homes by.
+fn walks_from(plot: Plot, parents: [Walks], children: [Walks]) -> (Int, Int) {
+  (combined_walk(plot, parents), combined_walk(plot, children))
+}
+
 // The vacant home with the shortest combined walk to the family's parents. A tie goes to the home
 // that's nearest to their grown children, and then to the oldest.
 pub fn Village.choice_of(self, family: FamilyId) -> BuildingId? {
@@ -166,9 +172,30 @@ pub fn Village.choice_of(self, family: FamilyId) -> BuildingId? {
     combined_walk(from, children) == @housing().walk_to_children(family, from)
   }
 
-  @vacant_homes().min_by(id => {
-    (combined_walk(@plot_of(id), parents), combined_walk(@plot_of(id), children))
-  })
+  @vacant_homes().min_by(id => walks_from(@plot_of(id), parents, children))
+}
+
+// Those of the plots on which the family would take a new home, if it were their turn to choose. It
+// has to beat every vacant home outright, since a tie goes to the older.
+pub fn Village.plots_preferred_by(self, family: FamilyId, plots: [Plot]) -> List<Plot> {
+  claim every plot: Plot {
+    result.has(plot) == (plots.has(plot) and new_home.is_preferred(@housing(), family, plot))
+  }
+
+  parents = @walks_to(@parents_plots(family))
+  children = @walks_to(@childrens_plots(family))
+  prove every from: Plot {
+    combined_walk(from, parents) == @housing().walk_to_parents(family, from)
+  }
+
+  prove every from: Plot {
+    combined_walk(from, children) == @housing().walk_to_children(family, from)
+  }
+
+  vacant = @vacant_homes()
+  plots.filter(plot => vacant.all(id => {
+    walks_from(plot, parents, children) < walks_from(@plot_of(id), parents, children)
+  }))
 }
 
 pub fn Village.vacant_homes(self) -> List<BuildingId> {
