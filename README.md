@@ -71,6 +71,10 @@ Advice changes nothing about who takes which home.
   else changed. That leaves out the plots that a family ahead would take, and those that they'd pass
   over for a vacant home. The ten best that remain are shown: green first, then the shortest combined
   walk, and then by row and by letter. A family with no parents to visit gets no numbers.
+- **A family needs help** if the forecast gives them no home, or one that's too far. If they have
+  parents to visit but no plot is left to number, their card says why in place of Find a site. It
+  names a family ahead who would take the plot that would otherwise rank first, or else the home that
+  they'd still choose. With neither to name, it says that there's no open plot.
 
 ## What's proved
 

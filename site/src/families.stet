@@ -45,13 +45,17 @@ view Seeker(prospect: Prospect) {
     <p>{wants.forecast(game.village, prospect)}</p>
     <WishList wishes={prospect.visits}/>
     if not prospect.is_good() {
-      <button
-        class="small"
-        aria-label="Find a site for {@name}"
-        on.click={guides.advise(prospect.family)}
-      >
-        "Find a site"
-      </button>
+      if wants.why_no_site(game.village, prospect) is some(reason) {
+        <p class="no-site">{reason}</p>
+      } else {
+        <button
+          class="small"
+          aria-label="Find a site for {@name}"
+          on.click={guides.advise(prospect.family)}
+        >
+          "Find a site"
+        </button>
+      }
     }
   </article>
 }

@@ -1,5 +1,5 @@
 import json
-import test_tabs { BrowserTab, wait }
+import test_tabs { BrowserTab, css, wait }
 
 import ./playing {
   click_plot, land, launch, place_of, redraw, salvaging_in, text_of, use_tool, years,
@@ -72,6 +72,44 @@ test "the clock stops for a couple whose home will be too far by the time they m
   expect text_of(tab, "#year") == "4 of 200" and text_of(tab, ".play") == "Play"
   expect text_of(tab, ".seeker h3") == "Uma & Tariq"
   expect text_of(tab, ".seeker li.unmet") == "28 min to Uma’s parents, 14 too many"
+}
+
+test "a card says who chooses first, if they'd take the best site and none is left" {
+  set_time_limit(120s)
+  (width, height) = each((1280, 800), (360, 640), (844, 390))
+  tab = launch(orders: salvaging_in(5))
+  tab.resize(width, height)
+  expect text_of(tab, ".seeker h3") == "Basil & Isak | Otto & Sol"
+  expect tab.is_visible("Find a site for Basil & Isak") and tab.count(css(".seeker button")) == 1
+
+  // Pointing at the words scrolls the panel to them.
+  reason = css(".seeker:nth-of-type(2) .no-site")
+  tab.hover(reason)
+  expect tab.texts(reason) == ["Basil & Isak choose first, and would take the best site."]
+  box = tab.bounding_box(reason)
+  expect box.x >= 0.0 and box.x + box.width <= F64(width) and box.y + box.height <= F64(height)
+}
+
+test "a card names the home that a family would still choose, if no site would tempt them" {
+  tab = launch(orders: salvaging_in(9))
+  use_tool(tab, "Home", "W3")
+  expect text_of(tab, ".seeker li.unmet") == "30 min to Basil’s parents, 2 too many"
+  expect text_of(tab, ".seeker:nth-of-type(1) .no-site")
+    == "They’d still choose W3 over a new home."
+  expect not tab.is_visible("Find a site for Basil & Isak")
+  expect tab.is_visible("Find a site for Otto & Sol")
+}
+
+test "a card gives no reason if the family is suited, or has no parents to visit" {
+  suited = launch(orders: salvaging_in(0) + [Order.raise(:home, samples.plot("W3"))])
+  expect suited.count(css(".seeker.good")) == 1 and suited.count(css(".no-site")) == 0
+  suited.close()
+
+  // Saul & Hal will have no home, and their parents stayed on Earth. The one reason is on Cleo &
+  // Tariq's card, since Maud & Vera would rather live near their own child than at M1.
+  tab = launch(orders: ["H6", "V2"].map(address => Order.take_down(samples.plot(address))))
+  expect tab.is_visible("Find a site for Saul & Hal")
+  expect text_of(tab, ".no-site") == "Maud & Vera choose first, and would take the best site."
 }
 
 fn color_of(tab: BrowserTab, address: Str) -> (Int, Int, Int) {

@@ -9,8 +9,12 @@ import ./village { Village, combined_walk }
 import ./walks
 import ./wishes { Call, Wish }
 
+// Whether there's a plot to number for a family, or else why not. They're `behind` the family that
+// would take their best plot, or else they'd pass that plot over for the home that they prefer.
+pub type Siting = possible | no_parents | behind(FamilyId) | prefers(BuildingId) | no_open_plot
+
 // The home that a family will take when the year turns, and their walks to their parents from it.
-pub data Prospect { key family: FamilyId, home: BuildingId?, visits: List<Wish> }
+pub data Prospect { key family: FamilyId, home: BuildingId?, visits: List<Wish>, siting: Siting }
 
 pub fn Prospect.is_good(self) -> Bool { @home is not none and @visits.all(visit => visit.is_met()) }
 
@@ -26,13 +30,40 @@ pub fn prospects(village: Village) -> List<Prospect> {
 
   if village.waiting().is_empty() { return [] }
   settled = village.forecast()
-  village.waiting().map(family => prospect_of(settled, family))
+  open = open_plots(village)
+  taker_of = takers(village, open)
+  village.waiting().map(family => {
+    prospect_of(settled, family, siting_of(settled, family, open, taker_of))
+  })
 }
 
-fn prospect_of(settled: Village, family: FamilyId) -> Prospect {
-  home = settled.homes.get(family) else return Prospect { family, home: none, visits: [] }
+fn prospect_of(settled: Village, family: FamilyId, siting: Siting) -> Prospect {
+  home = settled.homes.get(family) else return Prospect { family, home: none, visits: [], siting }
   door = walks.Walks(settled.ground(), settled.plot_of(home))
-  Prospect { family, home, visits: wishes.visits(settled, family, door, moving_year(settled)) }
+  Prospect {
+    family,
+    home,
+    visits: wishes.visits(settled, family, door, moving_year(settled)),
+    siting,
+  }
+}
+
+fn siting_of(
+  settled: Village,
+  family: FamilyId,
+  open: [Plot],
+  taker_of: Map<Plot, FamilyId>,
+) -> Siting {
+  if settled.parents_plots(family).is_empty() { return :no_parents }
+  if taker_of.any((_, taker) => taker == family) { return :possible }
+  if ranked(settled, family, open).first() is some(best)
+      and taker_of.get(best.plot) is some(taker)
+      and taker < family {
+    return :behind(taker)
+  }
+
+  // With no home to go to, they'd take any open plot that those ahead had left.
+  if settled.homes.get(family) is some(home) { :prefers(home) } else { :no_open_plot }
 }
 
 fn moving_year(village: Village) -> Int { village.year + 1 }

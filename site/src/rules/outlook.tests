@@ -99,34 +99,54 @@ test "a home on a suggested site goes to that family, with the walk that was pro
   }
 }
 
-// Builds a home on each open plot in turn, and ranks the plots for the family that takes it.
-fn sites_by_trial(village: Village) -> Map<FamilyId, List<Site>> {
-  var found = Map<FamilyId, List<Site>>()
+// Builds a home on each open plot in turn, to see who takes it.
+fn takers_by_trial(village: Village) -> Map<Plot, FamilyId?> {
+  var found = Map<Plot, FamilyId?>()
   for plot in 0..ring.plot_count {
     if village.stock.buildings.any(it => it.plot == plot and it.lowered is none) { continue }
-    built = with_a_home_on(village, plot)
-    family = built.family_in(village.stock.buildings.size) else continue
-    walks = plain.plain_walks_to_parents(built, family, plot)
-    if walks.is_empty() { continue }
-    minutes = walks.sum(walk => walk.minutes)
-    is_near_enough = walks.all(walk => walk.minutes <= if walk.eldest < 64 { 28 } else { 14 })
-    found.get_or_insert(family, []).push(Site { plot, minutes, is_near_enough })
-  }
-
-  for _, edit sites in found {
-    sites.sort_by(it => (not it.is_near_enough, it.minutes, it.plot))
+    found[plot] = with_a_home_on(village, plot).family_in(village.stock.buildings.size)
   }
 
   found
 }
 
-test "a family's sites are the ten best of the plots where they'd take a home" {
+fn plain_ranking(settled: Village, family: FamilyId, plots: [Plot]) -> List<Site> {
+  sites = plots.filter_map(plot => {
+    walks = plain.plain_walks_to_parents(settled, family, plot)
+    if walks.is_empty() { return none }
+    is_near_enough = walks.all(walk => walk.minutes <= if walk.eldest < 64 { 28 } else { 14 })
+    Site { plot, minutes: walks.sum(walk => walk.minutes), is_near_enough }
+  })
+
+  sites.sorted_by(it => (not it.is_near_enough, it.minutes, it.plot))
+}
+
+test "a family has the ten best of the plots where they'd take a home, or else the right reason" {
   set_time_limit(120s)
-  village = uprooted_village(u32(each(0..12)))
-  by_trial = sites_by_trial(village)
-  for family in village.waiting() {
-    theirs = by_trial.get(family) else []
-    expect best_sites(village, family, 10) == theirs[..min(10, theirs.size)]
+  var village = uprooted_village(u32(each(0..12)))
+
+  // A family seldom has a home that no plot beats, unless the player has built it for them.
+  for family in village.waiting()[..each(0, 3)] {
+    if best_sites(village, family, 1).first() is some(site) { _ = village.raise(:home, site.plot) }
+  }
+
+  (settled, taker_of) = (village.forecast(), takers_by_trial(village))
+  queue = village.waiting()
+  for at, prospect in prospects(village) {
+    all = plain_ranking(settled, prospect.family, taker_of.keys())
+    theirs = all.filter(site => taker_of.get(site.plot) == some(some(prospect.family)))
+    expect best_sites(village, prospect.family, 10) == theirs[..min(10, theirs.size)]
+    expected: Siting = if all.is_empty() {
+      :no_parents
+    } else if not theirs.is_empty() {
+      :possible
+    } else if taker_of.get(all[0].plot) is some(some(taker)) and queue[..at].has(taker) {
+      :behind(taker)
+    } else {
+      :prefers(prospect.home else panic("they passed the best plot over for something"))
+    }
+
+    expect prospect.siting == expected
   }
 }
 

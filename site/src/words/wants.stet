@@ -65,6 +65,20 @@ pub fn forecast(village: Village, prospect: Prospect) -> Text {
   "Next year they’ll take {places.name_of(village.stock, home)}, at {address}."
 }
 
+// Why no plot is numbered for a family that has parents to visit.
+pub fn why_no_site(village: Village, prospect: Prospect) -> Text? {
+  match prospect.siting {
+    :possible | :no_parents => none
+    :behind(family) => {
+      name = village.census.household_name(family)
+      verb = if name.contains(" & ") { "choose" } else { "chooses" }
+      "{name} {verb} first, and would take the best site."
+    }
+    :prefers(home) => "They’d still choose {ring.address(village.plot_of(home))} over a new home."
+    :no_open_plot => "There’s no open plot to build on."
+  }
+}
+
 // What a building is doing for the village.
 pub fn purpose(village: Village, households: [Household], id: BuildingId) -> Text {
   building = village.stock.buildings[id]
