@@ -75,6 +75,9 @@ Advice changes nothing about who takes which home.
   parents to visit but no plot is left to number, their card says why in place of Find a site. It
   names a family ahead who would take the plot that would otherwise rank first, or else the home that
   they'd still choose. With neither to name, it says that there's no open plot.
+- **Find a site picks the family to advise** until a home is built or the year turns, in any tab. Undo
+  neither ends that nor brings it back. At other times, Home advises the first family that needs help
+  and has a plot to number, or else the first that needs help, or else the first that's waiting.
 
 ## What's proved
 

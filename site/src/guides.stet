@@ -16,10 +16,33 @@ import ./words/wants
 
 const sites_shown = 10
 
+// The family that Find a site was pressed for, until a home is built or the year turns.
 var asked_for: FamilyId? = none
 
-// The family that the player is building for. Unless they've asked, it's the first that needs help.
-live client = game.prospects.min_by(it => (it.family != @asked_for, it.is_good()))?.family
+live homes_built = game.village.stock.buildings.count(it => it.kind == :home)
+var homes_seen = 0
+
+// These watch the village and not the tools, since another tab can play too.
+task forget_when_a_home_is_built {
+  restart on @homes_built
+
+  // Undo takes the count down, which ends nothing.
+  if @homes_built > @homes_seen { @asked_for = none }
+  @homes_seen = @homes_built
+}
+
+task forget_when_the_year_turns {
+  restart on game.village.year, game.current.seed
+
+  @asked_for = none
+}
+
+// The family that the player is building for. Unless they've asked, it's the first that needs help
+// and has a plot to number, or else the first that needs help, or else the first.
+live client = game.prospects.min_by(it => {
+  (it.family != @asked_for, it.is_good(), not it.is_good() and it.siting != :possible)
+})?.family
+
 live is_siting = tools.held == :home
 
 live calls = if @is_siting and @client is some(family) {

@@ -1,5 +1,6 @@
 // These read back the numbers that are drawn on the canvas, and the plots that they're drawn at.
-import test_tabs { BrowserTab }
+import json
+import test_tabs { BrowserTab, css }
 
 import ./playing {
   click_plot, color_at, land, launch, point_at, redraw, salvaging_in, text_of, use_tool, years,
@@ -203,12 +204,16 @@ test "the previewed walk to a parent who is 64 is red if it's over 14 minutes" {
   expect times.map(it => (it.text, ground_of(tab, it))) == [("22 min", green), ("20 min", to_isaks)]
 }
 
+fn homes_on(addresses: Str) -> List<Order> {
+  addresses.words().list().map(address => Order.raise(:home, plot(address)))
+}
+
 // Find a site turns the ship to the best one.
 fn turn_to(address: Str) -> F64 { F64(ring.column_of(plot(address))) }
 
 test "a plot that a family would pass over for a vacant home has no number" {
   set_time_limit(120s)
-  tab = launch(orders: salvaging_in(9) + [Order.raise(:home, plot("C3"))])
+  tab = launch(orders: salvaging_in(9) + homes_on("C3"))
   tab.click("Find a site for Basil & Isak")
 
   // X3 is near enough, but it ties with C3, and they'd take the older home.
@@ -217,7 +222,7 @@ test "a plot that a family would pass over for a vacant home has no number" {
 
 test "a plot that a family ahead would take has no number" {
   set_time_limit(120s)
-  tab = launch(orders: salvaging_in(5) + [Order.raise(:home, plot("C3"))])
+  tab = launch(orders: salvaging_in(5) + homes_on("C3"))
   tab.click("Find a site for Otto & Sol")
 
   // Basil & Isak would rather have U3 or W3 than C3.
@@ -228,6 +233,102 @@ test "a plot that a family ahead would take has no number" {
   click_plot(tab, "R3", turn: turn)
   tab.click("Next year")
   expect ["Otto & Sol R3", "Basil & Isak C3"].all(home => playing.homes_listed(tab).has(home))
+}
+
+fn is_advising(tab: BrowserTab, name: Str) -> Bool {
+  tab.click("Home")
+  text_of(tab, ".advice") == "Each number is the combined walk from there to {name}’s parents."
+}
+
+test "Home passes over a family that needs help but has no plot to number" {
+  set_time_limit(120s)
+  tab = launch(orders: salvaging_in(9))
+  tab.click("Find a site for Basil & Isak")
+  click_plot(tab, "W3", turn: turn_to("X3"))
+  expect is_advising(tab, "Otto & Sol")
+  expect green_and_red_sites(tab, turn: turn_to("X3")).0 == "R3 38"
+}
+
+fn parents_signs() -> List<Text> {
+  labels().map(label => label.text).filter(text => text.ends_with("parents"))
+}
+
+test "if nobody who needs help has a plot to number, Home still advises the first of them" {
+  set_time_limit(120s)
+
+  // C3 suits Basil & Isak, who still have plots. P3 is too far for Otto & Sol, but nothing beats
+  // it.
+  tab = launch(orders: salvaging_in(5) + homes_on("C3 P3"))
+  tab.click("Home")
+  expect text_of(tab, ".seeker.good h3") == "Basil & Isak"
+  expect parents_signs() == ["Otto’s parents", "Sol’s parents"] and site_numbers(tab).is_empty()
+}
+
+test "if nobody needs help, Home advises the first family, even if only the second has plots" {
+  set_time_limit(120s)
+  tab = launch(orders: salvaging_in(0) + homes_on("A3"))
+  expect is_advising(tab, "Cleo & Tariq")
+  tab.close()
+
+  // Maud & Vera have no parents aboard.
+  uprooted = launch(orders: salvaging_in(0) + [Order.take_down(plot("H6"))] + homes_on("A3 G3"))
+  uprooted.click("Home")
+  expect text_of(uprooted, ".seeker.good h3") == "Maud & Vera | Cleo & Tariq"
+  expect parents_signs().is_empty() and site_numbers(uprooted).is_empty()
+}
+
+// Basil & Isak are first, and have plots to number, since C3 will be too far.
+fn asking_for_otto_and_sol() -> BrowserTab {
+  tab = launch(orders: salvaging_in(9) + homes_on("C3"))
+  expect is_advising(tab, "Basil & Isak")
+  tab.click("Find a site for Otto & Sol")
+  expect is_advising(tab, "Otto & Sol")
+  tab
+}
+
+fn use_tool_at(tab: BrowserTab, tool: Str, address: Str, turn: F64) {
+  tab.click(tool)
+  redraw()
+  click_plot(tab, address, turn: turn)
+}
+
+test "Find a site lasts through other work, a home that's refused, and Undo" {
+  set_time_limit(120s)
+  (tab, turn) = (asking_for_otto_and_sol(), turn_to("R3"))
+  use_tool_at(tab, "Home", "S1", turn)
+  tab.click("Find a site for Otto & Sol")
+  tab.click("Undo")
+  use_tool_at(tab, "Take down", "T7", turn)
+  use_tool_at(tab, "Orchard", "S1", turn)
+  use_tool_at(tab, "Home", "S1", turn)
+  expect playing.spare(tab) == "21 of 240" and is_advising(tab, "Otto & Sol")
+}
+
+test "Find a site ends when a home is built in any tab, and Undo doesn't bring it back" {
+  set_time_limit(120s)
+  tab = asking_for_otto_and_sol()
+  if each(true, false) {
+    use_tool_at(tab, "Home", "S1", turn_to("R3"))
+    expect is_advising(tab, "Basil & Isak")
+    tab.click("Undo")
+  } else {
+    orders = salvaging_in(9) + homes_on("C3 S1")
+    tab.store(:local, "voyage", json.encode(Logbook { seed: 1, orders }))
+    redraw()
+  }
+
+  expect is_advising(tab, "Basil & Isak")
+}
+
+test "Find a site ends when the year turns" {
+  set_time_limit(120s)
+  tab = asking_for_otto_and_sol()
+  tab.click("Next year")
+
+  // This puts Basil & Isak back at the head of the queue.
+  use_tool_at(tab, "Take down", "C3", turn_to("R3"))
+  tab.click("Take it down")
+  expect is_advising(tab, "Basil & Isak")
 }
 
 // No font makes a character narrower than this, on average, or a label shorter.
