@@ -9,8 +9,8 @@ import ./village { Village, combined_walk }
 import ./walks
 import ./wishes { Call, Wish }
 
-// Whether there's a plot to number for a family, or else why not. They're `behind` the family that
-// would take their best plot, or else they'd pass that plot over for the home that they prefer.
+// Whether there's a plot to number for a family, or else why not. `behind` has the family ahead who
+// would take their best plot, and `prefers` has the home that they'd pass it over for.
 pub type Siting = possible | no_parents | behind(FamilyId) | prefers(BuildingId) | no_open_plot
 
 // The home that a family will take when the year turns, and their walks to their parents from it.
@@ -75,47 +75,23 @@ pub fn calls_ahead(village: Village, family: FamilyId) -> List<Call> {
 
 pub data Site { plot: Plot, minutes: Int, is_near_enough: Bool }
 
-// If a home is built on the site, and nothing else is done, the family takes it when the year
-// turns, and their walk is as the site says.
-spec fn comes_true(site: Site, village: Village, family: FamilyId) -> Bool {
-  every built: Stock {
-    if stock.is_raising(village.stock, built, :home, site.plot, village.year) {
-      next_year = Housing { ..village.housing(), stock: built }.after_choosing()
-      next_year.homes.get(family) == village.stock.buildings.size
-        and next_year.walk_to_parents(family, site.plot) == site.minutes
-        and next_year.is_near_parents(family, site.plot, village.year + 1) == site.is_near_enough
-    }
-  }
-}
-
-proof fn is_promised(site: Site, village: Village, family: FamilyId) {
-  spec now = village.housing()
-
-  require new_home.taker_among(now, now.queue(), site.plot) == family
-  require site.minutes == now.after_choosing().walk_to_parents(family, site.plot)
-  require site.is_near_enough
-    == now.after_choosing().is_near_parents(family, site.plot, village.year + 1)
-
-  claim comes_true(site, village, family)
-
-  prove every built: Stock {
-    if stock.is_raising(village.stock, built, :home, site.plot, village.year) {
-      next_year = Housing { ..now, stock: built }.after_choosing()
-      next_year.homes.get(family) == village.stock.buildings.size
-        and next_year.walk_to_parents(family, site.plot) == site.minutes
-        and next_year.is_near_parents(family, site.plot, village.year + 1) == site.is_near_enough
-    }
-  } by {
-    if stock.is_raising(village.stock, built, :home, site.plot, village.year) {
-      new_home.goes_to_its_taker(now, built, site.plot, family, village.year + 1)
-    }
+// If `built` is the stock with a home on the site, the family takes that home when the year turns,
+// and their walk is as the site says.
+spec fn comes_true(site: Site, village: Village, family: FamilyId, built: Stock) -> Bool {
+  next_year = Housing { ..village.housing(), stock: built }.after_choosing()
+  if stock.is_raising(village.stock, built, :home, site.plot, village.year) {
+    next_year.homes.get(family) == village.stock.buildings.size
+      and next_year.walk_to_parents(family, site.plot) == site.minutes
+      and next_year.is_near_parents(family, site.plot, village.year + 1) == site.is_near_enough
   }
 }
 
 // The plots that would best suit a family, of those where they'd take a home that was built now.
 // There are none to recommend if they have no parents to visit.
 pub fn best_sites(village: Village, family: FamilyId, count: Size) -> List<Site> {
-  claim every site in result { comes_true(site, village, family) }
+  claim every site in result {
+    every built: Stock { comes_true(site, village, family, built) }
+  }
 
   // Each number is the walk to where the parents will be living once the year has turned.
   claim every site in result {
@@ -136,8 +112,12 @@ pub fn best_sites(village: Village, family: FamilyId, count: Size) -> List<Site>
   taker_of = takers(village, open)
   var sites = ranked(village.forecast(), family, open.filter(plot => taker_of.get(plot) == family))
   sites.truncate(count)
-  prove every site in sites { comes_true(site, village, family) } by {
-    is_promised(site, village, family)
+  prove every site in sites {
+    every built: Stock { comes_true(site, village, family, built) }
+  } by {
+    if stock.is_raising(village.stock, built, :home, site.plot, village.year) {
+      new_home.goes_to_its_taker(village.housing(), built, site.plot, family, moving_year(village))
+    }
   }
 
   sites
