@@ -70,7 +70,8 @@ Advice changes nothing about who takes which home.
 - **A plot is numbered only if that family would take a home that's built there now,** with nothing
   else changed. That leaves out the plots that a family ahead would take, and those that they'd pass
   over for a vacant home. The ten best that remain are shown: green first, then the shortest combined
-  walk, and then by row and by letter. A family with no parents to visit gets no numbers.
+  walk, and then by row and by letter. A family with no parents to visit gets no numbers, and
+  parents who will have no home next year don't count.
 - **A family needs help** if the forecast gives them no home, or one that's too far. If they have
   parents to visit but no plot is left to number, their card says why in place of Find a site. It
   names a family ahead who would take the plot that would otherwise rank first, or else the home that
@@ -107,10 +108,17 @@ that the other calls do is only tested.
 - A living family keeps its home unless the player takes that home down. A family that has ended
   gives its home up, and nobody moves in except when the year turns.
 - Nobody lives anywhere but a standing home, and no home has two families.
-- A suggested site is an open plot, and the number that's worked out for it is the family's combined
-  walk from there, to the homes that their parents will have once the year turns, as things stand.
-  Which sites are suggested, that the walk is the same once the family lives there, and drawing the
-  numbers, are only tested.
+
+**Advice**
+- A suggested site is an open plot. If a home is built there, and nothing else is done before the year
+  turns, it goes to the family that it was suggested for. The site's number is their combined walk as
+  they move in, counting any parent who dies in that year.
+- A site is called near enough, and a family is called suited by the home that's forecast, just when
+  each partner's parents are within 28 minutes, or 14 if one of them will be 65 or more next year.
+  Whatever is near enough by that rule still is once the year has turned, whoever dies.
+- That any sites are suggested, that they're the ten best, the reason on a card when there are none,
+  and which family is advised, are only tested. So are the colors of the previewed walks, and of each
+  walk on a card whose family isn't suited.
 
 **People**
 - Building and taking down change nothing about who is alive or paired off.
@@ -127,16 +135,18 @@ that were saved, and it's only tested that these play out as they did before.
 - Whole voyages under a reckless builder. Each choice of home, and the minutes of the errands in
   every twentieth year, are checked against a separate, plain path finder. The saved log has to
   replay to the same village, and the same people have to live as if nothing had been built.
-- Following the advice, in drawn villages where many families are waiting. A family that takes a
-  suggested site has the walk that was promised, and nobody misses what was called idle.
+- Following the advice, in drawn villages where many families are waiting. Each family's sites, or the
+  reason for having none, are checked by building a home on every open plot in turn. No walk that a
+  card is happy with is too long a year later, and nobody misses what was called idle.
 - Who is born, pairs off and dies, the wishes, the places at schools and orchards, contentment, the
-  advice, the chronicle and the stories.
+  chronicle and the stories.
 - The page, in Chromium: the tools, interrupted gestures, the keys, undo, saving, saves that can't
   be loaded, two tabs, small screens, the figures and lists, and chosen pixels of the picture.
 - The numbers on the canvas: each site's combined walk, the minutes on a route, and the beams that an
   idle building would give. Their text and position are read back as they're written, with the ship
-  rolled up, and the sites' numbers on the map too. Two tests look for a number's pixels, and one
-  checks that the parents' signs cover no site's number.
+  rolled up, and the sites' numbers on the map too. The sites' and the previewed walks' colors are
+  read from their pixels. Two tests look for a number's own pixels, and one checks that the parents'
+  signs cover no site's number.
 
 The rest of the picture was only checked by eye. That includes its animation, and whether any other
 label covers another.
