@@ -253,6 +253,7 @@ pub fn Village.settle_everyone(edit self) -> List<Move> {
   var moves = List<Move>()
   queue = @waiting()
   for at, family in queue {
+    // Each family chooses from what those before it have left.
     invariant identical(@housing(), (old self).housing().after_turns_of(queue[..at]))
 
     if @settle(family) is some(home) { moves.push(Move { family, home }) }
