@@ -19,6 +19,8 @@ pub data Prospect { key family: FamilyId, home: BuildingId?, visits: List<Wish>,
 pub fn Prospect.is_good(self) -> Bool { @home is not none and @visits.all(visit => visit.is_met()) }
 
 pub fn prospects(village: Village) -> List<Prospect> {
+  claim result.map(prospect => prospect.family) == village.housing().queue()
+
   // A prospect is good just if the home will be near enough in the year that they move in.
   spec next_year = village.housing().after_choosing()
   claim every prospect in result {
