@@ -26,6 +26,8 @@ one has only been tried in Chromium.
 - **Take down** some of the blue launch gear, and build a **Home**, a **School** or an **Orchard**
   with its beams, or drag out a **Lane**. With Home in hand, the best plots for a waiting couple are
   numbered with their combined walk.
+- **Move** a family nearer to their parents, or their parents nearer to them: pick their home, and
+  then one of the homes that are marked. **Find a move**, in the panels, offers the best three.
 - **Play** lets the years pass. It pauses when you use a tool, or when a new couple has no home near
   their parents. You can undo up to 100 steps, until the year turns, the page is reloaded or another
   tab plays.
@@ -54,10 +56,42 @@ The brief gives the first four. Where it's silent, the details are this page's c
      children who have paired off, and then to the oldest.
 4. **Walks wrap round the cylinder,** but not through its end walls. Crossing a plot takes 2 minutes
    by lane and 6 otherwise, whatever is built there.
-5. A home holds one family, until its last member dies or pairs off.
+5. A home holds one family, until they move, or its last member dies or pairs off.
 6. Places at schools and orchards go to the shortest walks first.
 7. Who is born, pairs off and dies depends on the voyage's seed, and not on what you build. Nobody
    pairs off with a parent, grandparent, sibling, aunt, uncle or first cousin.
+
+## Moving house
+
+A move takes a whole housed family to another standing home, at once and for no beams. If that home
+is lived in, the two families swap. Waiting families can't be moved. A mover may take a home that was
+forecast for one of them, and the forecast and advice follow. Like building, a move stops the clock,
+is saved, is undone in one step, and is impossible after the arrival.
+
+- **Families have to agree.** The walks that count are those from every housed family to their
+  parents, as their wishes judge them this year. A move is refused for the first of these reasons:
+  1. Nobody lives on the first plot, or the second isn't another home.
+  2. Either family moved, or had its home taken down, less than six years ago. Each such family is
+     named, with the first year that they'd move. Taking a home when the year turns isn't a move.
+  3. Anyone's walk that's short enough would become too long. If several would, the one that's named
+     is that of the person who comes first in the census. One that's already too long may get longer.
+  4. No walk that's too long would be mended.
+- **A family that moves misses its old home for two years.** If the new one is taken down, it's six
+  years from then, and still just one wish.
+- **The Move tool** marks the homes that would be agreed to. It keeps hold of the first home after a
+  refusal or a no. It lets go at Escape or **Let go**, when a tool is chosen, and when the village
+  changes. A second Escape goes back to Look.
+- **You're asked first.** The question shows who goes where, every wish of anyone's that would become
+  met or unmet, contentment before and after, and each waiting family whose forecast home would change.
+- **Find a move** is beside each housed family whose walk to parents is too long, under Families, Who
+  lives here and Who walks here. It offers the three best agreed moves that would mend one of their
+  walks, whether it's they or their parents who move. Best is the most walks mended in the whole
+  village, then the highest contentment shown afterwards, then the plot moved from, and then the plot
+  moved to, each by row and then letter. A swap counts once, as from the earlier of its plots. Asking
+  stops the clock, and the offers are put away when the village changes.
+- **The village remembers.** The chronicle has a line for each move or swap. A house's story names
+  everyone who has lived there, in order, with "again" for a family that came back. Children count as
+  born under the roof that their family had at the time.
 
 ## The advice
 
