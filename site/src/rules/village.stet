@@ -17,6 +17,9 @@ pub type Village {
   pub readonly homes: Map<FamilyId, BuildingId> = Map(),
   // The last year in which each family had its home taken down.
   pub readonly uprooted: Map<FamilyId, Int> = Map(),
+  // The last year in which each family moved house. Taking a home when the year turns doesn't
+  // count.
+  pub readonly moved: Map<FamilyId, Int> = Map(),
 }
   // Nobody lives in a school, or in a house that has been taken down.
   claim every _, home in @homes { is_standing_home(@stock, home) }
@@ -55,6 +58,15 @@ pub fn Village.take_down(edit self, plot: Plot) -> BuildingId {
 
   @homes.retain((_, home) => home != id)
   id
+}
+
+// Whoever lives in either home goes to the other. moving.stet says whether they would agree to.
+pub fn Village.exchange(edit self, here: BuildingId, there: BuildingId) {
+  require is_standing_home(@stock, here) and is_standing_home(@stock, there)
+
+  (leaving, coming) = (@family_in(here), @family_in(there))
+  if leaving is some(family) { (@homes[family], @moved[family]) = (there, @year) }
+  if coming is some(family) { (@homes[family], @moved[family]) = (here, @year) }
 }
 
 pub fn Village.plot_of(self, id: BuildingId) -> Plot { @stock.buildings[id].plot }

@@ -2,9 +2,11 @@
 import json { Json }
 import random
 
+import ./agreeing
 import ./census { FamilyId, LifeEvent, PersonId }
 import ./choosing
 import ./founders
+import ./moving { Removal }
 import ./ring { Plot }
 import ./stock { BuildingId, Kind }
 import ./village { Move, Village }
@@ -14,7 +16,7 @@ pub const arrival_year = 200
 
 pub const buildable: List<Kind> = [:home, :school, :orchard, :lane]
 
-pub type Order = raise(Kind, Plot) | take_down(Plot) | wait
+pub type Order = raise(Kind, Plot) | take_down(Plot) | wait | move(from: Plot, to: Plot)
 pub Order is Json
 
 pub type Forbidden = has_arrived | not_buildable
@@ -22,6 +24,7 @@ pub type Forbidden = has_arrived | not_buildable
 pub type Event =
   | paired(FamilyId)
   | moved(Move)
+  | moved_house(Removal)
   | born(PersonId, home: BuildingId?)
   | died(PersonId)
   | raised(BuildingId)
@@ -61,6 +64,7 @@ spec fn is_allowed(village: Village, order: Order) -> Bool {
       kind is :home | :school | :orchard | :lane and village.stock.can_raise(kind, plot)
     :take_down(plot) => village.stock.can_take_down(plot)
     :wait => true
+    :move(from, to) => agreeing.is_agreed(village, from, to)
   }
 }
 
@@ -73,11 +77,13 @@ spec fn is_carried_out(order: Order, before: Village, after: Village) -> Bool {
     :take_down(plot) =>
       after.year == year and stock.is_taking_down(before.stock, after.stock, plot, year)
     :wait => after.year == year + 1 and identical(after.stock, before.stock)
+    :move(_, _) => after.year == year and identical(after.stock, before.stock)
   }
 }
 
 // When the year turns, those who are waiting choose in order, and then the families that have ended
-// give up their homes. Otherwise the only people who move are those whose home is taken down.
+// give up their homes. Otherwise the only people who move are those whose home is taken down, and
+// those on the two plots of a move, who change places.
 spec fn is_housed_by_the_rules(order: Order, before: Village, after: Village) -> Bool {
   match order {
     :raise(_, _) => identical(after.homes, before.homes)
@@ -89,6 +95,10 @@ spec fn is_housed_by_the_rules(order: Order, before: Village, after: Village) ->
     :wait => every family: FamilyId {
       chosen = before.housing().after_choosing().homes.get(family)
       after.homes.get(family) == if after.census.is_living(family) { chosen } else { none }
+    }
+    :move(from, to) => every family: FamilyId {
+      agreeing.address_of(after.housing(), family)
+        == agreeing.address_after(before.housing(), family, from, to)
     }
   }
 }
@@ -109,11 +119,12 @@ pub fn Voyage.obey(edit self, order: Order) {
   claim if succeeds { is_carried_out(order, old @village, @village) }
   claim if succeeds { is_housed_by_the_rules(order, old @village, @village) }
 
-  // No living family loses its home or is moved, unless the player takes that home down.
+  // No living family loses its home or is moved, unless the player's order names that home.
   claim every family, home in old @village.homes {
     @village.homes.get(family) == home
       or not @village.census.is_living(family)
       or order == :take_down(old @village.stock.buildings[home].plot)
+      or (order is :move(from, to) and agreeing.is_mover(old @village.housing(), family, from, to))
   }
 
   // A plot that was going to be near enough to a family's parents is, whoever has died meanwhile.
@@ -134,6 +145,7 @@ pub fn Voyage.obey(edit self, order: Order) {
     }
     :take_down(plot) => @note(:lowered(@village.take_down(plot)))
     :wait => @turn_the_year()
+    :move(from, to) => @note(:moved_house(moving.carry_out(edit @village, from, to)))
   }
 
   @orders.push(order)

@@ -16,6 +16,7 @@ pub const families_per_orchard = 4
 pub const years_to_fruit = 3
 pub const most_neighbors = 2
 pub const years_to_settle = 6
+pub const years_to_settle_after_moving = 2
 
 pub data Errand { to: Plot, minutes: Int, limit: Int }
 
@@ -140,7 +141,7 @@ pub fn calls_to_pay(village: Village, family: FamilyId, year: Int) -> List<Call>
   village.census.families[family].partners.filter_map(id => call_to_pay(village, id, year))
 }
 
-fn call_to_pay(village: Village, id: PersonId, year: Int) -> Call? {
+pub fn call_to_pay(village: Village, id: PersonId, year: Int) -> Call? {
   claim every from: Plot {
     village.housing().walk_to_parents_of(id, from)
       == if result is some(call) { shortest_walk(village.ground(), from, call.to) } else { 0 }
@@ -189,8 +190,12 @@ pub fn visits(village: Village, family: FamilyId, door: Walks, year: Int) -> Lis
 fn comforts(village: Village, family: FamilyId, plot: Plot) -> List<Wish> {
   neighbors = village.homes.count((_, home) => ring.are_touching(plot, village.plot_of(home)))
   var wishes: List<Wish> = [:room(neighbors)]
-  if village.uprooted.get(family) is some(year) and village.year < year + years_to_settle {
-    wishes.push(:roots(year + years_to_settle - village.year))
+  settled_in = [
+    village.uprooted.get(family).map(year => year + years_to_settle),
+    village.moved.get(family).map(year => year + years_to_settle_after_moving),
+  ]
+  if settled_in.filter_map(year => year).max() is some(year) and village.year < year {
+    wishes.push(:roots(year - village.year))
   }
 
   wishes

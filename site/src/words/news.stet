@@ -1,4 +1,5 @@
 // The chronicle, put into words.
+import ../rules/moving { Removal }
 import ../rules/stock { BuildingId }
 import ../rules/village { Village }
 import ../rules/voyage { Event, Voyage }
@@ -45,6 +46,7 @@ fn describe(village: Village, event: Event) -> Text {
     :paired(family) => "{census.couple_name(family)} paired off."
     :moved(move) =>
       "{places.title_of(stock, move.home)} took in {census.couple_name(move.family)}’s family."
+    :moved_house(removal) => describe_removal(village, removal)
     :born(child, _) => {
       parents = census.people[child].parents.map(family => " to {census.couple_name(family)}")
       "{census.people[child].name} was born{parents else ""}."
@@ -53,4 +55,11 @@ fn describe(village: Village, event: Event) -> Text {
     :raised(id) => "{places.title_of(stock, id)} was {stories.verb_for(stock.buildings[id].kind)}."
     :lowered(id) => "{places.title_of(stock, id)} was taken down."
   }
+}
+
+fn describe_removal(village: Village, removal: Removal) -> Text {
+  (census, stock) = (village.census, village.stock)
+  way = "from {places.located(stock, removal.from)}, to {places.located(stock, removal.to)}"
+  swap = removal.other.map(other => ", swapping with {census.couple_name(other)}’s family")
+  "{census.couple_name(removal.family)}’s family moved {way}{swap else ""}."
 }

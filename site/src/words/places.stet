@@ -33,6 +33,11 @@ fn numbered(name: Str, repeats: Int) -> Text {
 
 pub fn title_of(stock: Stock, id: BuildingId) -> Text { capitalized(name_of(stock, id)) }
 
+// Such as "Plum Cottage, at C6".
+pub fn located(stock: Stock, id: BuildingId) -> Text {
+  "{name_of(stock, id)}, at {ring.address(stock.buildings[id].plot)}"
+}
+
 pub fn capitalized(text: Str) -> Text {
   first = text.first_bytes(1)
   first.upper_ascii() + (text.strip_prefix(first) else "")

@@ -61,8 +61,7 @@ pub fn why_waiting(village: Village, family: FamilyId) -> Text {
 
 pub fn forecast(village: Village, prospect: Prospect) -> Text {
   home = prospect.home else return "There’s no vacant home for them."
-  address = ring.address(village.plot_of(home))
-  "Next year they’ll take {places.name_of(village.stock, home)}, at {address}."
+  "Next year they’ll take {places.located(village.stock, home)}."
 }
 
 // Why no plot is numbered for a family that has parents to visit.
