@@ -1,3 +1,5 @@
+import ../rules/samples { plot }
+
 test "a death is told with the age that the person had reached" {
   var voyage = Voyage(1)
   for _ in 0..40 { voyage.obey(:wait) }
@@ -7,4 +9,34 @@ test "a death is told with the age that the person had reached" {
     line = "{person.name} died, aged {entry.year - person.born}."
     expect annals(voyage, 0).any(annal => annal.year == entry.year and annal.lines.has(line))
   }
+}
+
+fn moves_told(voyage: Voyage) -> List<(Int, Text)> {
+  annals(voyage, 0).flat_map(annal => {
+    annal.lines.filter(line => line.contains(" moved ")).map(line => (annal.year, line))
+  })
+}
+
+test "each swap is told in one line" {
+  var voyage = Voyage(1)
+  for year in 1..=10 {
+    voyage.obey(:wait)
+    if year is 1 | 10 { voyage.obey(:move(plot("P2"), plot("V2"))) }
+  }
+
+  way = "from Plum Cottage, at P2, to Thimble House, at V2"
+  expect moves_told(voyage) == [
+    (10, "Saul & Hal’s family moved {way}, swapping with Quinn & Ulla’s family."),
+    (1, "Quinn & Ulla’s family moved {way}, swapping with Saul & Hal’s family."),
+  ]
+}
+
+test "a move to a vacant home is told without a swap" {
+  var voyage = Voyage(1)
+  voyage.obey(:wait)
+  voyage.obey(:take_down(plot("A7")))
+  voyage.obey(:raise(:home, plot("A3")))
+  voyage.obey(:move(plot("M1"), plot("A3")))
+  expect moves_told(voyage)
+    == [(1, "Cleo & Tariq’s family moved from Marigold Cottage, at M1, to Pepper House, at A3.")]
 }

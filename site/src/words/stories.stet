@@ -87,10 +87,18 @@ fn predecessor(stock: Stock, id: BuildingId) -> Text? {
 }
 
 fn residents(voyage: Voyage, id: BuildingId) -> Text? {
-  couples = voyage.chronicle.filter_map(entry => match entry.event {
-    :moved(move) if move.home == id => some(voyage.village.census.couple_name(move.family))
+  families = voyage.chronicle.filter_map(entry => match entry.event {
+    :moved(move) if move.home == id => some(move.family)
+    :moved_house(removal) if removal.to == id => some(removal.family)
+    :moved_house(removal) if removal.from == id => removal.other
     else => none
   })
+
+  var couples = List<Text>()
+  for at, family in families {
+    name = voyage.village.census.couple_name(family)
+    couples.push(if families[..at].has(family) { "{name} again" } else { name })
+  }
 
   if couples.is_empty() { none } else { "I’ve been home to {couples.join(", then ")}." }
 }

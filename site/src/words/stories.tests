@@ -47,3 +47,31 @@ test "a long past is cut short in the story" {
     "Before that, I was part of Russet Orchard, Apricot Orchard, Pearmain Orchard, Mulberry Orchard and three other places.",
   ]
 }
+
+fn years(count: Size) -> List<Order> { List.filled(count, Order.wait) }
+
+fn moving(from: Str, to: Str) -> List<Order> { [Order.move(plot(from), plot(to))] }
+
+test "a house names a family that came back, on either side of a swap" {
+  orders = years(1) + moving("P2", "V2") + years(9) + moving("P2", "V2")
+  expect story_at("P2", orders)
+    .has("I’ve been home to Quinn & Ulla, then Saul & Hal, then Quinn & Ulla again.")
+  expect story_at("V2", orders)
+    .has("I’ve been home to Saul & Hal, then Quinn & Ulla, then Saul & Hal again.")
+}
+
+test "a house names a family that left at once, and counts the children born while they stayed" {
+  // Cleo & Tariq take M1 in year 1, and their first child is born in year 3.
+  stayed = story_at("M1", years(3) + moving("M1", "S5"))
+  expect stayed[1..]
+    == ["I’ve been home to Cleo & Tariq, then Kenji & Yan.", "One child was born under my roof."]
+
+  // Kenji & Yan have had a child at S5 by then.
+  expect story_at("S5", years(1)).has("One child was born under my roof.")
+  orders = years(1) + moving("M1", "S5") + years(2)
+  expect story_at("M1", orders)[1..] == ["I’ve been home to Cleo & Tariq, then Kenji & Yan."]
+  expect story_at("S5", orders)[1..] == [
+    "I’ve been home to Kenji & Yan, then Cleo & Tariq.",
+    "Two children were born under my roof.",
+  ]
+}
