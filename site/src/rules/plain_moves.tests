@@ -1,8 +1,12 @@
 // A slow, plain model of moving house, written from the rules and sharing nothing with moving.stet.
+import random
+
 import ./census { FamilyId, PersonId }
 import ./plain { plain_minutes }
 import ./ring { Plot }
 import ./village { Village }
+import ./voyage { Voyage }
+import ./steward
 
 // The walk between each pair of homes, and where each family lives.
 pub data Model { village: Village, minutes: Map<(Plot, Plot), Int>, doors: Map<FamilyId, Plot> }
@@ -76,4 +80,36 @@ pub fn Model.verdict(self, upheavals: Map<FamilyId, Int>, from: Plot, to: Plot) 
 
   mended = before.keys().filter(person => not after.has(person))
   if mended.is_empty() { :no_use } else { :mended(mended) }
+}
+
+// The moves that would be agreed to, with whose walks they'd mend. Each swap is there both ways.
+pub fn agreed_moves(village: Village) -> List<(Plot, Plot, List<PersonId>)> {
+  var upheavals = copy village.uprooted
+  for family, year in village.moved { upheavals[family] = max(year, upheavals.get(family) else 0) }
+  model = model_of(village)
+  var found = List<(Plot, Plot, List<PersonId>)>()
+  for from in home_plots(village) {
+    for to in home_plots(village) {
+      if model.verdict(upheavals, from, to) is :mended(people) { found.push((from, to, people)) }
+    }
+  }
+
+  found
+}
+
+// A cared-for village some years out, in which a few families have just lost their homes, a few
+// new homes stand empty, and one move has been made if any could be.
+pub fn restless_voyage(seed: u32) -> Voyage {
+  var rng = random.new(seed), voyage = steward.stewarded(seed, 10 + rng.below(40))
+  if rng.choice(agreed_moves(voyage.village)) is some((from, to, _)) {
+    voyage.obey(:move(from, to))
+  }
+
+  for plot in home_plots(voyage.village) {
+    if not rng.chance(0.15) { continue }
+    voyage.obey(:take_down(plot))
+    voyage.obey(:raise(:home, rng.below(ring.plot_count))) catch _ { continue }
+  }
+
+  voyage
 }
