@@ -97,7 +97,7 @@ pub fn agreed_moves(village: Village) -> List<(Plot, Plot, List<PersonId>)> {
   found
 }
 
-// A cared-for village some years out, in which a few families have just lost their homes, a few
+// A cared-for village some years out, in which a few families have just lost their homes, some
 // new homes stand empty, and one move has been made if any could be.
 pub fn restless_voyage(seed: u32) -> Voyage {
   var rng = random.new(seed), voyage = steward.stewarded(seed, 10 + rng.below(40))
@@ -108,6 +108,15 @@ pub fn restless_voyage(seed: u32) -> Voyage {
   for plot in home_plots(voyage.village) {
     if not rng.chance(0.15) { continue }
     voyage.obey(:take_down(plot))
+  }
+
+  for building in copy voyage.village.stock.buildings {
+    if building.kind is :gantry | :cargo | :mast and building.is_standing() {
+      voyage.obey(:take_down(building.plot))
+    }
+  }
+
+  for _ in 0..10 {
     voyage.obey(:raise(:home, rng.below(ring.plot_count))) catch _ { continue }
   }
 
