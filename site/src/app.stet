@@ -5,6 +5,7 @@ import widgets/tooltips
 import ./bridge { Bridge }
 import ./commands
 import ./help { Help }
+import ./question { Question }
 import ./scene/paint { CanvasLettering, Lettering }
 import ./side { Side }
 import ./stage { Stage }
@@ -19,6 +20,7 @@ view Page() {
     <main class="stage"><Stage/></main>
     <Side/>
     <Help/>
+    <Question/>
     <dialog.ConfirmDialog/>
     <toasts.ToastList/>
     <tooltips.Tooltips/>

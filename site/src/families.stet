@@ -7,6 +7,7 @@ import ./help { Welcome }
 import ./rules/outlook { Prospect }
 import ./rules/ring
 import ./rules/wishes { Household, Wish }
+import ./words/moves
 import ./words/wants
 
 pub view Families() {
@@ -78,12 +79,12 @@ view HouseholdList(title: Str, households: List<Household>, ...section) {
   }
 }
 
-pub view WishList(wishes: List<Wish>) {
+pub view WishList(wishes: List<Wish>, is_foretold: Bool = false) {
   if not wishes.is_empty() {
     <ul class="wishes">
       for i, wish in wishes key i {
         <li class.unmet={not wish.is_met()} data-sign={wants.sign_of(wish)}>
-          {wants.describe(wish)}
+          {if is_foretold { moves.foretell(wish) } else { wants.describe(wish) }}
         </li>
       }
     </ul>

@@ -16,6 +16,9 @@ pub var current = @saved.found?.replay() else fresh_voyage()
 
 // This goes up whenever the voyage is replaced, by starting over or by another tab.
 pub var replacements = 0
+
+// This goes up at every change to the voyage, in any tab.
+pub var changes = 0
 var history = undo.History<Voyage>.new(max_steps: 100)
 
 pub live village = @current.village
@@ -29,12 +32,16 @@ pub live can_undo = @history.can_undo()
 
 fn fresh_voyage() -> Voyage { Voyage(u32.wrap(Random.below(1 << 32))) }
 
-fn save() { @saved.set(logbook_of(@current)) }
+fn save() {
+  @changes += 1
+  @saved.set(logbook_of(@current))
+}
 
 fn switch_to(take voyage: Voyage) {
   @current = voyage
   @history.clear()
   @replacements += 1
+  @changes += 1
 }
 
 fn catch_up() {
@@ -73,6 +80,11 @@ pub fn confirm(title: Str, detail: Str, accept: Str) -> Bool {
     return false
   }
 
+  yes_still_counts(when_asked)
+}
+
+// Takes `replacements` as it was at the question, and tells the player if their yes is too late.
+pub fn yes_still_counts(when_asked: Int) -> Bool {
   if @replacements == when_asked { return true }
   toasts.show("Another tab changed the village meanwhile, so nothing was done.", kind: :warning)
   false

@@ -45,7 +45,8 @@ pub live caption = if arrival.year_recalled is some(year) {
   "Drag to turn the ship"
 }
 
-// A builder points at the ground, even behind a house. Anyone else points at the house or its sign.
+// A builder points at the ground, even behind a house. Anyone else points at the house or its sign,
+// and a mover can point at a home that's behind an orchard or a school.
 fn plot_at(on_canvas: Point) -> Plot? {
   (lens, point) = (viewpoint.lens(), viewpoint.point_under(on_canvas.x, on_canvas.y))
   if tools.held.builds is not none { return lens.plot_under(point) }
@@ -53,7 +54,7 @@ fn plot_at(on_canvas: Point) -> Plot? {
     return bubble.plot
   }
 
-  game.scenery.plot_under(lens, point)
+  game.scenery.plot_under(lens, point, only: if tools.held == :move { :home } else { none })
 }
 
 fn position_of(event: PointerEvent) -> Point { Point { x: event.x, y: event.y } }

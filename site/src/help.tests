@@ -59,6 +59,7 @@ const keys_and_buttons: List<(Text, Text)> = [
   ("4", "Orchard"),
   ("5", "Lane"),
   ("6", "Take down"),
+  ("7", "Move"),
   ("+", "Zoom in"),
   ("-", "Zoom out"),
   ("u", "Unroll"),

@@ -39,5 +39,6 @@ view ToolIcon(tool: Tool) {
     :orchard => <Icon name={icons.apple}/>
     :lane => <Icon name={icons.route}/>
     :take_down => <Icon name={icons.hammer}/>
+    :move => <Icon name={icons.arrow_left_right}/>
   }
 }

@@ -4,9 +4,12 @@ import widgets/toasts
 
 import ./clock
 import ./game
+import ./question
+import ./rules/moving
 import ./rules/ring { Plot }
 import ./rules/stock { Kind, Refusal }
 import ./rules/voyage { Forbidden, Order }
+import ./words/moves
 import ./words/places
 
 pub table Tool | label: Str  | builds: Kind? {
@@ -16,18 +19,35 @@ pub table Tool | label: Str  | builds: Kind? {
   orchard      | "Orchard"   | :orchard
   lane         | "Lane"      | :lane
   take_down    | "Take down" | none
+  move         | "Move"      | none
 }
 
 var chosen = Tool.look
 
-// Nothing is built or taken down after the arrival.
+// Nothing is built, taken down or moved after the arrival.
 pub live held = if game.has_arrived { Tool.look } else { @chosen }
 
-pub fn pick_up(tool: Tool) { @chosen = tool }
+// The home that Move has picked, and `game.changes` at the time. Any change lets go of it, since
+// someone else may live there by then.
+var grip: (Plot, Int)? = none
+
+pub live picked: Plot? = if @grip is some((plot, game_changes)) and game_changes == game.changes {
+  plot
+} else {
+  none
+}
+
+pub fn pick_up(tool: Tool) {
+  @chosen = tool
+  let_go()
+}
+
+pub fn let_go() { @grip = none }
 
 pub fn use_on(plot: Plot) {
   if @held.builds is some(kind) { build(kind, [plot]) }
   if @held == :take_down { take_down(plot) }
+  if @held == :move { pick(plot) }
 }
 
 pub fn open_plots(plots: [Plot]) -> List<Plot> {
@@ -67,6 +87,17 @@ pub action take_down(plot: Plot) {
   }
 
   game.give([:take_down(plot)]) catch _ { panic("it's standing, and the ship hasn't arrived") }
+}
+
+// The first plot is a family's home, and the second is where they'd go.
+fn pick(plot: Plot) {
+  clock.pause()
+  if @picked is some(from) { return question.propose(from, plot) }
+  if moving.family_on(game.village, plot) is none {
+    return warn(moves.refusal(game.village, plot, plot, :nobody_there))
+  }
+
+  @grip = (plot, game.changes)
 }
 
 fn warn(text: Str) { toasts.show(text, kind: :warning) }

@@ -6,8 +6,9 @@ import ./stock { BuildingId }
 import ./village { Village }
 import ./wishes { Household }
 
-// A waiting family whose forecast home would change.
-pub data Diversion { key family: FamilyId, from: BuildingId?, to: BuildingId? }
+// A waiting family whose forecast home would change. A move leaves as many homes vacant as there
+// were, so the same families get one.
+pub data Diversion { key family: FamilyId, from: BuildingId, to: BuildingId }
 
 pub data Preview {
   removal: Removal,
@@ -53,7 +54,7 @@ fn turned_wishes(before: [Household], after: [Household]) -> List<Household> {
 fn diversions(before: Village, after: Village) -> List<Diversion> {
   (was, would_be) = (before.forecast(), after.forecast())
   before.waiting().filter_map(family => {
-    (from, to) = (was.homes.get(family), would_be.homes.get(family))
+    (from, to) = (try was.homes.get(family), try would_be.homes.get(family))
     if from == to { none } else { Diversion { family, from, to } }
   })
 }

@@ -50,8 +50,9 @@ test "what's shown before a move is what the move does, and what the next year t
       for family in voyage.village.waiting() {
         if not moved.village.census.households().has(family) { continue }
         (was, is_now) = (unmoved.village.homes.get(family), moved.village.homes.get(family))
-        expect shown.diversions.first_where(it => it.family == family)
-          == if was == is_now { none } else { Diversion { family, from: was, to: is_now } }
+        diversion = shown.diversions.first_where(it => it.family == family)
+        expect (diversion?.from, diversion?.to)
+          == if was == is_now { (none, none) } else { (was, is_now) }
       }
 
       tried += 1

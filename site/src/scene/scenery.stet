@@ -43,9 +43,11 @@ fn use_before(village: Village, beam: Beam, id: BuildingId) -> Kind? {
 }
 
 // The plot of the nearest building that's drawn over this point, or else of the land that's there.
-pub fn Scenery.plot_under(self, lens: Lens, point: Point) -> Plot? {
+// With `only`, the other kinds of building are seen through.
+pub fn Scenery.plot_under(self, lens: Lens, point: Point, only: Kind? = none) -> Plot? {
   for lot in @lots {
     structure = lot else continue
+    if only is some(kind) and structure.kind != kind { continue }
     frame = lens.frame_of(structure.plot)
     heights: List<F64> = match structure.kind {
       :lane => []

@@ -1,0 +1,67 @@
+// Moving house, put into words.
+import ../rules/census { FamilyId }
+import ../rules/moving { Objection, Removal }
+import ../rules/preview { Diversion }
+import ../rules/ring { Plot }
+import ../rules/stock { BuildingId }
+import ../rules/village { Village }
+import ../rules/wishes { Wish }
+import ./wants
+
+pub fn refusal(village: Village, from: Plot, to: Plot, objection: Objection) -> Text {
+  census = village.census
+  match objection {
+    :nobody_there => "Nobody lives at {ring.address(from)}."
+    :not_another_home if from == to => "They live at {ring.address(to)} already. Pick another home."
+    :not_another_home => "{ring.address(to)} isn’t a home."
+    :too_soon(stays) => stays
+      .map(stay => "{census.household_name(stay.family)} won’t move before year {stay.until}.")
+      .join(" ")
+    :spoils(change) => {
+      name = census.people[change.person].name
+      "{name} would be {change.after} minutes from {name}’s parents, and {change.limit} is the limit."
+    }
+    :mends_nothing => "That would mend no walk to parents, so they won’t move."
+  }
+}
+
+pub fn question(village: Village, removal: Removal) -> Text {
+  name = village.census.household_name(removal.family)
+  other = removal.other else return "Move {name}?"
+  "Swap {name} with {village.census.household_name(other)}?"
+}
+
+// A line for each family that moves, such as "Ada & Bo from C6 to J3".
+pub fn journeys(village: Village, removal: Removal) -> List<Text> {
+  there = journey(village, removal.family, removal.from, removal.to)
+  other = removal.other else return [there]
+  [there, journey(village, other, removal.to, removal.from)]
+}
+
+fn journey(village: Village, family: FamilyId, from: BuildingId, to: BuildingId) -> Text {
+  name = village.census.household_name(family)
+  "{name} from {address_of(village, from)} to {address_of(village, to)}"
+}
+
+fn address_of(village: Village, home: BuildingId) -> Text { ring.address(village.plot_of(home)) }
+
+// A wish that a move would meet, or would leave unmet.
+pub fn foretell(wish: Wish) -> Text {
+  match wish {
+    :home => wants.describe(wish)
+    :parents(partner, errand) => "Would be {errand.minutes} minutes from {partner}’s parents"
+    :school(:given(errand)) => "Would gain a place at school, {errand.minutes} minutes away"
+    :school(_) => "Would lose their place at school"
+    :orchard(:given(errand)) => "Would gain an orchard, {errand.minutes} minutes away"
+    :orchard(_) => "Would lose their orchard"
+    :room(_) if wish.is_met() => "Would have room to breathe"
+    :room(neighbors) => "Would be hemmed in by {neighbors} neighbors"
+    :roots(years) => "Would miss their old home for {years.with_noun("year", "years")}"
+  }
+}
+
+pub fn diversion(village: Village, diverted: Diversion) -> Text {
+  name = village.census.household_name(diverted.family)
+  (from, to) = (address_of(village, diverted.from), address_of(village, diverted.to))
+  "Next year, {name} would take {to} instead of {from}."
+}
