@@ -1,6 +1,7 @@
 import test_tabs { css }
 
 import ./playing { land, launch, place_of, redraw, spare, text_of }
+import ./tools { Tool }
 
 with test_tabs
 
@@ -12,7 +13,8 @@ test "everything fits the screen, from a phone to a laptop" {
   redraw()
   expect not tab.overflows_horizontally(css("html"))
   expect not tab.overflows_horizontally(css(".tools"))
-  for target in ["Play", "New voyage", "Unroll", "Beams"] {
+  for target in ["Play", "New voyage", "Unroll", "Beams", "Undo"]
+      + Tool.all.map(tool => tool.label) {
     box = tab.bounding_box(target)
     expect box.x + box.width <= F64(width) and box.y + box.height <= F64(height)
   }

@@ -35,7 +35,10 @@ fn tool_command(tool: Tool) -> Command<Action> {
 }
 
 pub fn press(event: KeyEvent) {
-  if event.key == "Escape" { return if tools.picked is none { hand.pick_up(:look) } else { tools.let_go() } }
+  if event.key == "Escape" {
+    return if tools.picked is none { hand.pick_up(:look) } else { tools.let_go() }
+  }
+
   match (@listener.press(event, @all + [shifted_plus]) else return) {
     :pick_up(tool) => {
       hand.pick_up(tool)

@@ -1,7 +1,8 @@
-// Works out the marks that are drawn over the village: walks, wishes and good sites.
+// Works out the marks that are drawn over the village: walks, wishes, good sites and moves.
 import ./game
 import ./hand
 import ./rules/census { FamilyId }
+import ./rules/offers
 import ./rules/outlook
 import ./rules/ring { Plot }
 import ./rules/stock { Building }
@@ -11,6 +12,7 @@ import ./scene/marks { Marks, Plan }
 import ./scene/signs { Bubble, Route }
 import ./tools
 import ./viewpoint
+import ./words/moves
 import ./words/places
 import ./words/wants
 
@@ -57,10 +59,18 @@ live sites = if @is_siting and @client is some(family) {
   []
 }
 
+pub live destinations = if tools.picked is some(from) {
+  offers.destinations(game.village, from).sorted()
+} else {
+  []
+}
+
 pub live advice: Text? = if tools.held == :take_down and not game.idle.is_empty() {
   "The marked things are standing idle, and would give that many beams."
 } else if not @sites.is_empty() and @client is some(family) {
   "Each number is the combined walk from there to {game.village.census.household_name(family)}’s parents."
+} else if tools.picked is not none {
+  moves.marked(@destinations)
 } else {
   none
 }
@@ -124,6 +134,8 @@ pub live bubbles = if game.has_arrived {
   @name_tag
 } else if tools.held == :take_down {
   game.idle.map(id => salvage_bubble(game.village.stock.buildings[id]))
+} else if tools.picked is some(from) {
+  [Bubble { plot: from, text: "🚚" }] + @destinations.map(plot => Bubble { plot, text: "✅" })
 } else if @calls.is_empty() {
   game.households.filter_map(wish_bubble)
 } else {
@@ -154,5 +166,6 @@ pub live marks = Marks {
   plan: @plan,
   routes: if game.has_arrived { [] } else { @routes },
   sites: @sites,
+  destinations: @destinations,
   bubbles: @bubbles,
 }

@@ -11,6 +11,7 @@ import ./rules/samples { plot }
 import ./rules/voyage { Order }
 import ./scene/camera { Camera, Lens, Point }
 import ./scene/paint { Lettering, Pen }
+import ./scene/signs { Bubble }
 
 with test_tabs, Lettering = UnseenLettering {}
 
@@ -49,7 +50,9 @@ fn by_address(found: [Label], spot: fn(Plot) -> Point) -> List<Text> {
 
 fn lens_of(tab: BrowserTab, turn: F64, flatness: F64 = 0.0) -> Lens {
   box = tab.bounding_box(land)
-  Lens(Camera { width: box.width, height: box.height, turn, flatness })
+
+  // The page measures its canvas in whole pixels.
+  Lens(Camera { width: box.width.round(), height: box.height.round(), turn, flatness })
 }
 
 fn site_numbers(tab: BrowserTab, turn: F64 = 0.0, flatness: F64 = 0.0) -> List<Text> {
@@ -356,4 +359,50 @@ test "the parents' signs cover neither a site's number nor each other, on any sc
       expect signs.all(sign => not numbers.any(number => surely_overlap(sign, number)))
     }
   }
+}
+
+// The signs that say which home Move has picked, and which would be agreed to.
+fn move_marks(tab: BrowserTab, flatness: F64 = 0.0) -> Text {
+  lens = lens_of(tab, 0.0, flatness: flatness)
+  found = labels().filter(label => label.text is "🚚" | "✅")
+  by_address(found, it => Bubble { plot: it, text: "" }.center(lens)).join(", ")
+}
+
+test "once a home is picked, just the homes that would be agreed to are marked" {
+  set_time_limit(120s)
+  tab = launch(orders: years(1))
+  tab.click("Move")
+  expect move_marks(tab) == ""
+  click_plot(tab, "M1")
+  expected = "C6 ✅, J3 ✅, J6 ✅, M1 🚚, P6 ✅, S5 ✅"
+  expect move_marks(tab) == expected
+  expect text_of(tab, ".advice") == "The marked homes would be agreed to: J3, S5, C6, J6 and P6."
+  tab.click("Unroll")
+  expect move_marks(tab, flatness: 1.0) == expected
+}
+
+test "if no move would be agreed to, only the picked home is marked, and the page says so" {
+  tab = launch(orders: years(1))
+  use_tool(tab, "Move", "H3")
+  tab.hover(css("h1"))
+  expect move_marks(tab) == "H3 🚚" and text_of(tab, ".caption") == "No move would be agreed to"
+}
+
+test "Move holds on after a refusal or a no, and lets go when it's asked to or the village changes" {
+  set_time_limit(180s)
+  way = each("escape", "Let go", "Move", "Next year", "another tab")
+  tab = launch(orders: years(1))
+  use_tool(tab, "Move", "M1 P2 S5")
+  tab.press("escape")
+  expect move_marks(tab).contains("M1 🚚")
+  match way {
+    "escape" => tab.press(way)
+    "another tab" => tab.store(:local, "voyage", json.encode(Logbook { seed: 2, orders: [] }))
+    else => tab.click(way)
+  }
+
+  expect move_marks(tab) == "" and not tab.is_visible("Let go")
+  expect tab.attribute("Move", "aria-pressed") == "true"
+  tab.press("escape")
+  expect tab.attribute("Look", "aria-pressed") == "true"
 }

@@ -41,6 +41,10 @@ pub live caption = if arrival.year_recalled is some(year) {
   places.caption(game.village, plot)
 } else if tools.held == :lane {
   "Drag to lay a lane"
+} else if tools.picked is not none {
+  if guides.destinations.is_empty() { "No move would be agreed to" } else { "Pick a marked home" }
+} else if tools.held == :move {
+  "Pick a family’s home"
 } else {
   "Drag to turn the ship"
 }

@@ -1,5 +1,5 @@
 import json
-import test_tabs { BrowserTab, css, open_tab, wait }
+import test_tabs { BoundingBox, BrowserTab, css, open_tab, wait }
 
 import ./playing { caption_at, click_plot, launch, redraw, spare, text_of, use_tool, years }
 import ./rules/logbook { Logbook }
@@ -189,4 +189,90 @@ test "Move can't be picked up after the arrival" {
   tab = launch(orders: years(200))
   tab.press("7")
   expect tab.is_disabled("Move") and tab.attribute("Look", "aria-pressed") == "true"
+}
+
+test "a move can be made by the keys alone, rolled up or unrolled" {
+  set_time_limit(120s)
+  tab = launch(orders: years(1))
+  if each(false, true) { tab.press("u") }
+  to_m1 = ["7", "up"] + List.filled(12, "right") + ["enter"]
+  to_s5 = List.filled(6, "right") + List.filled(4, "up") + ["enter"]
+  for key in to_m1 + to_s5 { tab.press(key) }
+
+  // Enter may be held down, or pressed twice.
+  tab.press("enter")
+  expect text_of(tab, ".question h2") == "Swap Cleo & Tariq with Kenji & Yan?"
+  for key in ["tab", "enter"] { tab.press(key) }
+  expect tab.count(css(".question")) == 0 and tab.is_disabled("Undo")
+  for key in ["enter", "tab", "tab", "enter"] { tab.press(key) }
+  expect text_of(tab, ".caption") == "S5 · Kettle Croft · Cleo & Tariq"
+  tab.press("control+z")
+  expect text_of(tab, ".caption") == "S5 · Kettle Croft · Kenji & Yan"
+}
+
+fn tap_plot(tab: BrowserTab, address: Str, turn: F64 = 0.0, flatness: F64 = 0.0) {
+  place = playing.place_of(tab, address, turn: turn, flatness: flatness)
+  tab.finger_down(playing.land, place.x, place.y)
+  tab.finger_up()
+}
+
+fn is_inside(inner: BoundingBox, outer: BoundingBox) -> Bool {
+  inner.x >= outer.x - 0.5
+    and inner.y >= outer.y - 0.5
+    and inner.x + inner.width <= outer.x + outer.width + 0.5
+    and inner.y + inner.height <= outer.y + outer.height + 0.5
+}
+
+test "on the smallest screens, a finger can make a move, and the whole question shows" {
+  set_time_limit(120s)
+  (width, height) = each((360, 640), (844, 390))
+  tab = launch(orders: years(1))
+  tab.resize(width, height)
+  redraw()
+  tab.tap("Move")
+  for address in ["M1", "S5"] { tap_plot(tab, address) }
+  screen = BoundingBox { x: 0.0, y: 0.0, width: F64(width), height: F64(height) }
+  account = tab.bounding_box(css(".account"))
+  expect [account, tab.bounding_box("Cancel"), tab.bounding_box("Move them")].all(
+    box => is_inside(box, screen)
+  )
+  expect tab.bounding_boxes(css(".account :is(h2, h3, p, li)")).all(box => is_inside(box, account))
+  tab.tap("Move them")
+  expect playing.homes_listed(tab).has("Cleo & Tariq S5")
+}
+
+test "a question that's too long for the screen scrolls, and its buttons stay in reach" {
+  tab = launch(orders: years(1))
+  use_tool(tab, "Move", "M1 S5")
+  tab.resize(360, 300)
+  last_line = css(".contentment")
+  expect not is_inside(tab.bounding_box(last_line), tab.bounding_box(css(".account")))
+  tab.scroll_by(css(".account"), 0.0, 1000.0)
+  redraw()
+  expect is_inside(tab.bounding_box(last_line), tab.bounding_box(css(".account")))
+  expect is_inside(tab.bounding_box("Move them"), tab.bounding_box(css(".question")))
+}
+
+test "a finger can make a move on the map" {
+  tab = launch(orders: years(1))
+  tab.tap(css(".household button", text: "Wim & Bram P6"))
+  for button in ["Unroll", "Move"] { tab.tap(button) }
+  redraw()
+  for address in ["M1", "S5"] { tap_plot(tab, address, turn: 15.0, flatness: 1.0) }
+  tab.tap("Move them")
+  tab.tap("Families")
+  expect playing.homes_listed(tab).has("Cleo & Tariq S5")
+}
+
+test "the tap that asks the question doesn't answer it, though a button appears under the finger" {
+  tab = launch(orders: years(1))
+  tab.click(css(".household button", text: "Maud & Vera H6"))
+  tab.click("Move")
+  redraw()
+  for address in ["S5", "M1"] { tap_plot(tab, address, turn: 7.0) }
+  redraw()
+  expect tab.count(css(".question")) == 1
+  (stage, place) = (tab.bounding_box(playing.land), playing.place_of(tab, "M1", turn: 7.0))
+  finger = BoundingBox { x: stage.x + place.x, y: stage.y + place.y, width: 0.0, height: 0.0 }
+  expect is_inside(finger, tab.bounding_box("Cancel"))
 }

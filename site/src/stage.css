@@ -23,6 +23,8 @@ canvas.working { cursor: crosshair; }
 
 .advice { inset: auto auto 0.75rem 0.75rem; max-width: 11rem; font-size: 0.8rem; }
 
+.let-go { position: absolute; inset: 0.75rem 0.75rem auto auto; }
+
 .view-buttons {
   position: absolute;
   inset: auto 0.75rem 0.75rem auto;
@@ -34,6 +36,7 @@ canvas.working { cursor: crosshair; }
 @media (max-width: 38rem), (max-height: 32rem) {
   .caption { inset: 0.25rem auto auto 0.25rem; padding: 0.15rem 0.4rem; font-size: 0.75rem; }
   .advice, .view-buttons .icon { display: none; }
+  .let-go { inset: 0.25rem 0.25rem auto auto; }
   .view-buttons { inset: auto 0.25rem 0.25rem auto; }
   .view-buttons span { position: absolute; clip-path: inset(50%); }
 }

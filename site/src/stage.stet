@@ -76,11 +76,24 @@ pub view Stage() {
     on.pointerup={hand.lift(event)}
     on.pointercancel={hand.cancel()}
     on.pointerleave={hand.leave()}
+    // Otherwise a click follows each tap, and may answer a question that the tap has just opened.
+    on.touchend={event.prevent_default()}
     on.wheel.prevent={viewpoint.follow_zoom(gestures.wheel(event, always_zooms: true))}
     on.keydown={hand.press_key(event)}
   ></canvas>
   <p class="caption" role="status">{hand.caption}</p>
   if guides.advice is some(advice) { <p class="advice">{advice}</p> }
+  if tools.picked is not none {
+    <button
+      class="let-go"
+      on.click={
+        tools.let_go()
+        Window.focus("land")
+      }
+    >
+      "Let go"
+    </button>
+  }
   <div class="view-buttons">
     <button on.click={viewpoint.toggle_map()}>
       if viewpoint.is_unrolled {

@@ -54,6 +54,11 @@ button {
   }
 }
 
+/* On the narrowest phones, Take down goes on two lines to leave the others some room. */
+@media (max-width: 24rem) {
+  span { width: min-content; white-space: normal; line-height: 1.2; }
+}
+
 @media (max-height: 34rem) and (orientation: landscape) {
   .tools { display: grid; grid-template-columns: 1fr 1fr; align-content: safe center; gap: 0; }
   button { padding: 0.3rem; font-size: 0.72rem; }

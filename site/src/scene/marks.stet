@@ -23,12 +23,15 @@ pub data Marks {
   plan: Plan? = none,
   routes: List<Route> = [],
   sites: List<Site> = [],
+  // The homes that the family in hand would agree to move to.
+  destinations: List<Plot> = [],
   bubbles: List<Bubble> = [],
 }
 
 // These lie on the ground, so buildings hide them.
 pub fn Marks.draw_on_land(self, pen: Pen, lens: Lens) {
   for site in @sites { highlight(pen, lens, site.plot, "#ffffff55", "#ffffff00") }
+  for plot in @destinations { highlight(pen, lens, plot, "#17683a99", "#ffffff") }
   if @aimed_at is some(plot) {
     if @is_wrecking { warn_of(pen, lens, plot) } else { point_out(pen, lens, plot) }
   }

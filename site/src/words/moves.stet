@@ -6,6 +6,7 @@ import ../rules/ring { Plot }
 import ../rules/stock { BuildingId }
 import ../rules/village { Village }
 import ../rules/wishes { Wish }
+import ./places
 import ./wants
 
 pub fn refusal(village: Village, from: Plot, to: Plot, objection: Objection) -> Text {
@@ -23,6 +24,15 @@ pub fn refusal(village: Village, from: Plot, to: Plot, objection: Objection) -> 
     }
     :mends_nothing => "That would mend no walk to parents, so they won’t move."
   }
+}
+
+// What the marks on the land mean, once a home has been picked.
+pub fn marked(destinations: [Plot]) -> Text {
+  if destinations.is_empty() {
+    return "No move would be agreed to. Pick any home to hear why."
+  }
+
+  "The marked homes would be agreed to: {places.listed(destinations.map(ring.address))}."
 }
 
 pub fn question(village: Village, removal: Removal) -> Text {
