@@ -4,6 +4,7 @@ import ./game
 import ./guides
 import ./hand
 import ./help { Welcome }
+import ./move_finder { MoveFinder }
 import ./rules/outlook { Prospect }
 import ./rules/ring
 import ./rules/wishes { Household, Wish }
@@ -74,6 +75,7 @@ view HouseholdList(title: Str, households: List<Household>, ...section) {
           </button>
           <WishList wishes={household.unmet()}/>
         </div>
+        <MoveFinder household={household}/>
       }
     </section>
   }

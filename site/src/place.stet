@@ -3,6 +3,7 @@ import ./arrival { TourButtons }
 import ./families { WishList }
 import ./game
 import ./hand
+import ./move_finder { MoveFinder }
 import ./rules/ring { Plot }
 import ./rules/stock { BuildingId }
 import ./rules/walks
@@ -44,6 +45,7 @@ view BuildingPanel(id: BuildingId) {
       <h2>"Who lives here"</h2>
       <p>{wants.members(game.village, household.family)}</p>
       <WishList wishes={household.wishes}/>
+      <MoveFinder household={household}/>
     </section>
   }
   <Visitors plot={building.plot}/>
@@ -62,6 +64,7 @@ view Visitors(plot: Plot) {
       for household in @visitors {
         <strong>{game.village.census.household_name(household.family)}</strong>
         <WishList wishes={household.wishes_for(plot)}/>
+        <MoveFinder household={household}/>
       }
     </section>
   }

@@ -1,6 +1,7 @@
 // Moving house, put into words.
 import ../rules/census { FamilyId }
 import ../rules/moving { Objection, Removal }
+import ../rules/offers { Offer }
 import ../rules/preview { Diversion }
 import ../rules/ring { Plot }
 import ../rules/stock { BuildingId }
@@ -54,6 +55,10 @@ fn journey(village: Village, family: FamilyId, from: BuildingId, to: BuildingId)
 }
 
 fn address_of(village: Village, home: BuildingId) -> Text { ring.address(village.plot_of(home)) }
+
+pub fn merits(offer: Offer) -> Text {
+  "Mends {offer.walks_mended.with_noun("walk", "walks")}, with contentment at {offer.contentment}%"
+}
 
 // A wish that a move would meet, or would leave unmet.
 pub fn foretell(wish: Wish) -> Text {
