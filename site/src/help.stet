@@ -6,6 +6,7 @@ import ./clock
 import ./commands
 import ./game
 import ./rules/census
+import ./rules/moving
 import ./rules/stock { Kind }
 import ./rules/walks
 import ./rules/wishes
@@ -74,7 +75,19 @@ view Rules() {
   <p>
     "When the year turns, each family without a home takes the vacant one with the shortest "
     "combined walk to their parents. The couple who paired off first choose first. They stay for "
-    "life, unless you take the house down."
+    "life, unless you move them or take the house down. Advice for a waiting family looks a year "
+    "ahead, to the ages that their parents will have when they move in."
+  </p>
+  <h3>"Moving house"</h3>
+  <p>
+    "With Move, pick a family’s home and then another, and you’ll be shown what would change. If "
+    "it’s lived in, the two families swap. The homes that they’d agree to are marked, and Escape "
+    "lets go. Find a move, beside a family that’s too far from their parents, offers the best three."
+  </p>
+  <p>
+    "A move takes no beams, but it has to mend someone’s walk to their parents, and make nobody’s "
+    "too long. A family won’t move for {moving.years_between_moves} years after moving, or after "
+    "losing its home."
   </p>
   <h3>"What families wish for"</h3>
   <ul>
@@ -91,7 +104,10 @@ view Rules() {
       "families, after growing for {wishes.years_to_fruit} years."
     </li>
     <li>"👥 No more than {wishes.most_neighbors} families on the eight plots round them."</li>
-    <li>"📦 To stay put. They miss a lost home for {wishes.years_to_settle} years."</li>
+    <li>
+      "📦 To stay put. They miss a lost home for {wishes.years_to_settle} years, and one that they "
+      "moved from for {wishes.years_to_settle_after_moving}."
+    </li>
   </ul>
   <p>
     "A sign over a house is a wish that isn’t met. Contentment is the average share of its wishes "

@@ -26,6 +26,20 @@ test "the help stops the clock, and keeps the shortcuts from acting behind it" {
   expect tab.is_visible("Play") and text_of(tab, "#year") == "0 of 200"
 }
 
+test "the help explains moving, its key, and that advice looks ahead" {
+  tab = launch()
+  tab.press("?")
+  help = text_of(tab, ".help")
+  for words in [
+    "won’t move for 6 years after moving",
+    "a lost home for 6 years, and one that they moved from for 2.",
+    "Advice for a waiting family looks a year ahead",
+    "Move 7",
+  ] {
+    expect help.contains(words)
+  }
+}
+
 test "the whole game can be played by its keys" {
   tab = launch()
   for key in ["6", "up", "up", "up", "up", "enter"] { tab.press(key) }
