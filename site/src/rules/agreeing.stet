@@ -22,12 +22,16 @@ pub spec fn is_mover(housing: Housing, family: FamilyId, from: Plot, to: Plot) -
 
 // Whether someone has paired off and has a home, which is too far from their parents this year.
 pub spec fn is_too_far(village: Village, person: PersonId) -> Bool {
+  opaque
+
   family = village.census.people.get(person)?.pairing else return false
   door = address_of(village.housing(), family) else return false
   not village.housing().is_near_parents_of(person, door, village.year)
 }
 
 pub spec fn would_be_too_far(village: Village, person: PersonId, from: Plot, to: Plot) -> Bool {
+  opaque
+
   housing = village.housing()
   walker = village.census.people.get(person) else return false
   family = walker.pairing else return false
@@ -68,10 +72,51 @@ pub spec fn would_mend(village: Village, person: PersonId, from: Plot, to: Plot)
   is_too_far(village, person) and not would_be_too_far(village, person, from, to)
 }
 
+pub spec fn spoils_a_walk(village: Village, from: Plot, to: Plot) -> Bool {
+  any person in 0..village.census.people.size { would_spoil(village, person, from, to) }
+}
+
+pub spec fn mends_a_walk(village: Village, from: Plot, to: Plot) -> Bool {
+  any person in 0..village.census.people.size { would_mend(village, person, from, to) }
+}
+
 pub spec fn is_agreed(village: Village, from: Plot, to: Plot) -> Bool {
-  people = village.census.people.size
   has_two_homes(village, from, to)
     and not is_too_soon(village, from, to)
-    and (every person in 0..people { not would_spoil(village, person, from, to) })
-    and any person in 0..people { would_mend(village, person, from, to) }
+    and not spoils_a_walk(village, from, to)
+    and mends_a_walk(village, from, to)
+}
+
+// Those on the two plots have changed places and noted the year, and nothing else is different.
+pub spec fn have_changed_places(before: Village, after: Village, from: Plot, to: Plot) -> Bool {
+  after.year == before.year
+    and identical(after.stock, before.stock)
+    and identical(after.census, before.census)
+    and identical(after.uprooted, before.uprooted)
+    and every family: FamilyId {
+      has_moved = is_mover(before.housing(), family, from, to)
+      address_of(after.housing(), family) == address_after(before.housing(), family, from, to)
+        and (has_moved or after.homes.get(family) == before.homes.get(family))
+        and after.moved.get(family)
+          == if has_moved { before.year } else { before.moved.get(family) }
+    }
+}
+
+pub proof fn turns_out_as_foreseen(
+  before: Village,
+  after: Village,
+  person: PersonId,
+  from: Plot,
+  to: Plot,
+) {
+  require have_changed_places(before, after, from, to)
+  claim is_too_far(after, person) == would_be_too_far(before, person, from, to)
+}
+
+// This compares the villages as they really are, so it doesn't rest on `would_be_too_far`.
+pub spec fn is_for_the_better(before: Village, after: Village) -> Bool {
+  people = before.census.people.size
+  (any person in 0..people { is_too_far(before, person) and not is_too_far(after, person) })
+    and (every person in 0..people { is_too_far(before, person) or not is_too_far(after, person) })
+    and every family: FamilyId { after.homes.has(family) == before.homes.has(family) }
 }

@@ -1,4 +1,5 @@
 // What a move would change. It's found by making the move in a copy of the village.
+import ./agreeing
 import ./census { FamilyId }
 import ./moving { Removal }
 import ./ring { Plot }
@@ -21,6 +22,8 @@ pub data Preview {
 
 // Fails if the families wouldn't agree.
 pub fn preview_of(village: Village, from: Plot, to: Plot) -> Preview {
+  claim succeeds == agreeing.is_agreed(village, from, to)
+
   var trial = copy village
   removal = moving.carry_out(edit trial, from, to)
   (before, after) = (wishes.survey(village), wishes.survey(trial))

@@ -53,6 +53,11 @@ pub fn Village.raise_before_launch(edit self, kind: Kind, plot: Plot) -> Buildin
 pub fn Village.take_down(edit self, plot: Plot) -> BuildingId {
   id = @stock.take_down(plot, @year)
   for family, home in @homes {
+    invariant every it: FamilyId {
+      has_lost = @homes.get(it) == id and not _rest.has(it)
+      @uprooted.get(it) == if has_lost { @year } else { (old @uprooted).get(it) }
+    }
+
     if home == id { @uprooted[family] = @year }
   }
 
@@ -286,6 +291,7 @@ pub fn Village.forecast(self) -> Village {
 // Everyone gets a year older, and a home falls vacant when the last of its family has gone.
 pub fn Village.grow_older(edit self, edit rng: Rng) -> List<LifeEvent> {
   claim identical(@stock, old @stock) and @year == old @year + 1
+  claim identical(@moved, old @moved) and identical(@uprooted, old @uprooted)
   claim @census.carries_on_from(old @census)
     and @census.are_unrelated_from(old @census.families.size)
   claim every family: FamilyId {

@@ -103,6 +103,16 @@ spec fn is_housed_by_the_rules(order: Order, before: Village, after: Village) ->
   }
 }
 
+spec fn is_remembered(order: Order, before: Village, after: Village) -> Bool {
+  every family: FamilyId {
+    has_moved = order is :move(from, to) and agreeing.is_mover(before.housing(), family, from, to)
+    has_lost = order is :take_down(plot) and agreeing.address_of(before.housing(), family) == plot
+    after.moved.get(family) == (if has_moved { before.year } else { before.moved.get(family) })
+      and after.uprooted.get(family)
+        == if has_lost { before.year } else { before.uprooted.get(family) }
+  }
+}
+
 spec fn stays_near_enough(before: Village, after: Village) -> Bool {
   every family in 0..before.census.families.size {
     every plot: Plot {
@@ -126,6 +136,13 @@ pub fn Voyage.obey(edit self, order: Order) {
       or order == :take_down(old @village.stock.buildings[home].plot)
       or (order is :move(from, to) and agreeing.is_mover(old @village.housing(), family, from, to))
   }
+
+  // A move mends at least one walk to parents, spoils none, and leaves nobody homeless.
+  claim if succeeds and order is :move(_, _) { agreeing.is_for_the_better(old @village, @village) }
+
+  // The years that a family waits are counted from its real moves and losses, and from nothing
+  // else.
+  claim if succeeds { is_remembered(order, old @village, @village) }
 
   // A plot that was going to be near enough to a family's parents is, whoever has died meanwhile.
   claim if succeeds and order == :wait { stays_near_enough(old @village, @village) }
@@ -162,6 +179,7 @@ fn Voyage.turn_the_year(edit self) {
   claim stays_near_enough(old @village, @village)
   claim @village.census.are_unrelated_from(old @village.census.families.size)
   claim @seed == old @seed and @orders == old @orders
+  claim is_remembered(:wait, old @village, @village)
 
   @scores.push(wishes.contentment(wishes.survey(@village)))
   moves = @village.settle_everyone()
