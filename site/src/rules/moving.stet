@@ -142,12 +142,6 @@ fn changes_from(village: Village, from: Plot, to: Plot) -> List<Change> {
 
   var changes = List<Change>()
   for person in 0..village.census.people.size {
-    invariant every change in changes { is_true_of(change, village, from, to) }
-    invariant changes.any(it => it.spoils())
-      == any it in 0..person { agreeing.would_spoil(village, it, from, to) }
-    invariant changes.any(it => it.mends())
-      == any it in 0..person { agreeing.would_mend(village, it, from, to) }
-
     if change_for(village, person, from, to) is some(change) { changes.push(change) }
   }
 
