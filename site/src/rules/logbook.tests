@@ -1,3 +1,4 @@
+import ./moving
 import ./ring
 import ./samples { plot }
 
@@ -46,4 +47,19 @@ test "a voyage that was saved by an earlier version still ends with the same vil
   ]
   expect voyage.scores.sum() == 10484 and village.stock.spare.size == 15
   expect village.census.people.size == 194
+}
+
+test "a save with moves in it still ends with the same village" {
+  four_years = `,"wait"`.repeat(4)
+  orders = `"wait",{"move":[12,114]}`
+    + four_years
+    + `,{"take_down":144},{"raise":["home",65]},{"move":[135,65]},"wait"`
+  voyage = json.decode<Logbook>(`{"seed":1,"orders":[` + orders + "]}").replay()
+    else panic("it was saved by the page")
+
+  village = voyage.village
+  families = ["M1", "S5", "R3", "P6"].filter_map(it => moving.family_on(village, plot(it)))
+  expect families.map(it => village.census.couple_name(it))
+    == ["Kenji & Yan", "Cleo & Tariq", "Wim & Bram", "Basil & Isak"]
+  expect voyage.scores == [100, 93, 93, 96, 96, 87]
 }
