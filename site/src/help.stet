@@ -80,9 +80,9 @@ view Rules() {
   </p>
   <h3>"Moving house"</h3>
   <p>
-    "With Move, pick a family’s home and then another, and you’ll be shown what would change. If "
-    "it’s lived in, the two families swap. The homes that they’d agree to are marked, and Escape "
-    "lets go. Find a move, beside a family that’s too far from their parents, offers the best three."
+    "With Move, pick a family’s home, and those that they’d agree to are marked. Pick one of those "
+    "to see what would change, or press Escape to let go. If it’s lived in, the two families swap. "
+    "Find a move, beside a family that’s too far from their parents, offers the best three."
   </p>
   <p>
     "A move takes no beams, but it has to mend someone’s walk to their parents, and make nobody’s "

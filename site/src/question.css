@@ -27,3 +27,8 @@ p { margin: 0; }
 
 .contentment { font-weight: 600; color: var(--gold); }
 footer { display: flex; justify-content: end; gap: 0.5rem; margin: 0; }
+
+/* On a phone that's on its side, a notice of an earlier refusal may still be in the other corner. */
+@media (max-height: 32rem) {
+  footer { justify-content: start; }
+}

@@ -230,7 +230,10 @@ test "on the smallest screens, a finger can make a move, and the whole question 
   tab.resize(width, height)
   redraw()
   tab.tap("Move")
-  for address in ["M1", "S5"] { tap_plot(tab, address) }
+
+  // The move to P2 is refused, and its notice stays for a while.
+  for address in ["M1", "P2", "S5"] { tap_plot(tab, address) }
+  expect not tab.bounding_box(css(".toast")).overlaps(tab.bounding_box("Move them"))
   screen = BoundingBox { x: 0.0, y: 0.0, width: F64(width), height: F64(height) }
   account = tab.bounding_box(css(".account"))
   expect [account, tab.bounding_box("Cancel"), tab.bounding_box("Move them")].all(
