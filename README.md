@@ -73,8 +73,8 @@ is saved, is undone in one step, and is impossible after the arrival.
   1. Nobody lives on the first plot, or the second isn't another home.
   2. Either family moved, or had its home taken down, less than six years ago. Each such family is
      named, with the first year that they'd move. Taking a home when the year turns isn't a move.
-  3. Anyone's walk that's short enough would become too long. If several would, the one that's named
-     is that of the person who comes first in the census. One that's already too long may get longer.
+  3. Anyone's walk that's short enough would become too long. If several would, just one is named.
+     One that's already too long may get longer.
   4. No walk that's too long would be mended.
 - **A family that moves misses its old home for two years.** If the new one is taken down, it's six
   years from then, and still just one wish.
@@ -124,7 +124,7 @@ that the other calls do is only tested.
   that its kind needs, and no plot has two buildings.
 - An order is accepted just when the ship hasn't arrived and the order is possible. A refused one
   changes nothing. An accepted one builds or takes down just what it says, on that plot and in that
-  year, and a building takes its beams from the top of the pile.
+  year, and a building takes its beams from the top of the pile. A move touches no beam.
 - No order loses or rewrites any of a beam's history. Building adds one entry to each beam that it
   uses, and taking down or a passing year adds none. Every building that ever stood is remembered by
   as many beams as it took.
@@ -139,9 +139,24 @@ that the other calls do is only tested.
   the best of the vacant homes that are left, and goes on waiting only if there are none. "Best" is
   all of rule 3: whose parents count, the sum of both walks, and the ties. The claims take that from
   rules/choosing.stet, which states it apart from the code that chooses.
-- A living family keeps its home unless the player takes that home down. A family that has ended
-  gives its home up, and nobody moves in except when the year turns.
+- A living family keeps its home unless the player takes that home down, or it's one of the two in a
+  move. A family that has ended gives its home up, and a waiting family only gets one when the year
+  turns.
 - Nobody lives anywhere but a standing home, and no home has two families.
+
+**Moving house**
+- Before the arrival, a move is accepted just when none of the four reasons applies, and is otherwise
+  refused for the first that does. The claims take those from rules/agreeing.stet, which states them
+  apart from the code that judges. The six years run from a family's last move or loss of its home,
+  and from nothing else.
+- A move changes the places of those on its two plots, and of nobody else. It leaves nobody homeless.
+  Afterwards, at least one walk to parents that was too long is short enough, and none that was short
+  enough is too long.
+- The homes that are found for marking are just those that would be agreed to. A question is worked
+  out just for a move that would be agreed to. Each move that's offered would be agreed to, and would
+  mend one of that family's walks.
+- What the question says, the names, years and minutes in a refusal, that any moves are offered and
+  that they're the three best, and how long an old home is missed, are only tested.
 
 **Advice**
 - A suggested site is an open plot. If a home is built there, and nothing else is done before the year
@@ -155,7 +170,7 @@ that the other calls do is only tested.
   walk on a card whose family isn't suited.
 
 **People**
-- Building and taking down change nothing about who is alive or paired off.
+- Building, taking down and moving change nothing about who is alive or paired off.
 - No couple who pair off on the voyage are close kin, as rule 7 lists them. The founding couples are
   only tested, and that none of the founders is paired twice is checked when a voyage begins.
 
@@ -172,9 +187,12 @@ that were saved, and it's only tested that these play out as they did before.
 - Following the advice, in drawn villages where many families are waiting. Each family's sites, or the
   reason for having none, are checked by building a home on every open plot in turn. No walk that a
   card is happy with is too long a year later, and nobody misses what was called idle.
+- Moving house, against a separate, plain model: every pair of homes in each of 90 years of moving and
+  rebuilding, and each family's offers in drawn villages. What a question would show is compared with
+  making the move, and then turning the year.
 - Who is born, pairs off and dies, the wishes, the places at schools and orchards, contentment, the
   chronicle and the stories.
-- The page, in Chromium: the tools, interrupted gestures, the keys, undo, saving, saves that can't
+- The page, in Chromium: the tools, Move's marks and question, interrupted gestures, the keys, undo, saving, saves that can't
   be loaded, two tabs, small screens, the figures and lists, and chosen pixels of the picture.
 - The numbers on the canvas: each site's combined walk, the minutes on a route, and the beams that an
   idle building would give. Their text and position are read back as they're written, with the ship
@@ -195,7 +213,7 @@ label covers another.
 | The rest | The page's state and views |
 
 A save is a seed and a list of orders, which is replayed on loading. So the rules that old orders
-follow mustn't change, and a test pins how one whole save plays out. If a save can't be loaded, the
+follow mustn't change, and tests pin how one whole save, and a short one with moves, play out. If a save can't be loaded, the
 page says so and plays on without it, and keeps its text in the browser's storage, under
 `voyage.unread`.
 
