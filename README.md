@@ -26,6 +26,8 @@ one has only been tried in Chromium.
 - **Take down** some of the blue launch gear, and build a **Home**, a **School** or an **Orchard**
   with its beams, or drag out a **Lane**. With Home in hand, the best plots for a waiting couple are
   numbered with their combined walk.
+- **Move in now,** on a waiting family's card, puts them in the home that it names without waiting
+  for the year to turn, so that you can see how it suits them while you can still undo.
 - **Move** a family nearer to their parents, or their parents nearer to them: pick their home, and
   then one of the homes that are marked. **Find a move**, in the panels, offers the best three.
 - **Play** lets the years pass. It pauses when you use a tool, or when a new couple has no home near
@@ -49,7 +51,8 @@ The brief gives the first four. Where it's silent, the details are this page's c
    it had never been given.
 3. **A couple takes the vacant home with the shortest combined walk to their parents.**
    - Families choose when the year turns, in the order that they paired off. One whose home is taken
-     down chooses again in the same way. If no home is vacant, they wait.
+     down chooses again in the same way. If no home is vacant, they wait. Move in now lets a family
+     have the home that it would get, early.
    - Parents count if one of them is alive and they have a home. A partner who has died has no
      parents to visit.
    - A tie goes to the home with the shortest combined walk to the homes of the couple's living
@@ -60,6 +63,22 @@ The brief gives the first four. Where it's silent, the details are this page's c
 6. Places at schools and orchards go to the shortest walks first.
 7. Who is born, pairs off and dies depends on the voyage's seed, and not on what you build. Nobody
    pairs off with a parent, grandparent, sibling, aunt, uncle or first cousin.
+
+## Moving in now
+
+A waiting family's card has **Move in now** just when it names a home for them. That puts them in the
+home at once, with no question and no beams, and the year stays as it is. Like building, it stops the
+clock, is saved, reaches other tabs, is undone in one step, and is impossible after the arrival.
+
+- **They get the home on their card,** even if they'd prefer one that's forecast for a family ahead.
+- **They're then housed like anyone else.** Their wishes count toward this year's contentment, by this
+  year's ages. They're no longer advised, and Move can take them.
+- **It isn't a move.** It gives them no old home to miss, and no years to wait. If their home was
+  taken down, they still miss it, and still won't move, until six years after they lost it.
+- **The others choose when the year turns,** as ever, and whoever was to get a home still does. It may
+  be another one: waiting parents break a tie by where their children live, so their card can change
+  once a child has moved in, and then so can the cards after it.
+- **The village remembers** it as it does any family's taking a home, under the year of the press.
 
 ## Moving house
 
@@ -72,7 +91,7 @@ is saved, is undone in one step, and is impossible after the arrival.
   parents, as their wishes judge them this year. A move is refused for the first of these reasons:
   1. Nobody lives on the first plot, or the second isn't another home.
   2. Either family moved, or had its home taken down, less than six years ago. Each such family is
-     named, with the first year that they'd move. Taking a home when the year turns isn't a move.
+     named, with the first year that they'd move. A waiting family's taking a home isn't a move.
   3. Anyone's walk that's short enough would become too long. If several would, just one is named.
      One that's already too long may get longer.
   4. No walk that's too long would be mended.
