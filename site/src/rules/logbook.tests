@@ -63,3 +63,14 @@ test "a save with moves in it still ends with the same village" {
     == ["Kenji & Yan", "Cleo & Tariq", "Wim & Bram", "Basil & Isak"]
   expect voyage.scores == [100, 93, 93, 96, 96, 87]
 }
+
+test "a save in which families moved in early still ends with the same village" {
+  orders = `{"move_in":10},"wait",{"take_down":118},{"raise":["home",70]},{"move_in":7},"wait"`
+  voyage = json.decode<Logbook>(`{"seed":1,"orders":[` + orders + "]}").replay()
+    else panic("it was saved by the page")
+
+  village = voyage.village
+  families = ["M1", "W3"].filter_map(it => moving.family_on(village, plot(it)))
+  expect families.map(it => village.census.couple_name(it)) == ["Cleo & Tariq", "Zeke & Ezra"]
+  expect voyage.scores == [93, 91]
+}

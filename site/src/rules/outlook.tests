@@ -179,6 +179,29 @@ test "no walk to parents that a family's card is happy with is too long once the
   }
 }
 
+fn promised(village: Village) -> List<FamilyId> {
+  prospects(village).filter(it => it.home is not none).map(it => it.family)
+}
+
+test "in any order, families move into the homes on their cards, and nobody else goes without" (
+  seed: u32,
+) {
+  set_time_limit(120s)
+  var village = uprooted_village(seed), rng = random.new(seed), queue = village.waiting()
+  rng.shuffle(edit queue)
+  for family in queue {
+    before = copy village
+    card = prospects(before).first_where(it => it.family == family) else panic("they're waiting")
+    if card.home is some(home) {
+      _ = village.move_in(family)
+      expect village.family_in(home) == family
+      expect promised(village) == promised(before).filter(it => it != family)
+    } else {
+      expect village.move_in(family) fails :no_home_for_them
+    }
+  }
+}
+
 // Where each family lives, and how many of its wishes are met.
 fn fortunes(village: Village) -> List<(FamilyId, BuildingId?, Int)> {
   wishes.survey(village).map(it => (it.family, it.home, it.wishes.count(wish => wish.is_met())))

@@ -10,6 +10,8 @@ import ./walks { Ground, Walks, shortest_walk }
 
 pub data Move { family: FamilyId, home: BuildingId }
 
+pub type Unplaced = not_waiting | no_home_for_them
+
 pub type Village {
   pub readonly year: Int = 0,
   pub readonly stock: Stock,
@@ -17,8 +19,7 @@ pub type Village {
   pub readonly homes: Map<FamilyId, BuildingId> = Map(),
   // The last year in which each family had its home taken down.
   pub readonly uprooted: Map<FamilyId, Int> = Map(),
-  // The last year in which each family moved house. Taking a home when the year turns doesn't
-  // count.
+  // The last year in which each family moved house. A waiting family's taking a home doesn't count.
   pub readonly moved: Map<FamilyId, Int> = Map(),
 }
   // Nobody lives in a school, or in a house that has been taken down.
@@ -49,7 +50,7 @@ pub fn Village.raise_before_launch(edit self, kind: Kind, plot: Plot) -> Buildin
   @stock.raise(kind, plot, -10)
 }
 
-// A family that lived there has to wait for the next year's choosing.
+// A family that lived there is left waiting for another.
 pub fn Village.take_down(edit self, plot: Plot) -> BuildingId {
   id = @stock.take_down(plot, @year)
   for family, home in @homes {
@@ -286,6 +287,15 @@ pub fn Village.forecast(self) -> Village {
   var trial = copy self
   _ = trial.settle_everyone()
   trial
+}
+
+// Gives a waiting family its forecast home early. That may not be their own choice of the vacant
+// homes, since those ahead of them keep their turn.
+pub fn Village.move_in(edit self, family: FamilyId) -> Move {
+  if not @waiting().has(family) { fail Unplaced.not_waiting }
+  home = @forecast().homes.get(family) else fail Unplaced.no_home_for_them
+  @homes[family] = home
+  Move { family, home }
 }
 
 // Everyone gets a year older, and a home falls vacant when the last of its family has gone.

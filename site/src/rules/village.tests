@@ -114,6 +114,33 @@ test "the family that paired off first gets the home that two of them want" {
   expect address_of(village, left_parents) == "L4" and address_of(village, couple) == "S4"
 }
 
+test "a family that moves in now leaves the home that it would prefer to a family ahead" {
+  var village = with_parents_at("C4", "K4")
+  _ = village.take_down(plot("C4"))
+  build(edit village, :home, "L4 S4")
+  expect chosen_address(village, couple) == "L4"
+  _ = village.move_in(couple)
+  expect address_of(village, couple) == "S4" and village.waiting() == [left_parents]
+}
+
+test "a family can't move in now if it has a home, or the only one is for a family ahead" {
+  var village = with_parents_at("C4", "K4")
+  _ = village.take_down(plot("C4"))
+  build(edit village, :home, "L4")
+  expect village.move_in(couple) fails Unplaced.no_home_for_them
+  for family in [right_parents, 99] { expect village.move_in(family) fails Unplaced.not_waiting }
+}
+
+test "waiting parents break a tie by the home that their child has just moved into" {
+  var village = with_parents_at("C4", "K4")
+  _ = village.take_down(plot("C4"))
+  build(edit village, :home, "A4 L4 N4")
+  expect address_of(village.forecast(), left_parents) == "A4"
+  _ = village.move_in(couple)
+  expect address_of(village, couple) == "L4"
+  expect address_of(village.forecast(), left_parents) == "N4"
+}
+
 test "a couple counts the walk to parents who have only just moved in" {
   var village = samples.three_families()
   build(edit village, :home, "C4 D4 P4 E4")

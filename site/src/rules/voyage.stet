@@ -16,7 +16,13 @@ pub const arrival_year = 200
 
 pub const buildable: List<Kind> = [:home, :school, :orchard, :lane]
 
-pub type Order = raise(Kind, Plot) | take_down(Plot) | wait | move(from: Plot, to: Plot)
+pub type Order =
+  | raise(Kind, Plot)
+  | take_down(Plot)
+  | wait
+  | move(from: Plot, to: Plot)
+  | move_in(FamilyId)
+
 pub Order is Json
 
 pub type Forbidden = has_arrived | not_buildable
@@ -65,6 +71,8 @@ spec fn is_allowed(village: Village, order: Order) -> Bool {
     :take_down(plot) => village.stock.can_take_down(plot)
     :wait => true
     :move(from, to) => agreeing.is_agreed(village, from, to)
+    :move_in(family) =>
+      village.housing().is_waiting(family) and village.housing().after_choosing().homes.has(family)
   }
 }
 
@@ -77,13 +85,13 @@ spec fn is_carried_out(order: Order, before: Village, after: Village) -> Bool {
     :take_down(plot) =>
       after.year == year and stock.is_taking_down(before.stock, after.stock, plot, year)
     :wait => after.year == year + 1 and identical(after.stock, before.stock)
-    :move(_, _) => after.year == year and identical(after.stock, before.stock)
+    :move(_, _) | :move_in(_) => after.year == year and identical(after.stock, before.stock)
   }
 }
 
 // When the year turns, those who are waiting choose in order, and then the families that have ended
-// give up their homes. Otherwise the only people who move are those whose home is taken down, and
-// those on the two plots of a move, who change places.
+// give up their homes. Otherwise the only people who move are those whose home is taken down, those
+// on the two plots of a move, who change places, and a family that takes its forecast home early.
 spec fn is_housed_by_the_rules(order: Order, before: Village, after: Village) -> Bool {
   match order {
     :raise(_, _) => identical(after.homes, before.homes)
@@ -99,6 +107,11 @@ spec fn is_housed_by_the_rules(order: Order, before: Village, after: Village) ->
     :move(from, to) => every family: FamilyId {
       agreeing.address_of(after.housing(), family)
         == agreeing.address_after(before.housing(), family, from, to)
+    }
+    :move_in(newcomers) => every family: FamilyId {
+      forecast = before.housing().after_choosing().homes.get(family)
+      after.homes.get(family)
+        == if family == newcomers { forecast } else { before.homes.get(family) }
     }
   }
 }
@@ -163,6 +176,7 @@ pub fn Voyage.obey(edit self, order: Order) {
     :take_down(plot) => @note(:lowered(@village.take_down(plot)))
     :wait => @turn_the_year()
     :move(from, to) => @note(:moved_house(moving.carry_out(edit @village, from, to)))
+    :move_in(family) => @note(:moved(@village.move_in(family)))
   }
 
   @orders.push(order)

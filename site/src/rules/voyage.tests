@@ -24,6 +24,14 @@ test "launch gear can't be built again, and nothing changes after the arrival" {
   expect voyage.obey(:raise(:lane, plot("A1"))) fails Forbidden.has_arrived
 }
 
+test "nobody moves in after the arrival" {
+  set_time_limit(120s)
+  var voyage = Voyage(4)
+  for _ in 0..200 { voyage.obey(:wait) }
+  move = forecast_moves(voyage.village).first() else panic("a home has just fallen vacant")
+  expect voyage.obey(:move_in(move.family)) fails Forbidden.has_arrived
+}
+
 fn forecast_moves(village: Village) -> List<Move> {
   outlook.prospects(village).filter_map(it => Move { family: it.family, home: try it.home })
 }
@@ -76,6 +84,29 @@ test "under a reckless builder, every family chooses by the rule, and a replay c
 
   expect voyage.chronicle.count(entry => entry.event is :moved(_)) > 50
   expect logbook.logbook_of(voyage).replay() == voyage
+}
+
+// The chronicle's entries for families that took a home, without their years.
+fn homes_taken(voyage: Voyage) -> List<Event> {
+  voyage.chronicle.map(entry => entry.event).filter(event => event is :moved(_))
+}
+
+test "moving everyone in early, in their order, gives the village that waiting would have" {
+  set_time_limit(120s)
+  var patient = Voyage(5), eager = Voyage(5), rng = random.new(5)
+  while not eager.has_arrived() {
+    var same_rng = copy rng
+    meddle(edit patient, edit same_rng)
+    meddle(edit eager, edit rng)
+    for move in forecast_moves(eager.village) { eager.obey(:move_in(move.family)) }
+    patient.obey(:wait)
+    eager.obey(:wait)
+    expect eager.village == patient.village
+  }
+
+  expect homes_taken(eager) == homes_taken(patient)
+  expect eager.orders.count(order => order is :move_in(_)) > 50
+  expect logbook.logbook_of(eager).replay() == eager
 }
 
 test "the same people are born, pair off and die, whatever is built" {
