@@ -11,7 +11,6 @@
   header { display: flex; flex-wrap: wrap; align-items: baseline; justify-content: space-between; }
   h3 { margin: 0; font-size: 1.15rem; }
   p { margin: 0; }
-  button { justify-self: start; }
 }
 
 small { color: var(--muted-foreground); }

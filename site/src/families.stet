@@ -5,6 +5,7 @@ import ./guides
 import ./hand
 import ./help { Welcome }
 import ./move_finder { MoveFinder }
+import ./rules/census { FamilyId }
 import ./rules/outlook { Prospect }
 import ./rules/ring
 import ./rules/wishes { Household, Wish }
@@ -36,6 +37,13 @@ pub view Families() {
   </label>
 }
 
+fn move_in(family: FamilyId) {
+  clock.pause()
+  game.give([:move_in(family)]) catch _ {
+    panic("their card names a home, and the ship hasn't arrived")
+  }
+}
+
 view Seeker(prospect: Prospect) {
   live name = game.village.census.household_name(prospect.family)
 
@@ -46,19 +54,26 @@ view Seeker(prospect: Prospect) {
     </header>
     <p>{wants.forecast(game.village, prospect)}</p>
     <WishList wishes={prospect.visits}/>
-    if not prospect.is_good() {
-      if wants.why_no_site(game.village, prospect) is some(reason) {
-        <p class="no-site">{reason}</p>
-      } else {
-        <button
-          class="small"
-          aria-label="Find a site for {@name}"
-          on.click={guides.advise(prospect.family)}
-        >
-          "Find a site"
+    <div class="row">
+      if prospect.home is not none {
+        <button class="small" aria-label="Move in now, {@name}" on.click={move_in(prospect.family)}>
+          "Move in now"
         </button>
       }
-    }
+      if not prospect.is_good() {
+        if wants.why_no_site(game.village, prospect) is some(reason) {
+          <p class="no-site">{reason}</p>
+        } else {
+          <button
+            class="small"
+            aria-label="Find a site for {@name}"
+            on.click={guides.advise(prospect.family)}
+          >
+            "Find a site"
+          </button>
+        }
+      }
+    </div>
   </article>
 }
 

@@ -62,6 +62,15 @@ pub fn spare(tab: BrowserTab) -> Text { text_of(tab, "#spare") }
 // Such as "Saul & Hal V2".
 pub fn homes_listed(tab: BrowserTab) -> List<Text> { tab.texts(css(".household button")) }
 
+pub fn wishes_at(tab: BrowserTab, address: Str) -> List<Text> {
+  use_tool(tab, "Look", address)
+  tab.texts(css("#residents li"))
+}
+
+pub fn last_notice(tab: BrowserTab) -> Text {
+  tab.texts(css(".toast")).first()?.strip_suffix(" ×") else ""
+}
+
 pub fn caption_at(tab: BrowserTab, address: Str) -> Text {
   point_at(tab, address)
   text_of(tab, ".caption")

@@ -1,7 +1,9 @@
 import json
 import test_tabs { BoundingBox, BrowserTab, css, open_tab, wait }
 
-import ./playing { caption_at, click_plot, launch, redraw, spare, text_of, use_tool, years }
+import ./playing {
+  caption_at, click_plot, last_notice, launch, redraw, spare, text_of, use_tool, wishes_at, years,
+}
 import ./rules/logbook { Logbook }
 import ./rules/samples { plot }
 import ./rules/voyage { Order }
@@ -10,15 +12,6 @@ with test_tabs
 
 fn family_at(tab: BrowserTab, address: Str) -> Text {
   caption_at(tab, address).split_text(" · ").list()[2]
-}
-
-fn wishes_at(tab: BrowserTab, address: Str) -> List<Text> {
-  use_tool(tab, "Look", address)
-  tab.texts(css("#residents li"))
-}
-
-fn last_notice(tab: BrowserTab) -> Text {
-  tab.texts(css(".toast")).first()?.strip_suffix(" ×") else ""
 }
 
 fn swapped() -> List<Order> { years(1) + [Order.move(plot("M1"), plot("S5"))] }
