@@ -323,6 +323,22 @@ test "Find a site ends when a home is built in any tab, and Undo doesn't bring i
   expect is_advising(tab, "Basil & Isak")
 }
 
+test "Home numbers no plots for a family that has moved in, and goes on to the next" {
+  set_time_limit(120s)
+  tab = launch(orders: salvaging_in(4) + homes_on("R3"))
+  tab.click("Home")
+  expect not site_numbers(tab).is_empty()
+  tab.click("Move in now, Basil & Isak")
+  expect site_numbers(tab).is_empty() and parents_signs().is_empty()
+  tab.close()
+
+  second = launch(orders: salvaging_in(5) + homes_on("A1"))
+  second.click("Find a site for Basil & Isak")
+  expect is_advising(second, "Basil & Isak")
+  second.click("Move in now, Basil & Isak")
+  expect is_advising(second, "Otto & Sol")
+}
+
 test "Find a site ends when the year turns" {
   set_time_limit(120s)
   tab = asking_for_otto_and_sol()

@@ -18,7 +18,9 @@ pub fn open() {
   @is_open = true
 }
 
-live next_step: Text = if game.prospects.all(prospect => prospect.is_good()) {
+live next_step: Text = if game.prospects.is_empty() {
+  "Everyone has a home. Press Play, and keep the village fitting as its families change."
+} else if game.prospects.all(prospect => prospect.is_good()) {
   "That will suit them. Press Play, and keep the village fitting as its families change."
 } else if game.spare_beams < Kind.home.beams {
   shortage = if game.spare_beams == 0 {
@@ -28,8 +30,12 @@ live next_step: Text = if game.prospects.all(prospect => prospect.is_good()) {
   }
 
   "{shortage} Choose Take down, and click on some of the blue launch gear."
-} else {
+} else if game.prospects.any(
+  prospect => game.village.census.families[prospect.family].paired == 0
+) {
   "Now choose Home, and build on a numbered plot between the new couple’s parents."
+} else {
+  "Now choose Home, and build for those who have lost theirs."
 }
 
 pub view Welcome() {
@@ -77,6 +83,11 @@ view Rules() {
     "combined walk to their parents. The couple who paired off first choose first. They stay for "
     "life, unless you move them or take the house down. Advice for a waiting family looks a year "
     "ahead, to the ages that their parents will have when they move in."
+  </p>
+  <p>
+    "Move in now, on a waiting family’s card, puts them in the home that it names at once. Their "
+    "wishes count from then on, and you can undo it until the year turns. It isn’t a move, so it "
+    "gives them no old home to miss, and no years to wait."
   </p>
   <h3>"Moving house"</h3>
   <p>

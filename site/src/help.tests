@@ -16,6 +16,16 @@ test "a newcomer who follows the advice houses the first couple" {
   expect text_of(tab, "#next-step") == "" and text_of(tab, "#waiting") == ""
 }
 
+test "once the first couple has moved in, the welcome neither calls them suited nor advises them" {
+  set_time_limit(120s)
+  tab = launch()
+  tab.click("Move in now, Cleo & Tariq")
+  expect text_of(tab, "#next-step").starts_with("Everyone has a home. Press Play")
+  use_tool(tab, "Take down", "V2")
+  tab.click("Take it down")
+  expect text_of(tab, "#next-step") == "Now choose Home, and build for those who have lost theirs."
+}
+
 test "the help stops the clock, and keeps the shortcuts from acting behind it" {
   tab = launch()
   tab.press("p")
@@ -34,6 +44,7 @@ test "the help explains moving, its key, and that advice looks ahead" {
     "won’t move for 6 years after moving",
     "a lost home for 6 years, and one that they moved from for 2.",
     "Advice for a waiting family looks a year ahead",
+    "Move in now, on a waiting family’s card, puts them in the home that it names at once.",
     "Move 7",
   ] {
     expect help.contains(words)
