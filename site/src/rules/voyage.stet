@@ -153,6 +153,15 @@ pub fn Voyage.obey(edit self, order: Order) {
   // A move mends at least one walk to parents, spoils none, and leaves nobody homeless.
   claim if succeeds and order is :move(_, _) { agreeing.is_for_the_better(old @village, @village) }
 
+  // A family that moves in now takes a home that nobody else lived in, or was going to get.
+  claim if succeeds and order is :move_in(family) {
+    @village.homes.get(family) is some(home)
+      and old @village.housing().is_vacant(home)
+      and every other, theirs in old @village.housing().after_choosing().homes {
+        other == family or theirs != home
+      }
+  }
+
   // The years that a family waits are counted from its real moves and losses, and from nothing
   // else.
   claim if succeeds { is_remembered(order, old @village, @village) }
