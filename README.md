@@ -130,8 +130,9 @@ Advice changes nothing about who takes which home.
   names a family ahead who would take the plot that would otherwise rank first, or else the home that
   they'd still choose. With neither to name, it says that there's no open plot.
 - **Find a site picks the family to advise** until a home is built or the year turns, in any tab. Undo
-  neither ends that nor brings it back. At other times, Home advises the first family that needs help
-  and has a plot to number, or else the first that needs help, or else the first that's waiting.
+  neither ends that nor brings it back. At other times, or if that family has moved in, Home advises
+  the first family that needs help and has a plot to number, or else the first that needs help, or
+  else the first that's waiting.
 
 ## What's proved
 
@@ -143,7 +144,8 @@ that the other calls do is only tested.
   that its kind needs, and no plot has two buildings.
 - An order is accepted just when the ship hasn't arrived and the order is possible. A refused one
   changes nothing. An accepted one builds or takes down just what it says, on that plot and in that
-  year, and a building takes its beams from the top of the pile. A move touches no beam.
+  year, and a building takes its beams from the top of the pile. Neither a move nor moving in touches
+  a beam.
 - No order loses or rewrites any of a beam's history. Building adds one entry to each beam that it
   uses, and taking down or a passing year adds none. Every building that ever stood is remembered by
   as many beams as it took.
@@ -160,8 +162,16 @@ that the other calls do is only tested.
   rules/choosing.stet, which states it apart from the code that chooses.
 - A living family keeps its home unless the player takes that home down, or it's one of the two in a
   move. A family that has ended gives its home up, and a waiting family only gets one when the year
-  turns.
+  turns, or by Move in now.
 - Nobody lives anywhere but a standing home, and no home has two families.
+
+**Moving in now**
+- Before the arrival, it's accepted just when the family is waiting and the forecast gives them a
+  home. They get that home, which is the one that's worked out for their card.
+- Nobody lived in that home, and it wasn't forecast for anyone else. Everyone else stays where they
+  are, the year stays as it is, and nobody's last move or loss of a home changes.
+- That the card shows that home and has a button just then, and that whoever else was to get a home
+  still does, are only tested.
 
 **Moving house**
 - Before the arrival, a move is accepted just when none of the four reasons applies, and is otherwise
@@ -189,7 +199,7 @@ that the other calls do is only tested.
   walk on a card whose family isn't suited.
 
 **People**
-- Building, taking down and moving change nothing about who is alive or paired off.
+- Building, taking down, moving in and moving house change nothing about who is alive or paired off.
 - No couple who pair off on the voyage are close kin, as rule 7 lists them. The founding couples are
   only tested, and that none of the founders is paired twice is checked when a voyage begins.
 
@@ -209,10 +219,13 @@ that were saved, and it's only tested that these play out as they did before.
 - Moving house, against a separate, plain model: every pair of homes in each of 90 years of moving and
   rebuilding, and each family's offers in drawn villages. What a question would show is compared with
   making the move, and then turning the year.
+- Moving in now, in any order in drawn villages. Over a whole voyage, moving everyone in early, in
+  their order, gives the same village each year as waiting does.
 - Who is born, pairs off and dies, the wishes, the places at schools and orchards, contentment, the
   chronicle and the stories.
-- The page, in Chromium: the tools, Move's marks and question, interrupted gestures, the keys, undo, saving, saves that can't
-  be loaded, two tabs, small screens, the figures and lists, and chosen pixels of the picture.
+- The page, in Chromium: the tools, Move in now, Move's marks and question, interrupted gestures, the
+  keys, undo, saving, saves that can't be loaded, two tabs, small screens, the figures and lists, and
+  chosen pixels of the picture.
 - The numbers on the canvas: each site's combined walk, the minutes on a route, and the beams that an
   idle building would give. Their text and position are read back as they're written, with the ship
   rolled up, and the sites' numbers on the map too. The sites' and the previewed walks' colors are
@@ -232,9 +245,9 @@ label covers another.
 | The rest | The page's state and views |
 
 A save is a seed and a list of orders, which is replayed on loading. So the rules that old orders
-follow mustn't change, and tests pin how one whole save, and a short one with moves, play out. If a save can't be loaded, the
-page says so and plays on without it, and keeps its text in the browser's storage, under
-`voyage.unread`.
+follow mustn't change, and tests pin how one whole save, and short ones with moves and with moving in,
+play out. If a save can't be loaded, the page says so and plays on without it, and keeps its text in
+the browser's storage, under `voyage.unread`.
 
 The page uses Stet's look, icons, dialogs, toasts, tabs, tooltips and shortcuts, and extra/gestures,
 extra/undo and extra/data_table. It leaves extra/zoomable, which pans a picture that has edges, since
