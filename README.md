@@ -136,8 +136,16 @@ Advice changes nothing about who takes which home.
 
 ## What's proved
 
-These hold for every input, in any call that returns. Finding a walk's time is proved to return, and
-that the other calls do is only tested.
+These rules are proved for every village and every order, such as to build, to move or to turn the
+year. The proofs leave out three things, which are only tested:
+
+- **The page:** that a click acts on what it points at, and that what's shown is what the rules
+  worked out. REVIEWS.md has a case where a click doesn't.
+- **Undo, loading and the founding village.** A save that loads is proved to have the seed and orders
+  that were saved, but not to play out as it did before.
+- **That the game never hangs or stops with an error.** That's proved only of finding a walk's time.
+
+Nothing is proved about contentment, or about any wish but the one to be near parents.
 
 **Beams**
 - There are always exactly 240 beams, each in just one place. A standing building has all the beams
@@ -158,55 +166,50 @@ that the other calls do is only tested.
 **Homes**
 - When the year turns, each living family without a home, in the order that they paired off, takes
   the best of the vacant homes that are left, and goes on waiting only if there are none. "Best" is
-  all of rule 3: whose parents count, the sum of both walks, and the ties. The claims take that from
-  rules/choosing.stet, which states it apart from the code that chooses.
+  all of rule 3: whose parents count, the sum of both walks, and the ties.
 - A living family keeps its home unless the player takes that home down, or it's one of the two in a
   move. A family that has ended gives its home up, and a waiting family only gets one when the year
   turns, or by Move in now.
 - Nobody lives anywhere but a standing home, and no home has two families.
 
 **Moving in now**
-- Before the arrival, it's accepted just when the family is waiting and the forecast gives them a
-  home. They get that home, which is the one that's worked out for their card.
-- Nobody lived in that home, and it wasn't forecast for anyone else. Everyone else stays where they
-  are, the year stays as it is, and nobody's last move or loss of a home changes.
-- That the card shows that home and has a button just then, and that whoever else was to get a home
-  still does, are only tested.
+- Before the arrival, it's accepted just when the family is waiting and a home is forecast for
+  their card. They get that home.
+- Nobody lived in that home, and it wasn't forecast for anyone else. No housed family is moved, the
+  year stays as it is, and nobody's last move or loss of a home changes.
+- That every other family that was to get a home still gets one is only tested. It may be a worse
+  one than their card named before.
 
 **Moving house**
-- Before the arrival, a move is accepted just when none of the four reasons applies, and is otherwise
-  refused for the first that does. The claims take those from rules/agreeing.stet, which states them
-  apart from the code that judges. The six years run from a family's last move or loss of its home,
-  and from nothing else.
+- Before the arrival, a move is accepted just when none of the four reasons above applies, and is
+  otherwise refused for the first that does. The six years run from a family's last move or loss of
+  its home, and from nothing else.
 - A move changes the places of those on its two plots, and of nobody else. It leaves nobody homeless.
   Afterwards, at least one walk to parents that was too long is short enough, and none that was short
-  enough is too long.
-- The homes that are found for marking are just those that would be agreed to. A question is worked
-  out just for a move that would be agreed to. Each move that's offered would be agreed to, and would
-  mend one of that family's walks.
+  enough is too long. That covers housed families, by this year's ages. A move can still take a
+  waiting family's parents too far from the home on their card.
+- Move marks just the homes that would be agreed to, and asks only about such a move. Each move that
+  Find a move offers would be agreed to, and would mend one of that family's walks.
 - What the question says, the names, years and minutes in a refusal, that any moves are offered and
   that they're the three best, and how long an old home is missed, are only tested.
 
 **Advice**
-- A suggested site is an open plot. If a home is built there, and nothing else is done before the year
-  turns, it goes to the family that it was suggested for. The site's number is their combined walk as
-  they move in, counting any parent who dies in that year.
-- A site is called near enough, and a family is called suited by the home that's forecast, just when
-  each partner's parents are within 28 minutes, or 14 if one of them will be 65 or more next year.
-  Whatever is near enough by that rule still is once the year has turned, whoever dies.
-- That any sites are suggested, that they're the ten best, the reason on a card when there are none,
-  and which family is advised, are only tested. So are the colors of the previewed walks, and of each
-  walk on a card whose family isn't suited.
+- A numbered site is an open plot. A home that's built there goes to the family that it was numbered
+  for, and the number is their combined walk to the parents who are alive now.
+- A site is green, and a card's home is said to suit, just when each partner's parents are within 28
+  minutes, or 14 if one of them will be 65 or more next year. It's still near enough once the year
+  has turned, whoever dies.
+- Both promises hold only if nothing else is done before the year turns. Any other building, taking
+  down, move or Move in now can change who gets which home, and how far they walk.
+- That any sites are numbered, that they're the ten best, the reason on a card when there are none,
+  and which family is advised, are only tested. So are the minutes and color of each single walk, on
+  a card or in a preview, and what's called idle.
 
 **People**
-- Building, taking down, moving in and moving house change nothing about who is alive or paired off.
+- People are born, pair off and die only when the year turns. It's only tested that what you build
+  makes no difference to their lives.
 - No couple who pair off on the voyage are close kin, as rule 7 lists them. The founding couples are
   only tested, and that none of the founders is paired twice is checked when a voyage begins.
-
-The proofs stop at `Voyage.obey` and the functions that give advice. That the page gives the order
-that the player meant, and shows what comes back, is only tested. So are the founding village's plan,
-and Undo, which puts back an earlier voyage. A save that loads is proved to have the seed and orders
-that were saved, and it's only tested that these play out as they did before.
 
 ## What's only tested
 
@@ -215,7 +218,8 @@ that were saved, and it's only tested that these play out as they did before.
   replay to the same village, and the same people have to live as if nothing had been built.
 - Following the advice, in drawn villages where many families are waiting. Each family's sites, or the
   reason for having none, are checked by building a home on every open plot in turn. No walk that a
-  card is happy with is too long a year later, and nobody misses what was called idle.
+  card is happy with is too long a year later. Nobody misses what was called idle, by this year's
+  ages, though a school may be wanted next year.
 - Moving house, against a separate, plain model: every pair of homes in each of 90 years of moving and
   rebuilding, and each family's offers in drawn villages. What a question would show is compared with
   making the move, and then turning the year.
@@ -243,6 +247,10 @@ label covers another.
 | words/ | Names, stories and other sentences, as plain functions |
 | scene/ | The camera, and the painting of the canvas. Its text goes through the `Lettering` port |
 | The rest | The page's state and views |
+
+The proofs stop at `Voyage.obey` and the functions that give advice. The claims take the rule for
+choosing a home from rules/choosing.stet, and the reasons for refusing a move from
+rules/agreeing.stet. Both are written apart from the code that they check.
 
 A save is a seed and a list of orders, which is replayed on loading. So the rules that old orders
 follow mustn't change, and tests pin how one whole save, and short ones with moves and with moving in,
