@@ -64,3 +64,62 @@ Each of these looks deliberate, or is a gap that README.md names, but could hurt
    school, 10 too many. Contentment is 51%, against 53% if it's left, and Undo is gone.
 5. **Should a player be able to get back a save that couldn't be loaded?** The notice says that a
    copy is kept, but nothing on the page restores it, and a second such save replaces the copy.
+
+## 2027-01-09, a second look, of 354b1d9
+
+Two more bugs were found. Neither breaks a proved rule or loses a save. The code hasn't changed since
+the review above, so its two are still open.
+
+**Tried,** on the built page in Chromium, mostly with its animations on. None of this went wrong:
+
+- About 5,000 random clicks, taps and keys in two windows on one voyage, through arrivals and new
+  voyages. There was no error, and the two windows' figures agreed whenever they were compared.
+- Villages with nothing standing, with all 192 plots paved, with 40 homes, and with a winding lane,
+  each to the arrival. In year 150, a year's turn or Find a move took under 0.2 seconds.
+- Storage that's blocked, a search of the register, and the shortcuts with Caps Lock or Shift.
+- 24 window sizes, from 360 by 640 to 1366 by 600. In a wide window that's 545 to 600 high, the
+  tools have to be scrolled to reach Undo.
+- Outside the page, 200 years of births and deaths on each of 4,800 seeds. There were always 38 to 77
+  people, so no village died out or ran out of names.
+
+The cases start as those above do, on seed 1, and in a window of 1280 by 800 unless one says otherwise.
+
+### Bugs
+
+**1. A double click on a question's button takes down whatever is behind the button, even on Cancel.**
+
+- Input: in year 0, press Unroll, choose Take down, and click the wall of Thimble House, at V2. At
+  "Take down Thimble House?", double-click Cancel, at (687, 446).
+- Right: nothing is taken down, since the player said no and never pointed at anything else.
+- Seen: the lane at D4 is taken down, with no question or notice, and the spare beams go from 0 to 1.
+  A school that has been built on D4 goes in the same way. Undo only lasts until the year turns.
+- A double click on Take it down removes V2 and also the lane at F4. Rolled up, at 1366 by 768, it
+  removes V2 and the cargo stack at G1. The clicks on the map were 60 to 300 ms apart.
+- On the map with Take down in hand, a double click on New voyage's Cancel removes D4 too. By touch,
+  on the map at 844 by 390, a double tap on V2's Cancel removes the lane at E4.
+
+**2. A house says that it was home to people who died before their family came to it.**
+
+- Input: in year 15, take down P2, where Quinn lives alone, since Ulla died in year 14. Build a home
+  on A1, press Move in now for Quinn, and Look at A1.
+- Right: it names Quinn, and not Ulla. README.md says that a story "names everyone who has lived
+  there", and Ulla died before this house was built.
+- Seen: "I was raised in year 15. All six of my beams came from Plum Cottage. I’ve been home to Quinn
+  & Ulla." If Quinn waits for the year to turn it's the same, and the arrival's tour tells it so.
+- The one who did live there can be left out altogether. In year 143, take down S5, press Move in now
+  for Nell, and Look at P2. Nell is alone there, but the story ends "then Delphi & Wolf". Those are
+  Nell's parents, who had both died and never lived at P2. At the arrival it still doesn't name Nell.
+
+### For the owner to decide
+
+1. **Should Enter act on the plot that's marked in red?** In year 0, Look at the school at T3, press
+   6, and rest the mouse on D2. The caption says "D2 · Cargo stack", and D2 is outlined in red. Enter
+   takes down the school, which teaches four families, with no question.
+2. **Should the tour show a house's story on a small phone?** At 360 by 640, after the arrival, tap
+   "Hear what each house used to be". The panel is 80 pixels high, and shows only "House 1 of 11"
+   between its buttons. The story starts 75 pixels below the screen, so it has to be scrolled to.
+3. **Should a phone always say that no move would be agreed to?** At 360 by 640, in year 0, choose
+   Move and tap V2, and the caption says so. Look at T3 first, and it goes on saying "T3 · Meridian
+   School". No home is marked, and nothing says why.
+4. **Should Look back reach the village as it was launched?** Take down A7 in year 0, as the welcome
+   advises, and play to the arrival. The slider's first stop, under "Launch", has no gantry at A7.
