@@ -89,3 +89,25 @@ pub fn color_at(tab: BrowserTab, x: F64, y: F64) -> Text {
   color = tab.color_at(land, x, y)
   "#{color.r.hex(2)}{color.g.hex(2)}{color.b.hex(2)}"
 }
+
+// A point of the window, as a point of the canvas.
+pub fn on_land(tab: BrowserTab, x: F64, y: F64) -> Point {
+  box = tab.bounding_box(land)
+  Point { x: x - box.x, y: y - box.y }
+}
+
+pub fn click_at(tab: BrowserTab, at: Point) {
+  tab.point_at(land, at.x, at.y)
+  tab.pointer_down()
+  tab.pointer_up()
+}
+
+pub fn tap_at(tab: BrowserTab, at: Point) {
+  tab.finger_down(land, at.x, at.y)
+  tab.finger_up()
+}
+
+pub fn unroll(tab: BrowserTab) {
+  tab.click("Unroll")
+  redraw()
+}
