@@ -1,9 +1,16 @@
 // What a click or a tap on the picture is taken to mean.
+import json
 import test_tabs { BrowserTab }
 
 import ./playing {
-  click_at, land, launch, on_land, redraw, salvaging_in, spare, tap_at, text_of, unroll,
+  click_at, color_at, land, launch, on_land, salvaging_in, spare, tap_at, text_of, unroll,
 }
+import ./rules/logbook { Logbook }
+import ./rules/ring { Plot }
+import ./rules/samples { plot }
+import ./rules/voyage { Order, Voyage }
+import ./scene/camera { Camera, Lens, Point }
+import ./scene/scenery { scenery_in }
 
 with test_tabs
 
@@ -64,4 +71,92 @@ test "a builder points at the ground behind a roof, and Take down at the roof in
   tab.click("Take down")
   click_at(tab, roof)
   expect text_of(tab, "dialog h2") == "Take down Plum Cottage?" and spare(tab) == "6 of 240"
+}
+
+// Buildings of every kind, several of which overlap. Nobody is housed and there are no lanes, so
+// there's no smoke, and no signs or walkers.
+fn still_life() -> Voyage {
+  var voyage = Voyage(1)
+  for building in Voyage(1).village.stock.buildings {
+    if building.kind is :home | :lane { voyage.obey(:take_down(building.plot)) }
+  }
+
+  for address in "A6 F1 F2".words() { voyage.obey(:raise(:home, plot(address))) }
+  for address in "D1 D7".words() { voyage.obey(:raise(:school, plot(address))) }
+  voyage.obey(:raise(:orchard, plot("V7")))
+  voyage
+}
+
+// The beams are laid as lanes on the far side of the ship, or they would float in the sky.
+fn orders_to_remove(voyage: Voyage, target: Plot) -> List<Order> {
+  building = voyage.village.stock.buildings.first_where(it => it.stands_on(target))
+    else panic("it's part of the still life")
+  lanes = List.filled_by(building.kind.beams, at => ring.plot_at(9 + at % 6, 1 + at / 6))
+  [Order.take_down(target)] + lanes.map(it => Order.raise(:lane, it))
+}
+
+fn grid_round(lens: Lens, target: Plot) -> List<Point> {
+  frame = lens.frame_of(target)
+  List
+    .filled_by(11 * 18, at => frame.at(F64(at % 11) * 0.1 - 0.5, F64(at / 11) * 0.1 - 0.35, 0.0))
+    .map(it => Point { x: it.x.floor() + 0.5, y: it.y.floor() + 0.5 })
+}
+
+// A pixel on an edge belongs to both sides.
+fn round_about(point: Point) -> List<Point> {
+  List.filled_by(25, at => {
+    Point { x: point.x + F64(at % 5 - 2) * 0.5, y: point.y + F64(at / 5 - 2) * 0.5 }
+  })
+}
+
+// The browser's own pixels say where a building is: they're those that change when it's removed.
+test "a building is meant just where it or its plot shows, whatever its kind and in either view" {
+  set_time_limit(120s)
+  flatness = each(0.0, 1.0)
+  target = plot(each("A5", "A6", "A7", "D1", "D2", "D8", "F1", "F2", "V7"))
+  voyage = still_life()
+  scenery = scenery_in(voyage.village, 0)
+  tab = launch(orders: voyage.orders)
+  if flatness == 1.0 { unroll(tab) }
+  box = tab.bounding_box(land)
+  lens = Lens(Camera { width: box.width.round(), height: box.height.round(), flatness })
+  points = grid_round(lens, target)
+  before = points.map(it => color_at(tab, it.x.floor(), it.y.floor()))
+
+  orders = voyage.orders + orders_to_remove(voyage, target)
+  tab.store(:local, "voyage", json.encode(Logbook { seed: 1, orders }))
+  playing.redraw()
+  has_gaps = scenery.lots[target]?.kind is some(:gantry | :mast)
+  var shown = 0, mistaken = List<Point>()
+  for at, point in points {
+    shows = color_at(tab, point.x.floor(), point.y.floor()) != before[at]
+    if shows { shown += 1 } else if has_gaps { continue }
+    if round_about(point).all(it => (scenery.plot_under(lens, it) == target) != shows) {
+      mistaken.push(point)
+    }
+  }
+
+  expect mistaken == []
+  expect 10 < shown < points.size - 10
+}
+
+test "a roof means its house however far the picture is zoomed" {
+  set_time_limit(120s)
+  tab = launch()
+  unroll(tab)
+  roof = thimbles_roof(tab)
+  for _ in 0..3 {
+    tab.finger_down(land, roof.x - 40.0, roof.y)
+    tab.finger_down(land, roof.x + 40.0, roof.y, finger: 2)
+    tab.finger_move(land, roof.x - 56.0, roof.y)
+    tab.finger_move(land, roof.x + 56.0, roof.y, finger: 2)
+    tab.finger_up()
+    tab.finger_up(finger: 2)
+    tab.point_at(land, roof.x, roof.y)
+    expect text_of(tab, ".caption") == "V2 · Thimble House · Saul & Hal"
+  }
+
+  // Before the pinches, this point was in the lane.
+  tab.point_at(land, roof.x, roof.y - 36.0)
+  expect text_of(tab, ".caption") == "V2 · Thimble House · Saul & Hal"
 }
