@@ -64,6 +64,13 @@ The brief gives the first four. Where it's silent, the details are this page's c
 7. Who is born, pairs off and dies depends on the voyage's seed, and not on what you build. Nobody
    pairs off with a parent, grandparent, sibling, aunt, uncle or first cousin.
 
+## Pointing
+
+- **With Look, Take down or Move, any part of a building as it's drawn means that building,** apart
+  from its smoke and its shadow. Where two overlap, it's the front one, and a sign comes before both.
+  The gaps in a gantry or a mast count as part of it, unless another building shows through them.
+- **Move reaches a home** that's behind something else, and **the building tools point at the ground.**
+
 ## Moving in now
 
 A waiting family's card has **Move in now** just when it names a home for them. That puts them in the
@@ -140,7 +147,7 @@ These rules are proved for every village and every order, such as to build, to m
 year. The proofs leave out three things, which are only tested:
 
 - **The page:** that a click acts on what it points at, and that what's shown is what the rules
-  worked out. REVIEWS.md has a case where a click doesn't.
+  worked out.
 - **Undo, loading and the founding village.** A save that loads is proved to have the seed and orders
   that were saved, but not to play out as it did before.
 - **That the game never hangs or stops with an error.** That's proved only of finding a walk's time.

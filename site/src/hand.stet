@@ -58,7 +58,7 @@ fn plot_at(on_canvas: Point) -> Plot? {
     return bubble.plot
   }
 
-  game.scenery.plot_under(lens, point, only: if tools.held == :move { :home } else { none })
+  game.scenery.plot_under(lens, point, wanted: if tools.held == :move { :home } else { none })
 }
 
 fn position_of(event: PointerEvent) -> Point { Point { x: event.x, y: event.y } }

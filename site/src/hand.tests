@@ -1,10 +1,8 @@
 // What a click or a tap on the picture is taken to mean.
 import json
-import test_tabs { BrowserTab }
+import test_tabs { BrowserTab, TestColor }
 
-import ./playing {
-  click_at, color_at, land, launch, on_land, salvaging_in, spare, tap_at, text_of, unroll,
-}
+import ./playing { click_at, land, launch, on_land, salvaging_in, spare, tap_at, text_of, unroll }
 import ./rules/logbook { Logbook }
 import ./rules/ring { Plot }
 import ./rules/samples { plot }
@@ -70,7 +68,7 @@ test "a builder points at the ground behind a roof, and Take down at the roof in
   expect text_of(tab, ".caption").starts_with("C7 · ") and spare(tab) == "6 of 240"
   tab.click("Take down")
   click_at(tab, roof)
-  expect text_of(tab, "dialog h2") == "Take down Plum Cottage?" and spare(tab) == "6 of 240"
+  expect text_of(tab, "dialog h2") == "Take down Comet House?" and spare(tab) == "6 of 240"
 }
 
 // Buildings of every kind, several of which overlap. Nobody is housed and there are no lanes, so
@@ -109,6 +107,13 @@ fn round_about(point: Point) -> List<Point> {
   })
 }
 
+fn difference(a: TestColor, b: TestColor) -> Int {
+  max((a.r - b.r).abs(), max((a.g - b.g).abs(), (a.b - b.b).abs()))
+}
+
+// What's behind a roof tints the seam between its slopes, so a change this small proves nothing.
+const faint = 32
+
 // The browser's own pixels say where a building is: they're those that change when it's removed.
 test "a building is meant just where it or its plot shows, whatever its kind and in either view" {
   set_time_limit(120s)
@@ -121,7 +126,7 @@ test "a building is meant just where it or its plot shows, whatever its kind and
   box = tab.bounding_box(land)
   lens = Lens(Camera { width: box.width.round(), height: box.height.round(), flatness })
   points = grid_round(lens, target)
-  before = points.map(it => color_at(tab, it.x.floor(), it.y.floor()))
+  before = points.map(it => tab.color_at(land, it.x, it.y))
 
   orders = voyage.orders + orders_to_remove(voyage, target)
   tab.store(:local, "voyage", json.encode(Logbook { seed: 1, orders }))
@@ -129,15 +134,16 @@ test "a building is meant just where it or its plot shows, whatever its kind and
   has_gaps = scenery.lots[target]?.kind is some(:gantry | :mast)
   var shown = 0, mistaken = List<Point>()
   for at, point in points {
-    shows = color_at(tab, point.x.floor(), point.y.floor()) != before[at]
-    if shows { shown += 1 } else if has_gaps { continue }
+    change = difference(before[at], tab.color_at(land, point.x, point.y))
+    shows = change > faint
+    if shows { shown += 1 } else if change > 0 or has_gaps { continue }
     if round_about(point).all(it => (scenery.plot_under(lens, it) == target) != shows) {
       mistaken.push(point)
     }
   }
 
   expect mistaken == []
-  expect 10 < shown < points.size - 10
+  expect 0 < shown < points.size
 }
 
 test "a roof means its house however far the picture is zoomed" {

@@ -140,7 +140,7 @@ pub fn faces_us(corners: [Point]) -> Bool {
   area < 0.0
 }
 
-fn encloses(corners: [Point], point: Point) -> Bool {
+pub fn encloses(corners: [Point], point: Point) -> Bool {
   var is_inside = false
   for i, a in corners {
     b = corners[(i + 1) % corners.size]

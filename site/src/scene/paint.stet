@@ -50,11 +50,6 @@ pub fn shape(pen: Pen, corners: [Point], color: Str) {
   pen.fill()
 }
 
-// One side of a solid, which is left out if it faces away.
-pub fn face(pen: Pen, corners: [Point], color: Str) {
-  if camera.faces_us(corners) { shape(pen, corners, color) }
-}
-
 pub fn line(pen: Pen, points: [Point], width: F64, color: Str) {
   pen.begin_path()
   trace_line(pen, points)

@@ -51,10 +51,7 @@ fn draw_row(
     if figure.along.floor() == F64(row) { figure.draw(pen, lens, seconds) }
   }
 
-  for column in 0..ring.columns {
-    structure = scenery.lots[ring.plot_at(column, row)] else continue
-    if structure.kind != :lane and camera.faces_us(lens.outline(structure.plot)) {
-      buildings.draw(pen, lens.frame_of(structure.plot), structure, seconds)
-    }
+  for structure in scenery.buildings_in(row, lens) {
+    buildings.draw(pen, lens.frame_of(structure.plot), structure, seconds)
   }
 }

@@ -3,6 +3,7 @@ import ../rules/ring { Plot }
 import ../rules/stock { Beam, BuildingId, Kind }
 import ../rules/village { Village }
 import ../rules/walks { Ground }
+import ./buildings
 import ./camera { Lens, Point }
 
 pub data Structure {
@@ -42,23 +43,24 @@ fn use_before(village: Village, beam: Beam, id: BuildingId) -> Kind? {
   village.stock.buildings[earlier].kind
 }
 
-// The plot of the nearest building that's drawn over this point, or else of the land that's there.
-// With `only`, the other kinds of building are seen through.
-pub fn Scenery.plot_under(self, lens: Lens, point: Point, only: Kind? = none) -> Plot? {
-  for lot in @lots {
-    structure = lot else continue
-    if only is some(kind) and structure.kind != kind { continue }
-    frame = lens.frame_of(structure.plot)
-    heights: List<F64> = match structure.kind {
-      :lane => []
-      :gantry | :mast | :school => [0.25, 0.7]
-      else => [0.25]
-    }
+// The buildings that are painted in a row, in the order that they're painted.
+pub fn Scenery.buildings_in(self, row: ring.Row, lens: Lens) -> List<Structure> {
+  @lots[ring.plot_at(0, row)..][..ring.columns]
+    .filter_map(lot => lot)
+    .filter(it => it.kind != :lane and camera.faces_us(lens.outline(it.plot)))
+}
 
-    if heights.any(up => frame.at(0.0, up, -0.1).distance_to(point) < frame.scale() * 0.32) {
-      return structure.plot
-    }
+// The plot of the front building that's painted over this point, or else of the land that's there.
+// A building of the `wanted` kind is found even behind the others.
+pub fn Scenery.plot_under(self, lens: Lens, point: Point, wanted: Kind? = none) -> Plot? {
+  var painted = List<Structure>()
+  for row in reverse 0..ring.rows { painted.append(@buildings_in(row, lens)) }
+  here = painted.filter(it => buildings.covers(lens.frame_of(it.plot), it, point))
+  if (here.last_where(it => it.kind == wanted) else here.last()) is some(found) {
+    return found.plot
   }
 
-  lens.plot_under(point)
+  // Nobody could be sure to hit a thin timber, so the gaps between them count too.
+  framing = painted.last_where(it => buildings.frames(lens.frame_of(it.plot), it.kind, point))
+  if framing is some(found) { found.plot } else { lens.plot_under(point) }
 }
