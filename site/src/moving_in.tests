@@ -101,15 +101,57 @@ fn with_two_waiting(addresses: Str) -> BrowserTab {
   launch(orders: salvaging_in(5) + homes)
 }
 
-test "a family that's behind gets the home on its card, and the one ahead waits for the year" {
+fn are_both_housed(tab: BrowserTab) -> Bool {
+  ["Basil & Isak R3", "Otto & Sol A1"].all(home => homes_listed(tab).has(home))
+    and tab.count(css(".seeker")) == 0
+    and text_of(tab, "#content") == "88%"
+}
+
+test "the family that's ahead moves in first, which is undone in the same step, and saved" {
   set_time_limit(120s)
   tab = with_two_waiting("R3 A1")
-  expect tab.texts(css(".seeker > p"))[1].ends_with(", at A1.")
+  cards = tab.texts(css(".seeker"))
+  expect text_of(tab, "#content") == "83%"
   tab.click("Move in now, Otto & Sol")
-  expect homes_listed(tab).has("Otto & Sol A1")
-  expect text_of(tab, ".seeker > p") == "Next year they’ll take Pepper House, at R3."
-  tab.click("Next year")
+  expect are_both_housed(tab)
+  tab.click("Undo")
+  expect tab.texts(css(".seeker")) == cards
+
+  wait(1s)
+  tab.click("Move in now, Otto & Sol")
+  tab.reload()
+  redraw()
+  expect are_both_housed(tab)
+}
+
+test "the first in line moves in alone, and only the card behind says that others would too" {
+  tab = with_two_waiting("R3 A1")
+  expect tab.texts(css(".seeker")).map(card => card.contains("would move in too")) == [false, true]
+  expect text_of(tab, ".ahead") == "Basil & Isak would move in too, since they’re ahead in line."
+  tab.click("Move in now, Basil & Isak")
   expect homes_listed(tab).has("Basil & Isak R3")
+  expect text_of(tab, ".seeker h3, .seeker p")
+    == "Otto & Sol | Next year they’ll take Swallow Lodge, at A1."
+}
+
+test "a family that's behind goes on waiting for the same home" {
+  set_time_limit(120s)
+  lost = ["A7", "P6", "P2"].map(address => Order.take_down(plot(address)))
+  tab = launch(orders: lost + ["Q8", "W3"].map(address => Order.raise(:home, plot(address))))
+  tab.click("Move in now, Wim & Bram")
+  expect homes_listed(tab).has("Quinn & Ulla M1") and homes_listed(tab).has("Wim & Bram Q8")
+  expect text_of(tab, ".seeker h3, .seeker p")
+    == "Cleo & Tariq | Next year they’ll take Swallow Lodge, at W3."
+}
+
+test "an old save in which a family moved in out of turn still loads as it was" {
+  tab = playing.open_saved(
+    `{"seed":1,"orders":["wait","wait","wait","wait","wait",{"take_down":144},`
+      + `{"raise":["home",65]},{"raise":["home",0]},{"move_in":12}]}`
+  )
+  expect homes_listed(tab).has("Otto & Sol A1")
+  expect text_of(tab, ".seeker h3, .seeker p")
+    == "Basil & Isak | Next year they’ll take Pepper House, at R3."
 }
 
 test "a vacant home that's forecast for a family ahead gives no button to the next" {
