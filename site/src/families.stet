@@ -39,7 +39,7 @@ pub view Families() {
 
 fn move_in(family: FamilyId) {
   clock.pause()
-  game.give([:move_in(family)]) catch _ {
+  game.move_in_now(family) catch _ {
     panic("their card names a home, and the ship hasn't arrived")
   }
 }

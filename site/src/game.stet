@@ -4,6 +4,7 @@ import extra/undo
 import widgets/dialog
 import widgets/toasts
 
+import ./rules/census { FamilyId }
 import ./rules/logbook { Logbook, logbook_of }
 import ./rules/outlook
 import ./rules/voyage { Order, Voyage }
@@ -97,8 +98,21 @@ pub fn start_over() {
 
 // Carries out all of the orders as one step, or else none of them.
 pub fn give(orders: [Order]) {
+  // By itself, that order could jump the queue.
+  proved require orders.all(order => order is not :move_in(_))
+
   var next = copy @current
   for order in orders { next.obey(order) }
+  step_to(next)
+}
+
+pub fn move_in_now(family: FamilyId) {
+  var next = copy @current
+  next.move_in_now(family)
+  step_to(next)
+}
+
+fn step_to(take next: Voyage) {
   @history.record(replace(edit @current, next))
   save()
 }

@@ -191,6 +191,31 @@ pub fn Voyage.obey(edit self, order: Order) {
   @orders.push(order)
 }
 
+// What a press of Move in now does.
+pub fn Voyage.move_in_now(edit self, family: FamilyId) {
+  spec before = old @village.housing()
+
+  claim succeeds == is_allowed(old @village, :move_in(family))
+  claim is_carried_out(:move_in(family), old @village, @village)
+    and is_remembered(:move_in(family), old @village, @village)
+
+  // Everyone up to this family takes the best vacant home in turn, and nobody else takes any.
+  claim if succeeds {
+    identical(@village.housing(), before.after_turns_of(before.queue().filter(it => it <= family)))
+  }
+
+  // Nobody is overtaken, and nobody ends up in any home but the one that was on their card.
+  claim if succeeds {
+    every other in 0..=family { not @village.housing().is_waiting(other) }
+  }
+
+  claim if succeeds {
+    identical(@village.housing().after_choosing(), before.after_choosing())
+  }
+
+  @obey(:move_in(family))
+}
+
 // Homes are chosen before anything else happens, so that the forecast always comes true.
 fn Voyage.turn_the_year(edit self) {
   claim is_carried_out(:wait, old @village, @village)

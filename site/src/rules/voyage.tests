@@ -109,6 +109,40 @@ test "moving everyone in early, in their order, gives the village that waiting w
   expect logbook.logbook_of(eager).replay() == eager
 }
 
+// Many homes have been taken down and others built, so there's a long queue and a wide choice.
+fn with_a_queue(edit rng: random.Rng) -> Voyage {
+  var voyage = Voyage(u32(rng.below(1000)))
+  for _ in 0..rng.below(8) { voyage.obey(:wait) }
+  for building in copy voyage.village.stock.buildings {
+    if building.kind == :home and rng.chance(0.6) { voyage.obey(:take_down(building.plot)) }
+  }
+
+  for _ in 0..8 {
+    voyage.obey(:raise(:home, rng.below(ring.plot_count))) catch _ { continue }
+  }
+
+  voyage
+}
+
+test "whichever cards are pressed, homes are taken in order, each the best that's vacant" (
+  seed: u32,
+) {
+  set_time_limit(120s)
+  var rng = random.new(seed), voyage = with_a_queue(edit rng), model = copy voyage.village
+  cards = forecast_moves(voyage.village)
+  while rng.choice(forecast_moves(voyage.village)) is some(pressed) {
+    voyage.move_in_now(pressed.family)
+    for family in model.waiting() {
+      if family <= pressed.family { _ = model.settle(family) }
+    }
+
+    expect voyage.village == model
+    expect forecast_moves(voyage.village) == cards.filter(it => it.family > pressed.family)
+  }
+
+  expect logbook.logbook_of(voyage).replay() == voyage
+}
+
 test "the same people are born, pair off and die, whatever is built" {
   set_time_limit(120s)
   var idle = Voyage(4), busy = Voyage(4), rng = random.new(4)
