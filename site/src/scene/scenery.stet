@@ -56,11 +56,13 @@ pub fn Scenery.plot_under(self, lens: Lens, point: Point, wanted: Kind? = none) 
   var painted = List<Structure>()
   for row in reverse 0..ring.rows { painted.append(@buildings_in(row, lens)) }
   here = painted.filter(it => buildings.covers(lens.frame_of(it.plot), it, point))
-  if (here.last_where(it => it.kind == wanted) else here.last()) is some(found) {
-    return found.plot
-  }
+  if here.last_where(it => it.kind == wanted) is some(found) { return found.plot }
+  if here.last() is some(front) { return front.plot }
 
   // Nobody could be sure to hit a thin timber, so the gaps between them count too.
-  framing = painted.last_where(it => buildings.frames(lens.frame_of(it.plot), it.kind, point))
-  if framing is some(found) { found.plot } else { lens.plot_under(point) }
+  for it in reverse painted {
+    if buildings.frames(lens.frame_of(it.plot), it.kind, point) { return it.plot }
+  }
+
+  lens.plot_under(point)
 }
