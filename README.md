@@ -27,7 +27,8 @@ one has only been tried in Chromium.
   with its beams, or drag out a **Lane**. With Home in hand, the best plots for a waiting couple are
   numbered with their combined walk.
 - **Move in now,** on a waiting family's card, puts them in the home that it names without waiting
-  for the year to turn, so that you can see how it suits them while you can still undo.
+  for the year to turn, so that you can see how it suits them while you can still undo. Any families
+  ahead of them move in first.
 - **Move** a family nearer to their parents, or their parents nearer to them: pick their home, and
   then one of the homes that are marked. **Find a move**, in the panels, offers the best three.
 - **Play** lets the years pass. It pauses when you use a tool, or when a new couple has no home near
@@ -51,8 +52,8 @@ The brief gives the first four. Where it's silent, the details are this page's c
    it had never been given.
 3. **A couple takes the vacant home with the shortest combined walk to their parents.**
    - Families choose when the year turns, in the order that they paired off. One whose home is taken
-     down chooses again in the same way. If no home is vacant, they wait. Move in now lets a family
-     have the home that it would get, early.
+     down chooses again in the same way. If no home is vacant, they wait. Move in now brings their
+     turns forward, in the same order.
    - Parents count if one of them is alive and they have a home. A partner who has died has no
      parents to visit.
    - A tie goes to the home with the shortest combined walk to the homes of the couple's living
@@ -77,14 +78,13 @@ A waiting family's card has **Move in now** just when it names a home for them. 
 home at once, with no question and no beams, and the year stays as it is. Like building, it stops the
 clock, is saved, reaches other tabs, is undone in one step, and is impossible after the arrival.
 
-- **They get the home on their card,** even if they'd prefer one that's forecast for a family ahead.
+- **Every waiting family ahead moves in first,** in their order, each to the home on its card. The
+  card names them beforehand, and the one Undo takes it all back.
 - **They're then housed like anyone else.** Their wishes count toward this year's contentment, by this
   year's ages. They're no longer advised, and Move can take them.
 - **It isn't a move.** It gives them no old home to miss, and no years to wait. If their home was
   taken down, they still miss it, and still won't move, until six years after they lost it.
-- **The others choose when the year turns,** as ever, and whoever was to get a home still does. It may
-  be another one: waiting parents break a tie by where their children live, so their card can change
-  once a child has moved in, and then so can the cards after it.
+- **Those behind go on waiting,** for the same homes.
 - **The village remembers** it as it does any family's taking a home, under the year of the press.
 
 ## Moving house
@@ -181,11 +181,14 @@ Nothing is proved about contentment, or about any wish but the one to be near pa
 
 **Moving in now**
 - Before the arrival, it's accepted just when the family is waiting and a home is forecast for
-  their card. They get that home.
-- Nobody lived in that home, and it wasn't forecast for anyone else. No housed family is moved, the
-  year stays as it is, and nobody's last move or loss of a home changes.
-- That every other family that was to get a home still gets one is only tested. It may be a worse
-  one than their card named before.
+  their card. A refusal changes nothing.
+- Each waiting family up to that one, in the order that they paired off, takes the best home that's
+  vacant just then. None of them is left waiting, and nobody else takes a home.
+- Everyone gets, or is still forecast, the home that was on their card. No housed family is moved,
+  the year stays as it is, and nobody's last move or loss of a home changes.
+- A family in an old save may move in out of turn. It takes a home that nobody lived in, and that
+  wasn't forecast for anyone else.
+- That the card names those who would move in too is only tested.
 
 **Moving house**
 - Before the arrival, a move is accepted just when none of the four reasons above applies, and is
@@ -230,7 +233,7 @@ Nothing is proved about contentment, or about any wish but the one to be near pa
 - Moving house, against a separate, plain model: every pair of homes in each of 90 years of moving and
   rebuilding, and each family's offers in drawn villages. What a question would show is compared with
   making the move, and then turning the year.
-- Moving in now, in any order in drawn villages. Over a whole voyage, moving everyone in early, in
+- Moving in now, by pressing any cards in drawn villages, and out of turn as old saves may. Over a whole voyage, moving everyone in early, in
   their order, gives the same village each year as waiting does.
 - Who is born, pairs off and dies, the wishes, the places at schools and orchards, contentment, the
   chronicle and the stories.
@@ -261,7 +264,8 @@ rules/agreeing.stet. Both are written apart from the code that they check.
 
 A save is a seed and a list of orders, which is replayed on loading. So the rules that old orders
 follow mustn't change, and tests pin how one whole save, and short ones with moves and with moving in,
-play out. If a save can't be loaded, the page says so and plays on without it, and keeps its text in
+play out. A press of Move in now is saved as an order for each family that moved in, and an old save
+in which one went out of turn still replays that way. If a save can't be loaded, the page says so and plays on without it, and keeps its text in
 the browser's storage, under `voyage.unread`.
 
 The page uses Stet's look, icons, dialogs, toasts, tabs, tooltips and shortcuts, and extra/gestures,

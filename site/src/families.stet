@@ -54,6 +54,9 @@ view Seeker(prospect: Prospect) {
     </header>
     <p>{wants.forecast(game.village, prospect)}</p>
     <WishList wishes={prospect.visits}/>
+    if wants.who_is_ahead(game.village, prospect) is some(notice) {
+      <small class="ahead">{notice}</small>
+    }
     <div class="row">
       if prospect.home is not none {
         <button class="small" aria-label="Move in now, {@name}" on.click={move_in(prospect.family)}>

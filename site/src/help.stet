@@ -85,8 +85,9 @@ view Rules() {
     "ahead, to the ages that their parents will have when they move in."
   </p>
   <p>
-    "Move in now, on a waiting family’s card, puts them in the home that it names at once. Their "
-    "wishes count from then on, and you can undo it until the year turns. It isn’t a move, so it "
+    "Move in now, on a waiting family’s card, puts them in the home that it names at once. Any "
+    "families ahead of them move in first, each to the home on its own card. Their wishes count "
+    "from then on, and one Undo takes it all back, until the year turns. It isn’t a move, so it "
     "gives them no old home to miss, and no years to wait."
   </p>
   <h3>"Moving house"</h3>

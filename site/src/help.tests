@@ -45,6 +45,7 @@ test "the help explains moving, its key, and that advice looks ahead" {
     "a lost home for 6 years, and one that they moved from for 2.",
     "Advice for a waiting family looks a year ahead",
     "Move in now, on a waiting family’s card, puts them in the home that it names at once.",
+    "Any families ahead of them move in first",
     "Move 7",
   ] {
     expect help.contains(words)

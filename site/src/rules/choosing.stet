@@ -149,9 +149,13 @@ pub proof fn is_the_queue(housing: Housing, families: [FamilyId]) {
   same_members_sorted<Int>(families, housing.queue(), (a, b) => a < b)
 }
 
+pub spec fn Housing.with_home(self, family: FamilyId, home: BuildingId) -> Housing {
+  Housing { ..self, homes: @homes.with_entry(family, home) }
+}
+
 pub spec fn Housing.after_turn_of(self, family: FamilyId) -> Housing {
   home = @best_home(family) else return self
-  Housing { ..self, homes: @homes.with_entry(family, home) }
+  @with_home(family, home)
 }
 
 // Each family in turn takes the best of the homes that those before it have left.

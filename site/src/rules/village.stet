@@ -289,11 +289,20 @@ pub fn Village.forecast(self) -> Village {
   trial
 }
 
-// Gives a waiting family its forecast home early. That may not be their own choice of the vacant
-// homes, since those ahead of them keep their turn.
-pub fn Village.move_in(edit self, family: FamilyId) -> Move {
+// The home on a waiting family's card.
+pub fn Village.forecast_for(self, family: FamilyId) -> BuildingId {
+  claim succeeds
+    == (@housing().is_waiting(family) and @housing().after_choosing().homes.has(family))
+  claim if succeeds { @housing().after_choosing().homes.get(family) == result }
+
   if not @waiting().has(family) { fail Unplaced.not_waiting }
-  home = @forecast().homes.get(family) else fail Unplaced.no_home_for_them
+  @forecast().homes.get(family) else fail Unplaced.no_home_for_them
+}
+
+// Gives a waiting family its forecast home early. That's only sure to be their own choice of the
+// vacant homes if they're first in line.
+pub fn Village.move_in(edit self, family: FamilyId) -> Move {
+  home = @forecast_for(family)
   @homes[family] = home
   Move { family, home }
 }

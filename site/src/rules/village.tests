@@ -114,7 +114,7 @@ test "the family that paired off first gets the home that two of them want" {
   expect address_of(village, left_parents) == "L4" and address_of(village, couple) == "S4"
 }
 
-test "a family that moves in now leaves the home that it would prefer to a family ahead" {
+test "in an old save, a family that moves in out of turn leaves the home of a family ahead" {
   var village = with_parents_at("C4", "K4")
   _ = village.take_down(plot("C4"))
   build(edit village, :home, "L4 S4")

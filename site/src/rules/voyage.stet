@@ -7,6 +7,7 @@ import ./census { FamilyId, LifeEvent, PersonId }
 import ./choosing
 import ./founders
 import ./moving { Removal }
+import ./queueing
 import ./ring { Plot }
 import ./stock { BuildingId, Kind }
 import ./village { Move, Village }
@@ -21,6 +22,7 @@ pub type Order =
   | take_down(Plot)
   | wait
   | move(from: Plot, to: Plot)
+  // Old saves may have this out of turn. `move_in_now` only gives it to the first in line.
   | move_in(FamilyId)
 
 pub Order is Json
@@ -162,6 +164,11 @@ pub fn Voyage.obey(edit self, order: Order) {
       }
   }
 
+  claim if succeeds and order is :move_in(family) {
+    @village.homes.get(family) is some(home)
+      and identical(@village.housing(), old @village.housing().with_home(family, home))
+  }
+
   // The years that a family waits are counted from its real moves and losses, and from nothing
   // else.
   claim if succeeds { is_remembered(order, old @village, @village) }
@@ -191,11 +198,12 @@ pub fn Voyage.obey(edit self, order: Order) {
   @orders.push(order)
 }
 
-// What a press of Move in now does.
+// Moves in every waiting family up to this one, in their order.
 pub fn Voyage.move_in_now(edit self, family: FamilyId) {
   spec before = old @village.housing()
 
   claim succeeds == is_allowed(old @village, :move_in(family))
+  claim if fails { identical(self, old self) }
   claim is_carried_out(:move_in(family), old @village, @village)
     and is_remembered(:move_in(family), old @village, @village)
 
@@ -213,7 +221,30 @@ pub fn Voyage.move_in_now(edit self, family: FamilyId) {
     identical(@village.housing().after_choosing(), before.after_choosing())
   }
 
-  @obey(:move_in(family))
+  if @has_arrived() { fail Forbidden.has_arrived }
+  _ = @village.forecast_for(family)
+  queue = @village.waiting()
+  turns = queue.filter(it => it <= family)
+  proof queueing.goes_up_to(queue, family)
+  for at, next in turns {
+    invariant identical(@village.housing(), before.after_turns_of(queue[..at]))
+    invariant @village.housing().queue() == queue[at..]
+    invariant identical(@village.housing().after_choosing(), before.after_choosing())
+    invariant is_carried_out(:move_in(family), old @village, @village)
+      and is_remembered(:move_in(family), old @village, @village)
+
+    spec was = @village.housing()
+    proof queueing.serves_the_first(was, family)
+    @obey(:move_in(next))
+    prove identical(@village.housing(), was.after_turn_of(next))
+  }
+
+  prove queue[..turns.size] == before.queue().filter(it => it <= family)
+  prove identical(@village.housing(), before.after_turns_of(queue[..turns.size]))
+  prove every other in @village.housing().queue() { other > family }
+  prove every other in 0..=family { not @village.housing().is_waiting(other) } by {
+    queueing.has_everyone_waiting(@village.housing(), other)
+  }
 }
 
 // Homes are chosen before anything else happens, so that the forecast always comes true.

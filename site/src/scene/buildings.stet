@@ -171,9 +171,7 @@ fn sketch_cargo(edit sketch: Sketch) {
 
 fn sketch_mast(edit sketch: Sketch, seconds: F64) {
   sketch.block(solids.centered(0.22, 0.22, 0.16), hsl(220.0, 36.0, 60.0))
-  for foot in [-0.14, 0.0, 0.14] {
-    sketch.timber((foot, 0.16), (0.0, 0.95), 0.0, steel)
-  }
+  for foot in [-0.14, 0.0, 0.14] { sketch.timber((foot, 0.16), (0.0, 0.95), 0.0, steel) }
 
   dish = (0.0, 0.66)
   sketch.disc(dish, -0.05, 0.19, steel)

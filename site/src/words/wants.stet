@@ -64,6 +64,14 @@ pub fn forecast(village: Village, prospect: Prospect) -> Text {
   "Next year they’ll take {places.located(village.stock, home)}."
 }
 
+// Who else Move in now would move in.
+pub fn who_is_ahead(village: Village, prospect: Prospect) -> Text? {
+  ahead = village.waiting().filter(family => family < prospect.family)
+  if prospect.home is none or ahead.is_empty() { return none }
+  names = places.listed(ahead.map(family => village.census.household_name(family)))
+  "{names} would move in too, since they’re ahead in line."
+}
+
 // Why no plot is numbered for a family that has parents to visit.
 pub fn why_no_site(village: Village, prospect: Prospect) -> Text? {
   match prospect.siting {
