@@ -1,0 +1,80 @@
+// Double clicks and taps on buttons that go away when they're pressed.
+import test_tabs { BrowserTab, css, wait }
+
+import ./playing { click_at, launch, place_of, spare, text_of, unroll }
+
+with test_tabs
+
+fn press(tab: BrowserTab, button: Str, is_touch: Bool) {
+  if is_touch { tab.tap(button) } else { tab.click(button) }
+}
+
+// The second press is on whatever is then where the button was.
+fn press_twice(tab: BrowserTab, button: Str, gap: Duration, is_touch: Bool = false) {
+  box = tab.bounding_box(button)
+  press(tab, button, is_touch)
+  wait(gap)
+  if is_touch {
+    tab.finger_down(css("html"), box.x + box.width / 2.0, box.y + box.height / 2.0)
+    tab.finger_up()
+  } else {
+    tab.pointer_down()
+    tab.pointer_up()
+  }
+}
+
+fn wrecking_on_the_map(width: Int = 1280, height: Int = 800) -> BrowserTab {
+  tab = launch()
+  tab.resize(width, height)
+  unroll(tab)
+  tab.click("Take down")
+  tab
+}
+
+fn ask_about_v2(tab: BrowserTab) {
+  click_at(tab, place_of(tab, "V2", flatness: 1.0))
+  wait(1s)
+}
+
+fn is_untouched(tab: BrowserTab) -> Bool {
+  spare(tab) == "0 of 240" and tab.is_disabled("Undo") and text_of(tab, "dialog, .toast") == ""
+}
+
+test "a double click on Cancel takes nothing down, and one on Take it down just the house" {
+  set_time_limit(120s)
+  gap = each(60ms, 300ms)
+  tab = wrecking_on_the_map()
+  ask_about_v2(tab)
+  press_twice(tab, "Cancel", gap)
+  expect is_untouched(tab)
+
+  tab.click("New voyage")
+  wait(1s)
+  press_twice(tab, "Cancel", gap)
+  expect is_untouched(tab)
+
+  ask_about_v2(tab)
+  press_twice(tab, "Take it down", gap)
+  expect spare(tab) == "6 of 240"
+}
+
+test "a double tap on Cancel takes nothing down, on a phone that's on its side" {
+  set_time_limit(120s)
+  tab = wrecking_on_the_map(width: 844, height: 390)
+  ask_about_v2(tab)
+  press_twice(tab, "Cancel", each(60ms, 300ms), is_touch: true)
+  expect is_untouched(tab)
+}
+
+test "a click elsewhere works at once, and one in the same place a second later" {
+  set_time_limit(120s)
+  tab = wrecking_on_the_map()
+  ask_about_v2(tab)
+  tab.click("Cancel")
+  click_at(tab, place_of(tab, "C4", flatness: 1.0))
+  expect spare(tab) == "1 of 240"
+
+  ask_about_v2(tab)
+  press_twice(tab, "Cancel", 1s)
+  expect spare(tab) == "2 of 240"
+}
