@@ -78,3 +78,77 @@ test "a click elsewhere works at once, and one in the same place a second later"
   press_twice(tab, "Cancel", 1s)
   expect spare(tab) == "2 of 240"
 }
+
+// Presses each button that goes away, with a tool in hand that would act on whatever is behind it.
+// Returns how things stand after each.
+fn press_every_button(width: Int, height: Int, is_double: Bool) -> List<Text> {
+  tab = wrecking_on_the_map(width: width, height: height)
+  tab.click("Next year")
+  var outcomes = List<Text>()
+  for (opener, button) in [
+    ("V2", "Cancel"),
+    ("New voyage", "Cancel"),
+    ("How to play", "Close"),
+    ("offer", "Cancel"),
+    ("offer", "Move them"),
+    ("Move", "Let go"),
+    ("notice", css(".toast button")),
+    ("V2", "Take it down"),
+    ("New voyage", "Begin again"),
+  ] {
+    bring_up(tab, opener)
+    wait(1s)
+    is_touch = width < 1280
+    if is_double {
+      press_twice(tab, button, 200ms, is_touch: is_touch)
+    } else {
+      press(tab, button, is_touch)
+    }
+
+    wait(1s)
+    shown = text_of(tab, "dialog, .toast, .bridge, [aria-selected=true], [aria-pressed=true]")
+    outcomes.push("{button}: {shown} {tab.count(css(".let-go"))}")
+  }
+
+  tab.close()
+  outcomes
+}
+
+fn bring_up(tab: BrowserTab, opener: Str) {
+  match opener {
+    "V2" => ask_about_v2(tab)
+    "offer" => {
+      if tab.count(css(".offer")) == 0 { tab.click("Find a move for Cleo & Tariq") }
+      tab.click(css("[aria-expanded] + .offer"))
+    }
+    "Move" => {
+      tab.click("Move")
+      click_at(tab, place_of(tab, "V2", flatness: 1.0))
+    }
+    "notice" => {
+      tab.click("Take down")
+      click_at(tab, place_of(tab, "B1", flatness: 1.0))
+    }
+    else => tab.click(opener)
+  }
+}
+
+test "pressing any button twice as it goes away does just what pressing it once does" {
+  set_time_limit(180s)
+  (width, height) = each((1280, 800), (844, 390), (360, 640))
+  expect press_every_button(width, height, true) == press_every_button(width, height, false)
+}
+
+test "a double click outside the help only closes it" {
+  tab = wrecking_on_the_map()
+  lane = place_of(tab, "S4", flatness: 1.0)
+  tab.point_at(playing.land, lane.x, lane.y)
+  tab.press("?")
+  for _ in 0..2 {
+    tab.pointer_down()
+    tab.pointer_up()
+    wait(200ms)
+  }
+
+  expect is_untouched(tab)
+}
