@@ -71,6 +71,9 @@ The brief gives the first four. Where it's silent, the details are this page's c
   from its smoke and its shadow. Where two overlap, it's the front one, and a sign comes before both.
   The gaps in a gantry or a mast count as part of it, unless another building shows through them.
 - **Move reaches a home** that's behind something else, and **the building tools point at the ground.**
+- **A double click or tap on a dialog's button does just what a single one does.** For half a second,
+  a press where the button was does nothing. The same goes for Let go, a notice's button, and a click
+  outside the help.
 
 ## Moving in now
 

@@ -7,6 +7,7 @@ import ./commands
 import ./help { Help }
 import ./question { Question }
 import ./scene/paint { CanvasLettering, Lettering }
+import ./shield { Shield }
 import ./side { Side }
 import ./stage { Stage }
 import ./toolbar { Toolbar }
@@ -22,6 +23,7 @@ view Page() {
     <Help/>
     <Question/>
     <dialog.ConfirmDialog/>
+    <Shield/>
     <toasts.ToastList/>
     <tooltips.Tooltips/>
   </div>
