@@ -75,3 +75,37 @@ test "a house names a family that left at once, and counts the children born whi
     "Two children were born under my roof.",
   ]
 }
+
+fn rehousing_quinn(year: Size) -> List<Order> {
+  years(year) + [Order.take_down(plot("P2")), Order.raise(:home, plot("A1"))]
+}
+
+test "a house doesn't name a partner who died before the family came" {
+  // Ulla dies as year 13 turns into 14, just after the homes are chosen.
+  expect story_at("A1", rehousing_quinn(15) + [each(Order.move_in(1), Order.wait)])
+    .has("I’ve been home to Quinn.")
+  expect story_at("A1", rehousing_quinn(13) + years(3)).has("I’ve been home to Quinn & Ulla.")
+}
+
+test "a family that comes back under another name is still back again" {
+  orders = years(1) + moving("P2", "V2") + years(14) + moving("P2", "V2")
+  expect story_at("P2", orders)
+    .has("I’ve been home to Quinn & Ulla, then Saul & Hal, then Quinn again.")
+  expect story_at("V2", orders)
+    .has("I’ve been home to Saul & Hal, then Quinn & Ulla, then Saul & Hal again.")
+}
+
+fn families_of(voyage: Voyage, id: BuildingId) -> Text { residents(voyage, id) else "" }
+
+test "a house names a child who came alone, and not their dead parents" {
+  set_time_limit(120s)
+  var voyage = Logbook { seed: 1, orders: years(143) + [Order.take_down(plot("S5"))] }.replay()
+    else panic("these orders are allowed")
+  nell =
+    voyage.village.waiting().first_where(it => voyage.village.census.household_name(it) == "Nell")
+  voyage.move_in_now(nell else panic("Nell lived at S5"))
+  house = voyage.village.stock.standing_on(plot("P2")) else panic("it's a founders' house")
+  expect families_of(voyage, house).ends_with("then Arlo & Hester, then Nell.")
+  while not voyage.has_arrived() { voyage.obey(:wait) }
+  expect families_of(voyage, house).ends_with("then Nell, then Lotte & Rosa.")
+}
