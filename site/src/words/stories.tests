@@ -1,4 +1,7 @@
+import random
+
 import ../rules/logbook { Logbook }
+import ../rules/offers
 import ../rules/samples { plot }
 import ../rules/voyage { Order }
 
@@ -108,4 +111,47 @@ test "a house names a child who came alone, and not their dead parents" {
   expect families_of(voyage, house).ends_with("then Arlo & Hester, then Nell.")
   while not voyage.has_arrived() { voyage.obey(:wait) }
   expect families_of(voyage, house).ends_with("then Nell, then Lotte & Rosa.")
+}
+
+// One of the things that a player could do now, leaning toward those that rehouse a family.
+fn whim(voyage: Voyage, edit rng: random.Rng) -> Order {
+  village = voyage.village
+  home = rng.choice(village.homes.values()).map(id => village.plot_of(id)) else return :wait
+  match rng.below(6) {
+    0 => :take_down(home)
+    1 => :raise(:home, rng.below(192))
+    2 => :move(home, rng.choice(offers.destinations(village, home)) else home)
+    3 => :move_in(rng.choice(village.waiting()) else 0)
+    else => :wait
+  }
+}
+
+test "every house calls each family what the page called it just before it came" {
+  set_time_limit(120s)
+  seed = each(1, 2)
+  var voyage = Voyage(u32(seed)), rng = random.new(seed)
+  var guests = Map<BuildingId, List<Text>>()
+  for family, home in voyage.village.homes {
+    guests[home] = [voyage.village.census.household_name(family)]
+  }
+
+  while not voyage.has_arrived() {
+    (before, order) = (copy voyage.village, whim(voyage, edit rng))
+    voyage.obey(order) catch _ { continue }
+
+    // A family can take a home and end in the same turn of the year.
+    homes = if order == :wait { before.forecast().homes } else { voyage.village.homes }
+    for family, home in homes {
+      if before.homes.get(family) == home { continue }
+      guests.get_or_insert(home, []).push(before.census.household_name(family))
+    }
+  }
+
+  for home, came in guests {
+    told = families_of(voyage, home).replace(" again", "")
+    expect told == "I’ve been home to {came.join(", then ")}."
+  }
+
+  expect voyage.orders.any(it => it is :move(_, _)) and voyage.orders.any(it => it is :move_in(_))
+  expect guests.values().any(came => came.any(name => not name.contains("&")))
 }
