@@ -119,8 +119,10 @@ is saved, is undone in one step, and is impossible after the arrival.
   moved to, each by row and then letter. A swap counts once, as from the earlier of its plots. Asking
   stops the clock, and the offers are put away when the village changes.
 - **The village remembers.** The chronicle has a line for each move or swap. A house's story names
-  everyone who has lived there, in order, with "again" for a family that came back. Children count as
-  born under the roof that their family had at the time.
+  each family that has lived there, in order, with "again" for one that came back. It calls a family
+  what it was called as it came: by its living partners, or else the children who were left. At the
+  turn of a year, that's the name that was on its card. Children count as born under the roof that
+  their family had at the time.
 
 ## The advice
 

@@ -8,7 +8,8 @@ import ./ring { Plot }
 import ./stock { BuildingId, Kind, Stock }
 import ./walks { Ground, Walks, shortest_walk }
 
-pub data Move { family: FamilyId, home: BuildingId }
+// A family comes to a home. `name` is what it was called just then.
+pub data Move { family: FamilyId, home: BuildingId, name: Text }
 
 pub type Unplaced = not_waiting | no_home_for_them
 
@@ -79,6 +80,10 @@ pub fn Village.plot_of(self, id: BuildingId) -> Plot { @stock.buildings[id].plot
 
 pub fn Village.family_in(self, home: BuildingId) -> FamilyId? {
   @homes.keys().first_where(family => @homes.get(family) == home)
+}
+
+pub fn Village.move_of(self, family: FamilyId, home: BuildingId) -> Move {
+  Move { family, home, name: @census.household_name(family) }
 }
 
 pub fn Village.is_vacant(self, id: BuildingId) -> Bool {
@@ -274,7 +279,7 @@ pub fn Village.settle_everyone(edit self) -> List<Move> {
     // Each family chooses from what those before it have left.
     invariant identical(@housing(), (old self).housing().after_turns_of(queue[..at]))
 
-    if @settle(family) is some(home) { moves.push(Move { family, home }) }
+    if @settle(family) is some(home) { moves.push(@move_of(family, home)) }
   }
 
   moves
@@ -304,7 +309,7 @@ pub fn Village.forecast_for(self, family: FamilyId) -> BuildingId {
 pub fn Village.move_in(edit self, family: FamilyId) -> Move {
   home = @forecast_for(family)
   @homes[family] = home
-  Move { family, home }
+  @move_of(family, home)
 }
 
 // Everyone gets a year older, and a home falls vacant when the last of its family has gone.

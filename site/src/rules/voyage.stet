@@ -32,7 +32,7 @@ pub type Forbidden = has_arrived | not_buildable
 pub type Event =
   | paired(FamilyId)
   | moved(Move)
-  | moved_house(Removal)
+  | moved_house(Removal, moves: List<Move>)
   | born(PersonId, home: BuildingId?)
   | died(PersonId)
   | raised(BuildingId)
@@ -57,7 +57,7 @@ pub fn Voyage.new(seed: u32) -> Voyage {
   village = founders.founding_village(edit rng) catch _ { panic("the plan fits the ship's beams") }
   var chronicle = List<Entry>()
   for family, home in village.homes {
-    chronicle.push(Entry { year: 0, event: :moved(Move { family, home }) })
+    chronicle.push(Entry { year: 0, event: :moved(village.move_of(family, home)) })
   }
 
   for family in village.waiting() { chronicle.push(Entry { year: 0, event: :paired(family) }) }
@@ -191,7 +191,10 @@ pub fn Voyage.obey(edit self, order: Order) {
     }
     :take_down(plot) => @note(:lowered(@village.take_down(plot)))
     :wait => @turn_the_year()
-    :move(from, to) => @note(:moved_house(moving.carry_out(edit @village, from, to)))
+    :move(from, to) => {
+      removal = moving.carry_out(edit @village, from, to)
+      @note(:moved_house(removal, moves_in(@village, removal)))
+    }
     :move_in(family) => @note(:moved(@village.move_in(family)))
   }
 
@@ -277,6 +280,12 @@ fn Voyage.turn_the_year(edit self) {
 
   for move in moves { @note(:moved(move)) }
   for life_event in life_events { @note(@event_for(life_event)) }
+}
+
+fn moves_in(village: Village, removal: Removal) -> List<Move> {
+  var moves: List<Move> = [village.move_of(removal.family, removal.to)]
+  if removal.other is some(other) { moves.push(village.move_of(other, removal.from)) }
+  moves
 }
 
 fn Voyage.event_for(self, life_event: LifeEvent) -> Event {

@@ -33,7 +33,7 @@ test "nobody moves in after the arrival" {
 }
 
 fn forecast_moves(village: Village) -> List<Move> {
-  outlook.prospects(village).filter_map(it => Move { family: it.family, home: try it.home })
+  outlook.prospects(village).filter_map(it => village.move_of(it.family, try it.home))
 }
 
 // Makes the forecast's moves one at a time, and checks that no vacant home was better.

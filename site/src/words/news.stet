@@ -46,7 +46,7 @@ fn describe(village: Village, event: Event) -> Text {
     :paired(family) => "{census.couple_name(family)} paired off."
     :moved(move) =>
       "{places.title_of(stock, move.home)} took in {census.couple_name(move.family)}’s family."
-    :moved_house(removal) => describe_removal(village, removal)
+    :moved_house(removal, _) => describe_removal(village, removal)
     :born(child, _) => {
       parents = census.people[child].parents.map(family => " to {census.couple_name(family)}")
       "{census.people[child].name} was born{parents else ""}."

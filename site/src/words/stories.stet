@@ -87,20 +87,19 @@ fn predecessor(stock: Stock, id: BuildingId) -> Text? {
 }
 
 fn residents(voyage: Voyage, id: BuildingId) -> Text? {
-  families = voyage.chronicle.filter_map(entry => match entry.event {
-    :moved(move) if move.home == id => some(move.family)
-    :moved_house(removal) if removal.to == id => some(removal.family)
-    :moved_house(removal) if removal.from == id => removal.other
-    else => none
+  moves = voyage.chronicle.flat_map(entry => match entry.event {
+    :moved(move) if move.home == id => [move]
+    :moved_house(_, both) => both.filter(move => move.home == id)
+    else => []
   })
 
-  var couples = List<Text>()
-  for at, family in families {
-    name = voyage.village.census.couple_name(family)
-    couples.push(if families[..at].has(family) { "{name} again" } else { name })
+  var names = List<Text>()
+  for at, move in moves {
+    is_back = moves[..at].any(earlier => earlier.family == move.family)
+    names.push(if is_back { "{move.name} again" } else { move.name })
   }
 
-  if couples.is_empty() { none } else { "I’ve been home to {couples.join(", then ")}." }
+  if names.is_empty() { none } else { "I’ve been home to {names.join(", then ")}." }
 }
 
 fn births(voyage: Voyage, id: BuildingId) -> Text? {

@@ -116,12 +116,12 @@ test "a house names a child who came alone, and not their dead parents" {
 // One of the things that a player could do now, leaning toward those that rehouse a family.
 fn whim(voyage: Voyage, edit rng: random.Rng) -> Order {
   village = voyage.village
+  if village.stock.spare.size >= 6 { return :raise(:home, rng.below(192)) }
   home = rng.choice(village.homes.values()).map(id => village.plot_of(id)) else return :wait
-  match rng.below(6) {
+  match rng.below(5) {
     0 => :take_down(home)
-    1 => :raise(:home, rng.below(192))
-    2 => :move(home, rng.choice(offers.destinations(village, home)) else home)
-    3 => :move_in(rng.choice(village.waiting()) else 0)
+    1 => :move(home, rng.choice(offers.destinations(village, home)) else home)
+    2 => :move_in(rng.choice(village.waiting()) else 0)
     else => :wait
   }
 }
