@@ -95,6 +95,15 @@ test "a family that lost its home still misses it, and still won't move for six 
   expect last_notice(tab) == "Zeke & Ezra won’t move before year 7."
 }
 
+test "a new couple who lose the home that they've moved into count against contentment" {
+  set_time_limit(120s)
+  tab = launch()
+  tab.click(cleos_button)
+  use_tool(tab, "Take down", "M1")
+  tab.click("Take it down")
+  expect text_of(tab, "#content") == "90%"
+}
+
 // Basil & Isak, and then Otto & Sol, are waiting, and these homes are vacant.
 fn with_two_waiting(addresses: Str) -> BrowserTab {
   homes = addresses.words().list().map(address => Order.raise(:home, plot(address)))

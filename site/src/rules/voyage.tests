@@ -143,6 +143,29 @@ test "whichever cards are pressed, homes are taken in order, each the best that'
   expect logbook.logbook_of(voyage).replay() == voyage
 }
 
+fn contentment_of(voyage: Voyage) -> Int { wishes.contentment(wishes.survey(voyage.village)) }
+
+test "a new couple count in the year's score once they've lost a home, and not before" {
+  (has_moved_in, score) = each((true, 90), (false, 100))
+  var voyage = Voyage(1)
+  if has_moved_in { voyage.move_in_now(10) }
+  voyage.obey(:take_down(plot("M1")))
+  expect contentment_of(voyage) == score
+  voyage.obey(:wait)
+  expect voyage.scores == [score]
+}
+
+test "taking down the home that was built for a new couple lowers contentment" {
+  var voyage = Voyage(1)
+  for _ in 0..4 { voyage.obey(:wait) }
+  voyage.obey(:take_down(plot("A7")))
+  voyage.obey(:raise(:home, plot("R3")))
+  voyage.move_in_now(11)
+  expect contentment_of(voyage) == 93
+  voyage.obey(:take_down(plot("R3")))
+  expect contentment_of(voyage) == 85
+}
+
 test "the same people are born, pair off and die, whatever is built" {
   set_time_limit(120s)
   var idle = Voyage(4), busy = Voyage(4), rng = random.new(4)
