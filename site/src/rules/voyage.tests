@@ -166,6 +166,31 @@ test "taking down the home that was built for a new couple lowers contentment" {
   expect contentment_of(voyage) == 85
 }
 
+test "whoever has had a home counts in the score, with no wish met while they have none" {
+  set_time_limit(120s)
+  var voyage = Voyage(each(1, 2, 3)), have_had_homes = Set<FamilyId>()
+  while voyage.village.year < 60 {
+    if forecast_moves(voyage.village).last() is some(move) { voyage.move_in_now(move.family) }
+    for family, _ in voyage.village.homes { have_had_homes.add(family) }
+
+    // The newest family is the one that's turned out, and there's a home for them next year.
+    newest = voyage.village.homes.keys().max() else panic("every home is built again")
+    lost = voyage.village.plot_of(voyage.village.homes.get(newest) else panic("it's their key"))
+    voyage.obey(:take_down(lost))
+    households = wishes.survey(voyage.village)
+    for family in voyage.village.waiting() {
+      is_new = voyage.village.census.families[family].paired == voyage.village.year
+      met = households.filter(it => it.family == family).map(it => it.wishes.size - it.unmet().size)
+      expect met == if is_new and not have_had_homes.has(family) { [] } else { [0] }
+    }
+
+    voyage.obey(:raise(:home, lost))
+    score = contentment_of(voyage)
+    voyage.obey(:wait)
+    expect voyage.scores.last() == score
+  }
+}
+
 test "the same people are born, pair off and die, whatever is built" {
   set_time_limit(120s)
   var idle = Voyage(4), busy = Voyage(4), rng = random.new(4)

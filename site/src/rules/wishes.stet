@@ -76,9 +76,18 @@ pub fn contentment(households: [Household]) -> Int {
   100 * met / (whole * households.size)
 }
 
+spec fn has_nothing(household: Household, family: FamilyId) -> Bool {
+  household.family == family and household.wishes.size == 1 and not household.wishes[0].is_met()
+}
+
 // Every household's wishes. A couple who have just paired off are left out until they've had their
 // turn to choose a home.
 pub fn survey(village: Village) -> List<Household> {
+  // Nobody drops out of the count by losing their home.
+  claim every family, _ in village.uprooted {
+    if village.housing().is_waiting(family) { result.any(it => has_nothing(it, family)) }
+  }
+
   ground = village.ground()
   var doors = Map<FamilyId, Walks>()
   for family, home in village.homes { doors[family] = Walks(ground, village.plot_of(home)) }
