@@ -64,6 +64,8 @@ The brief gives the first four. Where it's silent, the details are this page's c
 6. Places at schools and orchards go to the shortest walks first.
 7. Who is born, pairs off and dies depends on the voyage's seed, and not on what you build. Nobody
    pairs off with a parent, grandparent, sibling, aunt, uncle or first cousin.
+8. A family that has lost its home has no wish met until it's housed, in contentment and in the year's
+   score. A new couple who haven't yet had a home are left out in the year that they pair off.
 
 ## Pointing
 

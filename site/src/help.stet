@@ -123,6 +123,7 @@ view Rules() {
   </ul>
   <p>
     "A sign over a house is a wish that isn’t met. Contentment is the average share of its wishes "
-    "that a family has, and a family that’s left without a home has none."
+    "that a family has, and a family that’s left without a home has none. A new couple who "
+    "haven’t yet had a home are left out in the year that they pair off."
   </p>
 }

@@ -80,8 +80,8 @@ spec fn has_nothing(household: Household, family: FamilyId) -> Bool {
   household.family == family and household.wishes.size == 1 and not household.wishes[0].is_met()
 }
 
-// Every household's wishes. A couple who have just paired off are left out until they've had their
-// turn to choose a home.
+// Every household's wishes. A couple who have just paired off are left out until they've had a
+// home, or their turn to choose one.
 pub fn survey(village: Village) -> List<Household> {
   // Nobody drops out of the count by losing their home.
   claim every family, _ in village.uprooted {
@@ -90,7 +90,11 @@ pub fn survey(village: Village) -> List<Household> {
 
   ground = village.ground()
   var doors = Map<FamilyId, Walks>()
-  for family, home in village.homes { doors[family] = Walks(ground, village.plot_of(home)) }
+  for family, home in village.homes {
+    invariant every it, _ in doors { village.homes.has(it) }
+
+    doors[family] = Walks(ground, village.plot_of(home))
+  }
 
   pupils = doors.keys().filter(family => has_pupils(village, family))
   schools = share_out(doors, pupils, open_plots(village, :school), families_per_school, to_school)
@@ -98,15 +102,24 @@ pub fn survey(village: Village) -> List<Household> {
     share_out(doors, doors.keys(), open_plots(village, :orchard), families_per_orchard, to_orchard)
 
   var households = List<Household>()
-  for family in village.census.households() {
+  living = village.census.households()
+  for at, family in living {
+    invariant every it in living[..at] {
+      if village.uprooted.has(it) and not village.homes.has(it) {
+        households.any(household => has_nothing(household, it))
+      }
+    }
+
     if doors.get(family) is some(door) {
       var wishes = visits(village, family, door, village.year)
       if schools.get(family) is some(place) { wishes.push(:school(place)) }
       if orchards.get(family) is some(place) { wishes.push(:orchard(place)) }
       wishes.append(comforts(village, family, door.goal))
       households.push(Household { family, home: village.homes.get(family), wishes })
-    } else if village.census.families[family].paired < village.year {
+    } else if village.census.families[family].paired < village.year
+        or village.uprooted.has(family) {
       households.push(Household { family, home: none, wishes: [:home] })
+      prove has_nothing(households[households.size - 1], family)
     }
   }
 
