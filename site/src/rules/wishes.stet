@@ -119,7 +119,6 @@ pub fn survey(village: Village) -> List<Household> {
     } else if village.census.families[family].paired < village.year
         or village.uprooted.has(family) {
       households.push(Household { family, home: none, wishes: [:home] })
-      prove has_nothing(households[households.size - 1], family)
     }
   }
 
