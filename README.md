@@ -148,6 +148,19 @@ Advice changes nothing about who takes which home.
   the first family that needs help and has a plot to number, or else the first that needs help, or
   else the first that's waiting.
 
+## Limits
+
+The owner has chosen to leave these as they are. REVIEWS.md has a case of each.
+
+- A move's question doesn't mention a waiting family's walk that the move would spoil.
+- A dragged lane goes the short way round the ship, whichever way the pointer went.
+- "Idle" goes by this year's ages, so an idle school may be wanted next year.
+- Nothing on the page brings back a save that couldn't be loaded, and a second one replaces its copy.
+- Enter acts on the selected plot, even while the caption and the red outline show the mouse's.
+- At 360 by 640, the tour's panel has to be scrolled to reach a house's story.
+- On a phone, Move stops saying "No move would be agreed to" once something has been looked at.
+- Look back starts at the end of year 0, so it can't show the village as it was launched.
+
 ## What's proved
 
 These rules are proved for every village and every order, such as to build, to move or to turn the
@@ -159,7 +172,8 @@ year. The proofs leave out three things, which are only tested:
   that were saved, but not to play out as it did before.
 - **That the game never hangs or stops with an error.** That's proved only of finding a walk's time.
 
-Nothing is proved about contentment, or about any wish but the one to be near parents.
+Of the wishes, only the one to be near parents is proved. Of contentment, it's only proved that a
+waiting family that has lost a home is among those counted, with no wish met. The sum is only tested.
 
 **Beams**
 - There are always exactly 240 beams, each in just one place. A standing building has all the beams
@@ -217,7 +231,7 @@ Nothing is proved about contentment, or about any wish but the one to be near pa
   minutes, or 14 if one of them will be 65 or more next year. It's still near enough once the year
   has turned, whoever dies.
 - Both promises hold only if nothing else is done before the year turns. Any other building, taking
-  down, move or Move in now can change who gets which home, and how far they walk.
+  down or move can change who gets which home, and how far they walk.
 - That any sites are numbered, that they're the ten best, the reason on a card when there are none,
   and which family is advised, are only tested. So are the minutes and color of each single walk, on
   a card or in a preview, and what's called idle.
@@ -240,10 +254,16 @@ Nothing is proved about contentment, or about any wish but the one to be near pa
 - Moving house, against a separate, plain model: every pair of homes in each of 90 years of moving and
   rebuilding, and each family's offers in drawn villages. What a question would show is compared with
   making the move, and then turning the year.
-- Moving in now, by pressing any cards in drawn villages, and out of turn as old saves may. Over a whole voyage, moving everyone in early, in
-  their order, gives the same village each year as waiting does.
+- Moving in now, by pressing any cards in drawn villages, and out of turn as old saves may. Over a
+  whole voyage, moving everyone in early, in their order, gives the same village each year as waiting
+  does.
 - Who is born, pairs off and dies, the wishes, the places at schools and orchards, contentment, the
   chronicle and the stories.
+- Each house's names for its families, over whole voyages of moving and rebuilding.
+- What a point means, against the pixels that Chromium paints for each kind of building, in both
+  views. Zoom and touch are tested on a home's roof.
+- That pressing a dialog's button twice does what pressing it once does, for every such button, by
+  mouse and on both sizes of phone.
 - The page, in Chromium: the tools, Move in now, Move's marks and question, interrupted gestures, the
   keys, undo, saving, saves that can't be loaded, two tabs, small screens, the figures and lists, and
   chosen pixels of the picture.
@@ -262,18 +282,18 @@ label covers another.
 |-|-|
 | rules/ | The game, with no vars or views. All of the claims are here |
 | words/ | Names, stories and other sentences, as plain functions |
-| scene/ | The camera, and the painting of the canvas. Its text goes through the `Lettering` port |
+| scene/ | The camera, and the painting of the canvas. A building's shapes are both painted and pointed at. Text goes through the `Lettering` port |
 | The rest | The page's state and views |
 
-The proofs stop at `Voyage.obey` and the functions that give advice. The claims take the rule for
-choosing a home from rules/choosing.stet, and the reasons for refusing a move from
+The proofs stop at `Voyage.obey`, `Voyage.move_in_now` and the functions that give advice. The claims
+take the rule for choosing a home from rules/choosing.stet, and the reasons for refusing a move from
 rules/agreeing.stet. Both are written apart from the code that they check.
 
 A save is a seed and a list of orders, which is replayed on loading. So the rules that old orders
 follow mustn't change, and tests pin how one whole save, and short ones with moves and with moving in,
 play out. A press of Move in now is saved as an order for each family that moved in, and an old save
-in which one went out of turn still replays that way. If a save can't be loaded, the page says so and plays on without it, and keeps its text in
-the browser's storage, under `voyage.unread`.
+in which one went out of turn still replays that way. If a save can't be loaded, the page says so and
+plays on without it, and keeps its text in the browser's storage, under `voyage.unread`.
 
 The page uses Stet's look, icons, dialogs, toasts, tabs, tooltips and shortcuts, and extra/gestures,
 extra/undo and extra/data_table. It leaves extra/zoomable, which pans a picture that has edges, since

@@ -1,5 +1,8 @@
 # Reviews
 
+All four of the bugs below have been fixed, and Move in now no longer does what the first question
+describes. The owner has left the other eight as they are, and README.md lists them as limits.
+
 ## 2027-01-09, of 006c462
 
 Two bugs were found. Neither breaks a proved rule or loses a save.
