@@ -37,6 +37,12 @@ test "the clock stops at year 200, with a report of the voyage" {
   expect points[150] == "150,{100 - voyage.scores[150]}"
 }
 
+test "a voyage on which nothing was done reports that nothing was built" {
+  set_time_limit(120s)
+  tab = launch(orders: years(200))
+  expect text_of(tab, "#totals dd") == "46% | 153 | 0 | 0" and text_of(tab, "#people") == "63"
+}
+
 test "the tour visits every house, and comes round again" {
   set_time_limit(120s)
   tab = launch(orders: orders_until(200))

@@ -143,6 +143,35 @@ test "taking up the lane lengthens the walks, and the lists and figures follow" 
   expect text_of(tab, "#content") == "91%" and text_of(tab, "#settled h2 small") == "8"
 }
 
+fn unmet_for(tab: BrowserTab, name: Str) -> Text {
+  tab.texts(css("#wishing .household")).first_where(it => it.starts_with(name)) else ""
+}
+
+test "a family says when it's hemmed in, or its orchard has no more to give" {
+  set_time_limit(120s)
+  tab = launch()
+  use_tool(tab, "Take down", "M1 P2")
+  tab.click("Take it down")
+  wait(1s)
+  use_tool(tab, "Home", "I2 J2")
+  tab.click("Move in now, Cleo & Tariq")
+  expect text_of(tab, "#content") == "82%"
+  expect unmet_for(tab, "Quinn & Ulla I2").contains("Hemmed in by 3 neighbors, and 2 is enough")
+  expect unmet_for(tab, "Yusuf & Enzo").contains("12 min to an orchard, but it has no more to give")
+}
+
+test "families say when there's no school, or no orchard, at all" {
+  set_time_limit(120s)
+  (addresses, wish, count, contentment) = each(
+    ("K5 T3", "There’s no school", 7, "79%"),
+    ("A5 R5 J5", "There’s no orchard in fruit", 10, "64%"),
+  )
+  tab = launch()
+  use_tool(tab, "Take down", addresses)
+  expect tab.texts(css("#wishing li")) == List.filled(count, Text(wish))
+  expect text_of(tab, "#content") == contentment
+}
+
 test "an orchard lists the families that it feeds" {
   tab = launch()
   use_tool(tab, "Look", "A5")

@@ -117,3 +117,33 @@ test "each key in the help does just what its button does" {
     expect i == 0 or by_keys[i] != by_keys[i - 1]
   }
 }
+
+test "the first couple are housed in a home that's made of the gantry, and it says so" {
+  set_time_limit(120s)
+  tab = playing.open_saved(`{"seed":7,"orders":[]}`)
+  use_tool(tab, "Take down", "A7")
+  use_tool(tab, "Home", "W3")
+  expect text_of(tab, ".seeker h3, .seeker p")
+    == "Priya & Arlo | Next year they’ll take Pepper House, at W3."
+  expect text_of(tab, ".seeker li") == "8 min to Priya’s parents | 18 min to Arlo’s parents"
+  expect text_of(tab, "#next-step").starts_with("That will suit them.")
+
+  tab.click("Next year")
+  use_tool(tab, "Look", "W3")
+  expect text_of(tab, ".story")
+    == "I was raised in year 0. All six of my beams came from the launch gantry at A7."
+      + " I’ve been home to Priya & Arlo."
+  expect text_of(tab, ".timeline h3") == "Beams 79, 80, 81, 82, 83 and 84"
+  expect spare(tab) == "12 of 240"
+}
+
+test "the welcome still calls them the new couple after they've lost a home" {
+  set_time_limit(120s)
+  tab = launch()
+  tab.click("Move in now, Cleo & Tariq")
+  use_tool(tab, "Take down", "M1")
+  tab.click("Take it down")
+  expect text_of(tab, ".seeker header small") == "Lost their home in year 0"
+  expect text_of(tab, "#next-step")
+    == "Now choose Home, and build on a numbered plot between the new couple’s parents."
+}

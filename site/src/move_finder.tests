@@ -70,6 +70,22 @@ test "asking for a move stops the clock, and the offers go when the village chan
   expect tab.is_visible("Find a move for Cleo & Tariq") and tab.count(css(".offer")) == 0
 }
 
+test "a second press puts the offers away, and so does Undo, which lets go of a home too" {
+  set_time_limit(120s)
+  tab = launch(orders: years(1))
+  for offers_shown in [3, 0] {
+    tab.click("Find a move for Cleo & Tariq")
+    expect tab.count(css(".offer")) == offers_shown
+  }
+
+  use_tool(tab, "Take down", "A7")
+  tab.click("Find a move for Cleo & Tariq")
+  use_tool(tab, "Move", "M1")
+  expect tab.count(css(".offer")) == 3 and tab.is_visible("Let go")
+  tab.click("Undo")
+  expect tab.count(css(".offer")) == 0 and not tab.is_visible("Let go")
+}
+
 test "open offers go quietly if another tab begins a voyage that has no such family" {
   set_time_limit(120s)
   tab = launch(orders: steward.stewarded(1, 40).orders)

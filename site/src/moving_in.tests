@@ -52,6 +52,15 @@ test "the chronicle tells of it once, under that year, and the house's story nam
   expect text_of(tab, ".story").ends_with(" I’ve been home to Cleo & Tariq.")
 }
 
+test "a card names those who are left, and the chronicle names their family by its couple" {
+  set_time_limit(120s)
+  tab = launch(orders: years(15) + [Order.take_down(plot("P2")), Order.raise(:home, plot("A1"))])
+  expect text_of(tab, ".seeker:nth-of-type(1) header > *") == "Quinn | Lost their home in year 15"
+  for button in ["Move in now, Quinn", "Chronicle"] { tab.click(button) }
+  expect tab.texts(css(".annal:first-of-type p")).last()
+    == "Pepper House took in Quinn & Ulla’s family."
+}
+
 test "moving in isn't a move, so they miss no old home and can be moved at once" {
   set_time_limit(120s)
   tab = launch()
@@ -143,10 +152,39 @@ test "the first in line moves in alone, and only the card behind says that other
     == "Otto & Sol | Next year they’ll take Swallow Lodge, at A1."
 }
 
+// Quinn & Ulla, Wim & Bram, and then Cleo & Tariq are waiting, and there's a home for each.
+fn with_three_waiting() -> BrowserTab {
+  lost = ["A7", "P6", "P2"].map(address => Order.take_down(plot(address)))
+  launch(orders: lost + ["Q8", "W3"].map(address => Order.raise(:home, plot(address))))
+}
+
+test "the last of three moves them all in, with an order and a line for each, and one Undo" {
+  set_time_limit(120s)
+  tab = with_three_waiting()
+  saved = tab.stored(:local, "voyage")
+  expect tab.texts(css(".ahead")).last()
+    == "Quinn & Ulla and Wim & Bram would move in too, since they’re ahead in line."
+  expect text_of(tab, "#content") == "80%"
+  tab.click(cleos_button)
+  expect text_of(tab, "#content") == "90%"
+  expect (tab.stored(:local, "voyage") else "").ends_with(
+    `{"move_in":1},{"move_in":5},{"move_in":10}]}`
+  )
+
+  tab.click("Chronicle")
+  lines = tab.texts(css(".annal p"))
+  expect lines[lines.size - 3..] == [
+    "Marigold Cottage took in Quinn & Ulla’s family.",
+    "Pepper House took in Wim & Bram’s family.",
+    "Swallow Lodge took in Cleo & Tariq’s family.",
+  ]
+  tab.click("Undo")
+  expect tab.stored(:local, "voyage") == saved
+}
+
 test "a family that's behind goes on waiting for the same home" {
   set_time_limit(120s)
-  lost = ["A7", "P6", "P2"].map(address => Order.take_down(plot(address)))
-  tab = launch(orders: lost + ["Q8", "W3"].map(address => Order.raise(:home, plot(address))))
+  tab = with_three_waiting()
   tab.click("Move in now, Wim & Bram")
   expect homes_listed(tab).has("Quinn & Ulla M1") and homes_listed(tab).has("Wim & Bram Q8")
   expect text_of(tab, ".seeker h3, .seeker p")

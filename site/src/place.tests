@@ -63,3 +63,21 @@ test "a new orchard says when it will bear, and a school how many it teaches" {
   use_tool(tab, "Look", "T3")
   expect text_of(tab, "hgroup p") == "T3 · Teaches 4 of the 5 families that it could"
 }
+
+test "each place says what it's for, and a house what once stood on its plot" {
+  set_time_limit(120s)
+  tab = launch()
+  for (address, purpose) in [
+    ("A7", "Idle since the launch, with 18 beams to give"),
+    ("A4", "Takes 2 minutes to cross"),
+    ("V2", "Lived in"),
+  ] {
+    use_tool(tab, "Look", address)
+    expect text_of(tab, "hgroup p") == "{address} · {purpose}"
+  }
+
+  use_tool(tab, "Look", "B1")
+  expect tab.is_visible("It takes 6 minutes to cross. A lane would take 2.")
+  for tool in ["Take down", "Home", "Look"] { use_tool(tab, tool, "A7") }
+  expect text_of(tab, ".story").ends_with("Where I stand, there was once a launch gantry.")
+}

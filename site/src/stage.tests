@@ -1,4 +1,4 @@
-import test_tabs { css }
+import test_tabs { BrowserTab, css }
 
 import ./playing { click_plot, land, launch, place_of, point_at, redraw, text_of }
 import ./rules/samples { plot }
@@ -26,6 +26,28 @@ test "the caption names what's under the pointer" {
   expect text_of(tab, ".caption") == "X4 · Lane"
   point_at(tab, "B1")
   expect text_of(tab, ".caption") == "B1 · Open field"
+}
+
+// The caption, and any advice, while the mouse is off the land.
+fn prompts(tab: BrowserTab) -> Text {
+  tab.hover(css("h1"))
+  text_of(tab, ".caption, .advice")
+}
+
+test "with nothing pointed at, the caption and the advice say what to do with the tool" {
+  set_time_limit(120s)
+  tab = launch(orders: playing.years(1))
+  tab.click("Lane")
+  expect prompts(tab) == "Drag to lay a lane"
+  tab.click("Move")
+  expect prompts(tab) == "Pick a family’s home"
+  click_plot(tab, "M1")
+  expect prompts(tab).starts_with("Pick a marked home | ")
+  playing.use_tool(tab, "Move", "H3")
+  expect prompts(tab).ends_with(" | No move would be agreed to. Pick any home to hear why.")
+  tab.click("Take down")
+  expect prompts(tab)
+    .ends_with(" | The marked things are standing idle, and would give that many beams.")
 }
 
 test "dragging turns the ship, and selects nothing" {

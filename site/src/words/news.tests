@@ -31,6 +31,18 @@ test "each swap is told in one line" {
   ]
 }
 
+test "a swap is told by each family's couple, though one of them has died" {
+  var voyage = Voyage(1)
+  for year in 1..=15 {
+    voyage.obey(:wait)
+    if year is 1 | 15 { voyage.obey(:move(plot("P2"), plot("V2"))) }
+  }
+
+  (year, line) = moves_told(voyage)[0]
+  expect voyage.village.census.household_name(1) == "Quinn"
+  expect year == 15 and line.ends_with("swapping with Quinn & Ulla’s family.")
+}
+
 test "a move to a vacant home is told without a swap" {
   var voyage = Voyage(1)
   voyage.obey(:wait)
