@@ -8,8 +8,8 @@ import ./ring { Plot }
 import ./stock { BuildingId, Kind, Stock }
 import ./walks { Ground, Walks, shortest_walk }
 
-// A family comes to a home. `name` is what it was called just then.
-pub data Move { family: FamilyId, home: BuildingId, name: Text }
+// A family's time in a home, however it came there. `name` is what it was called as it came.
+pub data Tenancy { family: FamilyId, home: BuildingId, name: Text }
 
 pub type Unplaced = not_waiting | no_home_for_them
 
@@ -82,8 +82,8 @@ pub fn Village.family_in(self, home: BuildingId) -> FamilyId? {
   @homes.keys().first_where(family => @homes.get(family) == home)
 }
 
-pub fn Village.move_of(self, family: FamilyId, home: BuildingId) -> Move {
-  Move { family, home, name: @census.household_name(family) }
+pub fn Village.tenancy_of(self, family: FamilyId, home: BuildingId) -> Tenancy {
+  Tenancy { family, home, name: @census.household_name(family) }
 }
 
 pub fn Village.is_vacant(self, id: BuildingId) -> Bool {
@@ -239,7 +239,7 @@ pub fn Village.vacant_homes(self) -> List<BuildingId> {
   found
 }
 
-// Moves a waiting family into the home that it chooses, if any is vacant.
+// Gives a waiting family the home that it chooses, if any is vacant.
 pub fn Village.settle(edit self, family: FamilyId) -> BuildingId? {
   require not @homes.has(family)
   claim result == (old self).housing().best_home(family) and @homes.get(family) == result
@@ -257,7 +257,7 @@ pub fn Village.settle(edit self, family: FamilyId) -> BuildingId? {
   home
 }
 
-pub fn Village.settle_everyone(edit self) -> List<Move> {
+pub fn Village.settle_everyone(edit self) -> List<Tenancy> {
   claim identical(@housing(), (old self).housing().after_choosing())
 
   // Nobody is turned out to make room.
@@ -269,20 +269,20 @@ pub fn Village.settle_everyone(edit self) -> List<Move> {
   }
 
   claim identical(self, Village { ..old self, homes: @homes })
-  claim every move in result {
-    @homes.get(move.family) == move.home and not (old @homes).has(move.family)
+  claim every tenancy in result {
+    @homes.get(tenancy.family) == tenancy.home and not (old @homes).has(tenancy.family)
   }
 
-  var moves = List<Move>()
+  var tenancies = List<Tenancy>()
   queue = @waiting()
   for at, family in queue {
     // Each family chooses from what those before it have left.
     invariant identical(@housing(), (old self).housing().after_turns_of(queue[..at]))
 
-    if @settle(family) is some(home) { moves.push(@move_of(family, home)) }
+    if @settle(family) is some(home) { tenancies.push(@tenancy_of(family, home)) }
   }
 
-  moves
+  tenancies
 }
 
 // Who will live where when the year turns, unless something is built or taken down first.
@@ -306,10 +306,10 @@ pub fn Village.forecast_for(self, family: FamilyId) -> BuildingId {
 
 // Gives a waiting family its forecast home early. That's only sure to be their own choice of the
 // vacant homes if they're first in line.
-pub fn Village.move_in(edit self, family: FamilyId) -> Move {
+pub fn Village.move_in(edit self, family: FamilyId) -> Tenancy {
   home = @forecast_for(family)
   @homes[family] = home
-  @move_of(family, home)
+  @tenancy_of(family, home)
 }
 
 // Everyone gets a year older, and a home falls vacant when the last of its family has gone.

@@ -110,7 +110,7 @@ test "the family that paired off first gets the home that two of them want" {
   // The uprooted parents take the oldest home, which is also the nearest to the other parents.
   build(edit village, :home, "L4 S4")
   expect chosen_address(village, couple) == "L4"
-  expect village.settle_everyone().map(move => move.family) == [left_parents, couple]
+  expect village.settle_everyone().map(it => it.family) == [left_parents, couple]
   expect address_of(village, left_parents) == "L4" and address_of(village, couple) == "S4"
 }
 

@@ -10,7 +10,7 @@ import ./moving { Removal }
 import ./queueing
 import ./ring { Plot }
 import ./stock { BuildingId, Kind }
-import ./village { Move, Village }
+import ./village { Tenancy, Village }
 import ./wishes
 
 pub const arrival_year = 200
@@ -31,8 +31,10 @@ pub type Forbidden = has_arrived | not_buildable
 
 pub type Event =
   | paired(FamilyId)
-  | moved(Move)
-  | moved_house(Removal, moves: List<Move>)
+  // A family that had no home takes one. That isn't a move.
+  | took_home(Tenancy)
+  // A family moves house. In a swap, `other` is the family that goes the opposite way.
+  | moved(Tenancy, from: BuildingId, other: Tenancy?)
   | born(PersonId, home: BuildingId?)
   | died(PersonId)
   | raised(BuildingId)
@@ -57,7 +59,7 @@ pub fn Voyage.new(seed: u32) -> Voyage {
   village = founders.founding_village(edit rng) catch _ { panic("the plan fits the ship's beams") }
   var chronicle = List<Entry>()
   for family, home in village.homes {
-    chronicle.push(Entry { year: 0, event: :moved(village.move_of(family, home)) })
+    chronicle.push(Entry { year: 0, event: :took_home(village.tenancy_of(family, home)) })
   }
 
   for family in village.waiting() { chronicle.push(Entry { year: 0, event: :paired(family) }) }
@@ -193,9 +195,9 @@ pub fn Voyage.obey(edit self, order: Order) {
     :wait => @turn_the_year()
     :move(from, to) => {
       removal = moving.carry_out(edit @village, from, to)
-      @note(:moved_house(removal, moves_in(@village, removal)))
+      @note(@event_for_move(removal))
     }
-    :move_in(family) => @note(:moved(@village.move_in(family)))
+    :move_in(family) => @note(:took_home(@village.move_in(family)))
   }
 
   @orders.push(order)
@@ -264,7 +266,7 @@ fn Voyage.turn_the_year(edit self) {
   claim is_remembered(:wait, old @village, @village)
 
   @scores.push(wishes.contentment(wishes.survey(@village)))
-  moves = @village.settle_everyone()
+  tenancies = @village.settle_everyone()
   spec settled = @village.housing()
   var rng = random.stream(@seed, @village.year + 1)
   life_events = @village.grow_older(edit rng)
@@ -278,14 +280,13 @@ fn Voyage.turn_the_year(edit self) {
     choosing.deaths_leave_it_near(settled, @village.housing(), family, plot, @village.year)
   }
 
-  for move in moves { @note(:moved(move)) }
+  for tenancy in tenancies { @note(:took_home(tenancy)) }
   for life_event in life_events { @note(@event_for(life_event)) }
 }
 
-fn moves_in(village: Village, removal: Removal) -> List<Move> {
-  var moves: List<Move> = [village.move_of(removal.family, removal.to)]
-  if removal.other is some(other) { moves.push(village.move_of(other, removal.from)) }
-  moves
+fn Voyage.event_for_move(self, removal: Removal) -> Event {
+  other = removal.other.map(family => @village.tenancy_of(family, removal.from))
+  :moved(@village.tenancy_of(removal.family, removal.to), removal.from, other)
 }
 
 fn Voyage.event_for(self, life_event: LifeEvent) -> Event {

@@ -28,21 +28,21 @@ test "nobody moves in after the arrival" {
   set_time_limit(120s)
   var voyage = Voyage(4)
   for _ in 0..200 { voyage.obey(:wait) }
-  move = forecast_moves(voyage.village).first() else panic("a home has just fallen vacant")
-  expect voyage.obey(:move_in(move.family)) fails Forbidden.has_arrived
+  tenancy = forecast_tenancies(voyage.village).first() else panic("a home has just fallen vacant")
+  expect voyage.obey(:move_in(tenancy.family)) fails Forbidden.has_arrived
 }
 
-fn forecast_moves(village: Village) -> List<Move> {
-  outlook.prospects(village).filter_map(it => village.move_of(it.family, try it.home))
+fn forecast_tenancies(village: Village) -> List<Tenancy> {
+  outlook.prospects(village).filter_map(it => village.tenancy_of(it.family, try it.home))
 }
 
-// Makes the forecast's moves one at a time, and checks that no vacant home was better.
+// Houses the forecast's families one at a time, and checks that no vacant home was better.
 fn check_choices(take village: Village) {
-  for move in forecast_moves(village) {
-    walk = plain_combined_walk(village, move.family, village.plot_of(move.home))
+  for tenancy in forecast_tenancies(village) {
+    walk = plain_combined_walk(village, tenancy.family, village.plot_of(tenancy.home))
     expect village.vacant_homes()
-      .all(home => walk <= plain_combined_walk(village, move.family, village.plot_of(home)))
-    expect village.settle(move.family) == move.home
+      .all(home => walk <= plain_combined_walk(village, tenancy.family, village.plot_of(home)))
+    expect village.settle(tenancy.family) == tenancy.home
   }
 }
 
@@ -73,22 +73,22 @@ test "under a reckless builder, every family chooses by the rule, and a replay c
     meddle(edit voyage, edit rng)
     check_choices(voyage.village)
     if voyage.village.year % 20 == 0 { check_errands(voyage.village) }
-    forecast = forecast_moves(voyage.village)
+    forecast = forecast_tenancies(voyage.village)
     voyage.obey(:wait)
     this_year = voyage.chronicle.filter(entry => entry.year == voyage.village.year)
-    expect this_year.filter(entry => entry.event is :moved(_)).map(entry => entry.event)
-      == forecast.map(move => Event.moved(move))
+    expect this_year.filter(entry => entry.event is :took_home(_)).map(entry => entry.event)
+      == forecast.map(tenancy => Event.took_home(tenancy))
     expect voyage.village.waiting().size
       == voyage.village.census.households().size - voyage.village.homes.size
   }
 
-  expect voyage.chronicle.count(entry => entry.event is :moved(_)) > 50
+  expect voyage.chronicle.count(entry => entry.event is :took_home(_)) > 50
   expect logbook.logbook_of(voyage).replay() == voyage
 }
 
 // The chronicle's entries for families that took a home, without their years.
 fn homes_taken(voyage: Voyage) -> List<Event> {
-  voyage.chronicle.map(entry => entry.event).filter(event => event is :moved(_))
+  voyage.chronicle.map(entry => entry.event).filter(event => event is :took_home(_))
 }
 
 test "moving everyone in early, in their order, gives the village that waiting would have" {
@@ -98,7 +98,7 @@ test "moving everyone in early, in their order, gives the village that waiting w
     var same_rng = copy rng
     meddle(edit patient, edit same_rng)
     meddle(edit eager, edit rng)
-    for move in forecast_moves(eager.village) { eager.obey(:move_in(move.family)) }
+    for tenancy in forecast_tenancies(eager.village) { eager.obey(:move_in(tenancy.family)) }
     patient.obey(:wait)
     eager.obey(:wait)
     expect eager.village == patient.village
@@ -129,15 +129,15 @@ test "whichever cards are pressed, homes are taken in order, each the best that'
 ) {
   set_time_limit(120s)
   var rng = random.new(seed), voyage = with_a_queue(edit rng), model = copy voyage.village
-  cards = forecast_moves(voyage.village)
-  while rng.choice(forecast_moves(voyage.village)) is some(pressed) {
+  cards = forecast_tenancies(voyage.village)
+  while rng.choice(forecast_tenancies(voyage.village)) is some(pressed) {
     voyage.move_in_now(pressed.family)
     for family in model.waiting() {
       if family <= pressed.family { _ = model.settle(family) }
     }
 
     expect voyage.village == model
-    expect forecast_moves(voyage.village) == cards.filter(it => it.family > pressed.family)
+    expect forecast_tenancies(voyage.village) == cards.filter(it => it.family > pressed.family)
   }
 
   expect logbook.logbook_of(voyage).replay() == voyage
@@ -170,7 +170,10 @@ test "whoever has had a home counts in the score, with no wish met while they ha
   set_time_limit(120s)
   var voyage = Voyage(each(1, 2, 3)), have_had_homes = Set<FamilyId>()
   while voyage.village.year < 60 {
-    if forecast_moves(voyage.village).last() is some(move) { voyage.move_in_now(move.family) }
+    if forecast_tenancies(voyage.village).last() is some(tenancy) {
+      voyage.move_in_now(tenancy.family)
+    }
+
     for family, _ in voyage.village.homes { have_had_homes.add(family) }
 
     // The newest family is the one that's turned out, and there's a home for them next year.

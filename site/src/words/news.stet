@@ -1,7 +1,6 @@
 // The chronicle, put into words.
-import ../rules/moving { Removal }
 import ../rules/stock { BuildingId }
-import ../rules/village { Village }
+import ../rules/village { Tenancy, Village }
 import ../rules/voyage { Event, Voyage }
 import ./places
 import ./stories
@@ -44,9 +43,9 @@ fn describe(village: Village, event: Event) -> Text {
   (census, stock) = (village.census, village.stock)
   match event {
     :paired(family) => "{census.couple_name(family)} paired off."
-    :moved(move) =>
-      "{places.title_of(stock, move.home)} took in {census.couple_name(move.family)}’s family."
-    :moved_house(removal, _) => describe_removal(village, removal)
+    :took_home(it) =>
+      "{places.title_of(stock, it.home)} took in {census.couple_name(it.family)}’s family."
+    :moved(mover, from, other) => describe_move(village, mover, from, other)
     :born(child, _) => {
       parents = census.people[child].parents.map(family => " to {census.couple_name(family)}")
       "{census.people[child].name} was born{parents else ""}."
@@ -57,9 +56,9 @@ fn describe(village: Village, event: Event) -> Text {
   }
 }
 
-fn describe_removal(village: Village, removal: Removal) -> Text {
+fn describe_move(village: Village, mover: Tenancy, from: BuildingId, other: Tenancy?) -> Text {
   (census, stock) = (village.census, village.stock)
-  way = "from {places.located(stock, removal.from)}, to {places.located(stock, removal.to)}"
-  swap = removal.other.map(other => ", swapping with {census.couple_name(other)}’s family")
-  "{census.couple_name(removal.family)}’s family moved {way}{swap else ""}."
+  way = "from {places.located(stock, from)}, to {places.located(stock, mover.home)}"
+  swap = other.map(it => ", swapping with {census.couple_name(it.family)}’s family")
+  "{census.couple_name(mover.family)}’s family moved {way}{swap else ""}."
 }

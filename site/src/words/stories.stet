@@ -87,16 +87,16 @@ fn predecessor(stock: Stock, id: BuildingId) -> Text? {
 }
 
 fn residents(voyage: Voyage, id: BuildingId) -> Text? {
-  moves = voyage.chronicle.flat_map(entry => match entry.event {
-    :moved(move) if move.home == id => [move]
-    :moved_house(_, both) => both.filter(move => move.home == id)
-    else => []
+  tenancies = voyage.chronicle.filter_map(entry => match entry.event {
+    :took_home(tenancy) | :moved(tenancy, _, _) if tenancy.home == id => some(tenancy)
+    :moved(_, from, other) if from == id => other
+    else => none
   })
 
   var names = List<Text>()
-  for at, move in moves {
-    is_back = moves[..at].any(earlier => earlier.family == move.family)
-    names.push(if is_back { "{move.name} again" } else { move.name })
+  for at, tenancy in tenancies {
+    is_back = tenancies[..at].any(earlier => earlier.family == tenancy.family)
+    names.push(if is_back { "{tenancy.name} again" } else { tenancy.name })
   }
 
   if names.is_empty() { none } else { "I’ve been home to {names.join(", then ")}." }
