@@ -38,7 +38,7 @@ view Offers(family: FamilyId) {
 
   for i, offer in @best key i {
     <button class="offer" autofocus={i == 0} on.click={question.propose(offer.from, offer.to)}>
-      <span>{moves.journeys(game.village, offer.removal).join(", and ")}</span>
+      <span>{moves.journeys(game.village, offer.move).join(", and ")}</span>
       <small>{moves.merits(offer)}</small>
     </button>
   }

@@ -47,8 +47,8 @@ pub view Question() {
 }
 
 view Account(village: Village, preview: Preview) {
-  <h2 id="question">{moves.question(village, preview.removal)}</h2>
-  for journey in moves.journeys(village, preview.removal) { <p class="journey">{journey}</p> }
+  <h2 id="question">{moves.question(village, preview.move)}</h2>
+  for journey in moves.journeys(village, preview.move) { <p class="journey">{journey}</p> }
   <div class="affected">
     for household in preview.affected {
       <section>

@@ -10,7 +10,7 @@ import ./wishes
 pub const years_between_moves = 6
 
 // A family goes from one home to another. If `other` lives there, they go the opposite way.
-pub data Removal { family: FamilyId, from: BuildingId, to: BuildingId, other: FamilyId? }
+pub data Move { family: FamilyId, from: BuildingId, to: BuildingId, other: FamilyId? }
 
 // A family that won't move before this year.
 pub data Stay { family: FamilyId, until: Int }
@@ -29,7 +29,7 @@ pub type Objection =
   | spoils(Change)
   | mends_nothing
 
-pub data Agreement { removal: Removal, mended: List<Change> }
+pub data Agreement { move: Move, mended: List<Change> }
 
 // Fails with the first objection that applies.
 pub fn agree(village: Village, from: Plot, to: Plot) -> Agreement {
@@ -41,7 +41,7 @@ pub fn agree(village: Village, from: Plot, to: Plot) -> Agreement {
   claim (fails :too_soon(_)) == (has_two_homes and is_too_soon)
   claim (fails :spoils(_))
     == (has_two_homes and not is_too_soon and agreeing.spoils_a_walk(village, from, to))
-  claim if succeeds { is_between(result.removal, village, from, to) }
+  claim if succeeds { is_between(result.move, village, from, to) }
   claim if succeeds {
     every change in result.mended {
       village.census.people.get(change.person)?.pairing == change.family
@@ -49,18 +49,18 @@ pub fn agree(village: Village, from: Plot, to: Plot) -> Agreement {
     }
   }
 
-  removal = removal_between(village, from, to)
-  stays = [some(removal.family), removal.other].filter_map(it => stay_of(village, try it))
-  prove stays.is_empty() == not is_too_soon by { only_the_movers_count(removal, village, from, to) }
+  move = move_between(village, from, to)
+  stays = [some(move.family), move.other].filter_map(it => stay_of(village, try it))
+  prove stays.is_empty() == not is_too_soon by { only_the_movers_count(move, village, from, to) }
   if not stays.is_empty() { fail Objection.too_soon(stays) }
   changes = changes_from(village, from, to)
   if changes.first_where(it => it.spoils()) is some(change) { fail Objection.spoils(change) }
   mended = changes.filter(it => it.mends())
   if mended.is_empty() { fail Objection.mends_nothing }
-  Agreement { removal, mended }
+  Agreement { move, mended }
 }
 
-pub fn carry_out(edit village: Village, from: Plot, to: Plot) -> Removal {
+pub fn carry_out(edit village: Village, from: Plot, to: Plot) -> Move {
   claim succeeds == agreeing.is_agreed(old village, from, to)
   claim if fails { identical(village, old village) }
   claim if succeeds {
@@ -70,48 +70,46 @@ pub fn carry_out(edit village: Village, from: Plot, to: Plot) -> Removal {
   }
 
   spec before = village
-  removal = agree(village, from, to).removal
-  village.exchange(removal.from, removal.to)
+  move = agree(village, from, to).move
+  village.exchange(move.from, move.to)
   prove every person in 0..before.census.people.size {
     agreeing.is_too_far(village, person) == agreeing.would_be_too_far(before, person, from, to)
   } by {
     agreeing.turns_out_as_foreseen(before, village, person, from, to)
   }
 
-  removal
+  move
 }
 
 pub fn family_on(village: Village, plot: Plot) -> FamilyId? {
   village.family_in(try village.stock.standing_on(plot))
 }
 
-// Whether the removal is between the homes on these plots, and names the families that are in them.
-pub spec fn is_between(removal: Removal, village: Village, from: Plot, to: Plot) -> Bool {
+// Whether the move is between the homes on these plots, and names the families that are in them.
+pub spec fn is_between(move: Move, village: Village, from: Plot, to: Plot) -> Bool {
   (buildings, homes) = (village.stock.buildings, village.homes)
-  here = buildings.get(removal.from) else return false
-  there = buildings.get(removal.to) else return false
+  here = buildings.get(move.from) else return false
+  there = buildings.get(move.to) else return false
   here.stands_on(from)
     and there.stands_on(to)
     and there.kind == :home
-    and homes.get(removal.family) == removal.from
-    and every family: FamilyId {
-      (homes.get(family) == removal.to) == (removal.other == family)
-    }
+    and homes.get(move.family) == move.from
+    and every family: FamilyId { (homes.get(family) == move.to) == (move.other == family) }
 }
 
-proof fn only_the_movers_count(removal: Removal, village: Village, from: Plot, to: Plot) {
-  require is_between(removal, village, from, to)
+proof fn only_the_movers_count(move: Move, village: Village, from: Plot, to: Plot) {
+  require is_between(move, village, from, to)
   claim agreeing.is_too_soon(village, from, to)
-    == (agreeing.is_unsettled(village, removal.family)
-      or (removal.other is some(other) and agreeing.is_unsettled(village, other)))
+    == (agreeing.is_unsettled(village, move.family)
+      or (move.other is some(other) and agreeing.is_unsettled(village, other)))
 
   prove every family: FamilyId {
     agreeing.is_mover(village.housing(), family, from, to)
-      == (family == removal.family or removal.other == family)
+      == (family == move.family or move.other == family)
   }
 }
 
-fn removal_between(village: Village, from: Plot, to: Plot) -> Removal {
+fn move_between(village: Village, from: Plot, to: Plot) -> Move {
   claim succeeds == agreeing.has_two_homes(village, from, to)
   claim if succeeds { is_between(result, village, from, to) }
   claim succeeds or fails :nobody_there or fails :not_another_home
@@ -123,7 +121,7 @@ fn removal_between(village: Village, from: Plot, to: Plot) -> Removal {
     fail Objection.not_another_home
   }
 
-  Removal { family, from: here, to: there, other: village.family_in(there) }
+  Move { family, from: here, to: there, other: village.family_in(there) }
 }
 
 fn stay_of(village: Village, family: FamilyId) -> Stay? {

@@ -1,7 +1,7 @@
 // Advice about moving: where a family could go, and which moves would best mend their walks.
 import ./agreeing
 import ./census { FamilyId }
-import ./moving { Agreement, Removal }
+import ./moving { Agreement, Move }
 import ./ring { Plot }
 import ./village { Village }
 import ./wishes
@@ -13,7 +13,7 @@ pub fn destinations(village: Village, from: Plot) -> List<Plot> {
   home_plots(village).filter(to => agreement_to(village, from, to) is not none)
 }
 
-pub data Offer { from: Plot, to: Plot, removal: Removal, walks_mended: Int, contentment: Int }
+pub data Offer { from: Plot, to: Plot, move: Move, walks_mended: Int, contentment: Int }
 
 // Whether the move would be agreed to, and would mend one of this family's walks.
 spec fn helps(village: Village, family: FamilyId, from: Plot, to: Plot) -> Bool {
@@ -35,7 +35,7 @@ pub fn best_moves(village: Village, family: FamilyId, count: Size) -> List<Offer
     for to in homes {
       if not ends.has(from) and not ends.has(to) { continue }
       agreement = agreement_to(village, from, to) else continue
-      is_repeat = agreement.removal.other is not none and to < from
+      is_repeat = agreement.move.other is not none and to < from
       if not is_repeat and agreement.mended.any(change => change.family == family) {
         offers.push(offer_of(village, from, to, agreement))
       }
@@ -48,11 +48,11 @@ pub fn best_moves(village: Village, family: FamilyId, count: Size) -> List<Offer
 }
 
 fn offer_of(village: Village, from: Plot, to: Plot, agreement: Agreement) -> Offer {
-  removal = agreement.removal
+  move = agreement.move
   var trial = copy village
-  trial.exchange(removal.from, removal.to)
+  trial.exchange(move.from, move.to)
   contentment = wishes.contentment(wishes.survey(trial))
-  Offer { from, to, removal, walks_mended: agreement.mended.size, contentment }
+  Offer { from, to, move, walks_mended: agreement.mended.size, contentment }
 }
 
 fn agreement_to(village: Village, from: Plot, to: Plot) -> Agreement? {

@@ -47,7 +47,7 @@ test "the moves on offer are the best of all that would help, in order" {
         cut_short += 1
       }
 
-      by_parents += all.count(it => it.removal.from != home and it.removal.to != home)
+      by_parents += all.count(it => it.move.from != home and it.move.to != home)
     }
   }
 

@@ -1,7 +1,7 @@
 // What a move would change. It's found by making the move in a copy of the village.
 import ./agreeing
 import ./census { FamilyId }
-import ./moving { Removal }
+import ./moving { Move }
 import ./ring { Plot }
 import ./stock { BuildingId }
 import ./village { Village }
@@ -12,7 +12,7 @@ import ./wishes { Household }
 pub data Diversion { key family: FamilyId, from: BuildingId, to: BuildingId }
 
 pub data Preview {
-  removal: Removal,
+  move: Move,
   // Just the wishes that would become met or unmet, as they'd be afterwards. The movers are first.
   affected: List<Household>,
   contentment_before: Int,
@@ -25,12 +25,12 @@ pub fn preview_of(village: Village, from: Plot, to: Plot) -> Preview {
   claim succeeds == agreeing.is_agreed(village, from, to)
 
   var trial = copy village
-  removal = moving.carry_out(edit trial, from, to)
+  move = moving.carry_out(edit trial, from, to)
   (before, after) = (wishes.survey(village), wishes.survey(trial))
   Preview {
-    removal,
+    move,
     affected: turned_wishes(before, after)
-      .sorted_by(it => (it.family != removal.family, it.family != removal.other)),
+      .sorted_by(it => (it.family != move.family, it.family != move.other)),
     contentment_before: wishes.contentment(before),
     contentment_after: wishes.contentment(after),
     diversions: diversions(village, trial),

@@ -29,8 +29,8 @@ test "what's shown before a move is what the move does, and what the next year t
       var moved = copy voyage
       moved.obey(:move(from, to))
       after = wishes.survey(moved.village)
-      expect moved.village.family_in(shown.removal.to) == shown.removal.family
-      expect moved.village.family_in(shown.removal.from) == shown.removal.other
+      expect moved.village.family_in(shown.move.to) == shown.move.family
+      expect moved.village.family_in(shown.move.from) == shown.move.other
       expect shown.contentment_before == wishes.contentment(before)
       expect shown.contentment_after == wishes.contentment(after)
 
@@ -58,7 +58,7 @@ test "what's shown before a move is what the move does, and what the next year t
       tried += 1
       diverted += shown.diversions.size
       bystanders += turned.count(
-        it => it.family != shown.removal.family and it.family != shown.removal.other
+        it => it.family != shown.move.family and it.family != shown.move.other
       )
     }
   }

@@ -6,7 +6,7 @@ import ./agreeing
 import ./census { FamilyId, LifeEvent, PersonId }
 import ./choosing
 import ./founders
-import ./moving { Removal }
+import ./moving { Move }
 import ./queueing
 import ./ring { Plot }
 import ./stock { BuildingId, Kind }
@@ -194,8 +194,8 @@ pub fn Voyage.obey(edit self, order: Order) {
     :take_down(plot) => @note(:lowered(@village.take_down(plot)))
     :wait => @turn_the_year()
     :move(from, to) => {
-      removal = moving.carry_out(edit @village, from, to)
-      @note(@event_for_move(removal))
+      move = moving.carry_out(edit @village, from, to)
+      @note(@event_for_move(move))
     }
     :move_in(family) => @note(:took_home(@village.move_in(family)))
   }
@@ -284,9 +284,9 @@ fn Voyage.turn_the_year(edit self) {
   for life_event in life_events { @note(@event_for(life_event)) }
 }
 
-fn Voyage.event_for_move(self, removal: Removal) -> Event {
-  other = removal.other.map(family => @village.tenancy_of(family, removal.from))
-  :moved(@village.tenancy_of(removal.family, removal.to), removal.from, other)
+fn Voyage.event_for_move(self, move: Move) -> Event {
+  other = move.other.map(family => @village.tenancy_of(family, move.from))
+  :moved(@village.tenancy_of(move.family, move.to), move.from, other)
 }
 
 fn Voyage.event_for(self, life_event: LifeEvent) -> Event {

@@ -1,6 +1,6 @@
 // Moving house, put into words.
 import ../rules/census { FamilyId }
-import ../rules/moving { Objection, Removal }
+import ../rules/moving { Move, Objection }
 import ../rules/offers { Offer }
 import ../rules/preview { Diversion }
 import ../rules/ring { Plot }
@@ -36,17 +36,17 @@ pub fn marked(destinations: [Plot]) -> Text {
   "The marked homes would be agreed to: {places.listed(destinations.map(ring.address))}."
 }
 
-pub fn question(village: Village, removal: Removal) -> Text {
-  name = village.census.household_name(removal.family)
-  other = removal.other else return "Move {name}?"
+pub fn question(village: Village, move: Move) -> Text {
+  name = village.census.household_name(move.family)
+  other = move.other else return "Move {name}?"
   "Swap {name} with {village.census.household_name(other)}?"
 }
 
 // A line for each family that moves, such as "Ada & Bo from C6 to J3".
-pub fn journeys(village: Village, removal: Removal) -> List<Text> {
-  there = journey(village, removal.family, removal.from, removal.to)
-  other = removal.other else return [there]
-  [there, journey(village, other, removal.to, removal.from)]
+pub fn journeys(village: Village, move: Move) -> List<Text> {
+  there = journey(village, move.family, move.from, move.to)
+  other = move.other else return [there]
+  [there, journey(village, other, move.to, move.from)]
 }
 
 fn journey(village: Village, family: FamilyId, from: BuildingId, to: BuildingId) -> Text {
