@@ -37,7 +37,7 @@ pub view Families() {
   </label>
 }
 
-fn move_in(family: FamilyId) {
+fn move_in_now(family: FamilyId) {
   clock.pause()
   game.move_in_now(family) catch _ {
     panic("their card names a home, and the ship hasn't arrived")
@@ -59,7 +59,11 @@ view Seeker(prospect: Prospect) {
     }
     <div class="row">
       if prospect.home is not none {
-        <button class="small" aria-label="Move in now, {@name}" on.click={move_in(prospect.family)}>
+        <button
+          class="small"
+          aria-label="Move in now, {@name}"
+          on.click={move_in_now(prospect.family)}
+        >
           "Move in now"
         </button>
       }

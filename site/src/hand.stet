@@ -75,7 +75,7 @@ pub fn press(event: PointerEvent) {
   if @stroke is not none { clock.pause() }
 }
 
-pub fn move(event: PointerEvent) {
+pub fn follow(event: PointerEvent) {
   motion = @pointers.move(event)
   if @stroke is some((from, to)) {
     @stroke = (from, plot_under(event) else to)

@@ -72,7 +72,7 @@ pub view Stage() {
     class.working={tools.held != :look}
     on.mount={await animate(element)}
     on.pointerdown={hand.press(event)}
-    on.pointermove={hand.move(event)}
+    on.pointermove={hand.follow(event)}
     on.pointerup={hand.lift(event)}
     on.pointercancel={hand.cancel()}
     on.pointerleave={hand.leave()}

@@ -45,7 +45,7 @@ fn prospect_of(settled: Village, family: FamilyId, siting: Siting) -> Prospect {
   Prospect {
     family,
     home,
-    visits: wishes.visits(settled, family, door, moving_year(settled)),
+    visits: wishes.visits(settled, family, door, advice_year(settled)),
     siting,
   }
 }
@@ -68,11 +68,11 @@ fn siting_of(
   if settled.homes.get(family) is some(home) { :prefers(home) } else { :no_open_plot }
 }
 
-fn moving_year(village: Village) -> Int { village.year + 1 }
+fn advice_year(village: Village) -> Int { village.year + 1 }
 
 // Where a waiting family's parents will be living, and how near to them a home has to be.
 pub fn calls_ahead(village: Village, family: FamilyId) -> List<Call> {
-  wishes.calls_to_pay(village.forecast(), family, moving_year(village))
+  wishes.calls_to_pay(village.forecast(), family, advice_year(village))
 }
 
 pub data Site { plot: Plot, minutes: Int, is_near_enough: Bool }
@@ -118,7 +118,7 @@ pub fn best_sites(village: Village, family: FamilyId, count: Size) -> List<Site>
     every built: Stock { comes_true(site, village, family, built) }
   } by {
     if stock.is_raising(village.stock, built, :home, site.plot, village.year) {
-      new_home.goes_to_its_taker(village.housing(), built, site.plot, family, moving_year(village))
+      new_home.goes_to_its_taker(village.housing(), built, site.plot, family, advice_year(village))
     }
   }
 
@@ -177,7 +177,7 @@ fn ranked(settled: Village, family: FamilyId, plots: [Plot]) -> List<Site> {
         == settled.housing().is_near_parents(family, site.plot, settled.year + 1)
   }
 
-  calls = wishes.calls_to_pay(settled, family, moving_year(settled))
+  calls = wishes.calls_to_pay(settled, family, advice_year(settled))
   if calls.is_empty() { return [] }
   parents = settled.walks_to(calls.map(call => call.to))
   var sites = List<Site>()
@@ -207,7 +207,7 @@ pub fn idle_buildings(village: Village) -> List<BuildingId> {
     if not building.is_standing() { continue }
     is_idle = match building.kind {
       :home => settled.is_vacant(id)
-      :school | :orchard => wishes.is_open(building, village.year)
+      :school | :orchard => wishes.is_working(building, village.year)
         and wishes.families_served(households, building.plot) == 0
       :lane => false
       :gantry | :cargo | :mast => true

@@ -304,8 +304,8 @@ pub fn Village.forecast_for(self, family: FamilyId) -> BuildingId {
   @forecast().homes.get(family) else fail Unplaced.no_home_for_them
 }
 
-// Gives a waiting family its forecast home early. That's only sure to be their own choice of the
-// vacant homes if they're first in line.
+// One family's `move_in` order, which gives them their forecast home early. That's only sure to be
+// their own choice of the vacant homes if they're first in line.
 pub fn Village.move_in(edit self, family: FamilyId) -> Tenancy {
   home = @forecast_for(family)
   @homes[family] = home

@@ -97,9 +97,15 @@ pub fn survey(village: Village) -> List<Household> {
   }
 
   pupils = doors.keys().filter(family => has_pupils(village, family))
-  schools = share_out(doors, pupils, open_plots(village, :school), families_per_school, to_school)
-  orchards =
-    share_out(doors, doors.keys(), open_plots(village, :orchard), families_per_orchard, to_orchard)
+  schools =
+    share_out(doors, pupils, working_plots(village, :school), families_per_school, to_school)
+  orchards = share_out(
+    doors,
+    doors.keys(),
+    working_plots(village, :orchard),
+    families_per_orchard,
+    to_orchard,
+  )
 
   var households = List<Household>()
   living = village.census.households()
@@ -134,13 +140,14 @@ fn has_pupils(village: Village, family: FamilyId) -> Bool {
 }
 
 // A new orchard has to grow before it feeds anyone.
-pub fn is_open(building: Building, year: Int) -> Bool {
+pub fn is_working(building: Building, year: Int) -> Bool {
   building.kind != :orchard or year - building.raised >= years_to_fruit
 }
 
-fn open_plots(village: Village, kind: Kind) -> List<Plot> {
+// Where the schools are, or the orchards that are in fruit.
+fn working_plots(village: Village, kind: Kind) -> List<Plot> {
   village.stock.buildings
-    .filter(it => it.kind == kind and it.is_standing() and is_open(it, village.year))
+    .filter(it => it.kind == kind and it.is_standing() and is_working(it, village.year))
     .map(it => it.plot)
 }
 

@@ -93,7 +93,7 @@ pub fn purpose(village: Village, households: [Household], id: BuildingId) -> Tex
   match building.kind {
     :home => if village.is_vacant(id) { "Vacant" } else { "Lived in" }
     :school => "Teaches {served} of the {wishes.families_per_school} families that it could"
-    :orchard if not wishes.is_open(building, village.year) =>
+    :orchard if not wishes.is_working(building, village.year) =>
       "First fruit in year {building.raised + wishes.years_to_fruit}"
     :orchard => "Feeds {served} of the {wishes.families_per_orchard} families that it could"
     :lane => "Takes {walks.lane_minutes} minutes to cross"
