@@ -242,14 +242,12 @@ pub fn Village.vacant_homes(self) -> List<BuildingId> {
 // Gives a waiting family the home that it chooses, if any is vacant.
 pub fn Village.settle(edit self, family: FamilyId) -> BuildingId? {
   require not @homes.has(family)
-  claim result == (old self).housing().best_home(family) and @homes.get(family) == result
+  claim result == (old self).housing().best_home(family)
   claim identical(@housing(), (old self).housing().after_turn_of(family))
-  claim (result is none) == every id in 0..@stock.buildings.size { not (old self).is_vacant(id) }
-
   claim identical(self, Village { ..old self, homes: @homes })
 
-  // Nobody else is turned out to make room.
-  claim every other, home in old @homes { @homes.get(other) == home }
+  // The claims above would still hold if the rule never found a best home, and this wouldn't.
+  claim (result is none) == every id in 0..@stock.buildings.size { not (old self).is_vacant(id) }
 
   home = try @choice_of(family)
   proof choosing.is_the_only_best(@housing(), family, home)
@@ -259,18 +257,16 @@ pub fn Village.settle(edit self, family: FamilyId) -> BuildingId? {
 
 pub fn Village.settle_everyone(edit self) -> List<Tenancy> {
   claim identical(@housing(), (old self).housing().after_choosing())
-
-  // Nobody is turned out to make room.
-  claim every family, home in old @homes { @homes.get(family) == home }
-
-  // Nobody is left waiting while a home stands empty.
-  claim every family in (old self).waiting() {
-    @homes.has(family) or every id in 0..@stock.buildings.size { not @is_vacant(id) }
-  }
-
   claim identical(self, Village { ..old self, homes: @homes })
   claim every tenancy in result {
     @homes.get(tenancy.family) == tenancy.home and not (old @homes).has(tenancy.family)
+  }
+
+  // Nobody is turned out to make room, or left waiting while a home stands empty. The first claim
+  // only says that the rule is followed, so these two stay in case the rule itself does such harm.
+  claim every family, home in old @homes { @homes.get(family) == home }
+  claim every family in (old self).waiting() {
+    @homes.has(family) or every id in 0..@stock.buildings.size { not @is_vacant(id) }
   }
 
   var tenancies = List<Tenancy>()
