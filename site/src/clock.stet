@@ -25,10 +25,7 @@ pub fn next_year() {
 }
 
 fn is_new_couple_stuck() -> Bool {
-  game.prospects.any(prospect => {
-    game.village.census.families[prospect.family].paired == game.village.year
-      and not prospect.is_good()
-  })
+  game.prospects.any(it => game.village.has_just_paired(it.family) and not it.is_good())
 }
 
 task pass_the_years {

@@ -30,9 +30,7 @@ live next_step: Text = if game.prospects.is_empty() {
   }
 
   "{shortage} Choose Take down, and click on some of the blue launch gear."
-} else if game.prospects.any(
-  prospect => game.village.census.families[prospect.family].paired == 0
-) {
+} else if game.prospects.any(prospect => game.village.has_just_paired(prospect.family)) {
   "Now choose Home, and build on a numbered plot between the new couple’s parents."
 } else {
   "Now choose Home, and build for those who have lost theirs."

@@ -5,7 +5,7 @@ import ./choosing { Housing }
 import ./new_home
 import ./ring { Plot }
 import ./stock { BuildingId, Stock }
-import ./village { Village, combined_walk }
+import ./village { Village, combined_walk, is_ahead_in_line }
 import ./walks
 import ./wishes { Call, Wish }
 
@@ -60,7 +60,7 @@ fn siting_of(
   if taker_of.any((_, taker) => taker == family) { return :possible }
   if ranked(settled, family, open).first() is some(best)
       and taker_of.get(best.plot) is some(taker)
-      and taker < family {
+      and is_ahead_in_line(taker, family) {
     return :behind(taker)
   }
 

@@ -75,10 +75,11 @@ pub proof fn goes_up_to(queue: [FamilyId], family: FamilyId) {
 
   require queue.strictly_sorted((a, b) => a < b) and queue.has(family)
 
-  claim turns == queue[..turns.size] and turns.last() == family
+  claim turns == queue[..turns.size] and turns == queue.filter(it => it < family) + [family]
 
   at = queue.find(family) else return
   same_members_sorted<Int>(turns, queue[..at + 1], (a, b) => a < b)
+  same_members_sorted<Int>(queue.filter(it => it < family), queue[..at], (a, b) => a < b)
 }
 
 pub proof fn has_everyone_waiting(housing: Housing, family: FamilyId) {

@@ -116,6 +116,24 @@ pub fn Village.waiting(self) -> List<FamilyId> {
   found
 }
 
+// Families are numbered as they pair off, and choose in that order, even after losing a home.
+pub fn is_ahead_in_line(family: FamilyId, other: FamilyId) -> Bool { family < other }
+
+// The waiting families who will choose before this one, in their order.
+pub fn Village.ahead_of(self, family: FamilyId) -> List<FamilyId> {
+  @waiting().filter(other => is_ahead_in_line(other, family))
+}
+
+// Whether they paired off this year, whatever has become of them since.
+pub fn Village.has_just_paired(self, family: FamilyId) -> Bool {
+  @census.families[family].paired == @year
+}
+
+// Whether a waiting family has yet to have a home, or a turn to choose one.
+pub fn Village.awaits_first_turn(self, family: FamilyId) -> Bool {
+  @has_just_paired(family) and not @uprooted.has(family)
+}
+
 // Where a couple can be visited. A house in which only their children are left doesn't count.
 pub fn Village.doorstep_of(self, couple: FamilyId) -> Plot? {
   claim result == @housing().door_of(couple)

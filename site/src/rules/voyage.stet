@@ -106,7 +106,7 @@ pub fn Voyage.obey(edit self, order: Order) {
   @orders.push(order)
 }
 
-// Moves in every waiting family up to this one, in their order.
+// A whole press of Move in now: a `move_in` order for each family ahead, and then for this one.
 pub fn Voyage.move_in_now(edit self, family: FamilyId) {
   spec before = old @village.housing()
 
@@ -135,8 +135,8 @@ pub fn Voyage.move_in_now(edit self, family: FamilyId) {
   // first, so that nobody ahead moves in for nothing.
   _ = @village.forecast_for(family)
 
-  queue = @village.waiting()
-  turns = queue.filter(it => it <= family)
+  turns = @village.ahead_of(family) + [family]
+  spec queue = before.queue()
   proof queueing.goes_up_to(queue, family)
   for at, next in turns {
     invariant identical(@village.housing(), before.after_turns_of(queue[..at]))

@@ -122,8 +122,7 @@ pub fn survey(village: Village) -> List<Household> {
       if orchards.get(family) is some(place) { wishes.push(:orchard(place)) }
       wishes.append(comforts(village, family, door.goal))
       households.push(Household { family, home: village.homes.get(family), wishes })
-    } else if village.census.families[family].paired < village.year
-        or village.uprooted.has(family) {
+    } else if not village.awaits_first_turn(family) {
       households.push(Household { family, home: none, wishes: [:home] })
     }
   }

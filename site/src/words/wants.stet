@@ -54,9 +54,9 @@ pub fn members(village: Village, family: FamilyId) -> Text {
 }
 
 pub fn why_waiting(village: Village, family: FamilyId) -> Text {
+  if village.awaits_first_turn(family) { return "Just paired off" }
   if village.uprooted.get(family) is some(year) { return "Lost their home in year {year}" }
-  paired = village.census.families[family].paired
-  if paired == village.year { "Just paired off" } else { "Waiting since year {paired}" }
+  "Waiting since year {village.census.families[family].paired}"
 }
 
 pub fn forecast(village: Village, prospect: Prospect) -> Text {
@@ -66,7 +66,7 @@ pub fn forecast(village: Village, prospect: Prospect) -> Text {
 
 // Who else Move in now would move in.
 pub fn who_is_ahead(village: Village, prospect: Prospect) -> Text? {
-  ahead = village.waiting().filter(family => family < prospect.family)
+  ahead = village.ahead_of(prospect.family)
   if prospect.home is none or ahead.is_empty() { return none }
   names = places.listed(ahead.map(family => village.census.household_name(family)))
   "{names} would move in too, since they’re ahead in line."
