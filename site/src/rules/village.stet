@@ -192,9 +192,27 @@ pub fn combined_walk(from: Plot, relatives: [Walks]) -> Int {
   relatives.sum(walks => walks.minutes_from(from))
 }
 
+// The walks to a family's parents, and to their grown children.
+data Relatives { parents: List<Walks>, children: List<Walks> }
+
 // What a family compares homes by.
-fn walks_from(plot: Plot, parents: [Walks], children: [Walks]) -> (Int, Int) {
-  (combined_walk(plot, parents), combined_walk(plot, children))
+fn Relatives.walks_from(self, plot: Plot) -> (Int, Int) {
+  (combined_walk(plot, @parents), combined_walk(plot, @children))
+}
+
+fn Village.relatives_of(self, family: FamilyId) -> Relatives {
+  claim every from: Plot {
+    combined_walk(from, result.parents) == @housing().walk_to_parents(family, from)
+  }
+
+  claim every from: Plot {
+    combined_walk(from, result.children) == @housing().walk_to_children(family, from)
+  }
+
+  Relatives {
+    parents: @walks_to(@parents_plots(family)),
+    children: @walks_to(@childrens_plots(family)),
+  }
 }
 
 // The vacant home with the shortest combined walk to the family's parents. A tie goes to the home
@@ -203,17 +221,8 @@ pub fn Village.choice_of(self, family: FamilyId) -> BuildingId? {
   claim (result is none) == every id in 0..@stock.buildings.size { not @housing().is_vacant(id) }
   claim if result is some(chosen) { @housing().is_best_home(family, chosen) }
 
-  parents = @walks_to(@parents_plots(family))
-  children = @walks_to(@childrens_plots(family))
-  prove every from: Plot {
-    combined_walk(from, parents) == @housing().walk_to_parents(family, from)
-  }
-
-  prove every from: Plot {
-    combined_walk(from, children) == @housing().walk_to_children(family, from)
-  }
-
-  @vacant_homes().min_by(id => walks_from(@plot_of(id), parents, children))
+  relatives = @relatives_of(family)
+  @vacant_homes().min_by(id => relatives.walks_from(@plot_of(id)))
 }
 
 // Those of the plots on which the family would take a new home, if it were their turn to choose. It
@@ -223,19 +232,10 @@ pub fn Village.plots_preferred_by(self, family: FamilyId, plots: [Plot]) -> List
     result.has(plot) == (plots.has(plot) and new_home.is_preferred(@housing(), family, plot))
   }
 
-  parents = @walks_to(@parents_plots(family))
-  children = @walks_to(@childrens_plots(family))
-  prove every from: Plot {
-    combined_walk(from, parents) == @housing().walk_to_parents(family, from)
-  }
-
-  prove every from: Plot {
-    combined_walk(from, children) == @housing().walk_to_children(family, from)
-  }
-
+  relatives = @relatives_of(family)
   vacant = @vacant_homes()
   plots.filter(plot => vacant.all(id => {
-    walks_from(plot, parents, children) < walks_from(@plot_of(id), parents, children)
+    relatives.walks_from(plot) < relatives.walks_from(@plot_of(id))
   }))
 }
 
