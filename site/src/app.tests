@@ -1,6 +1,7 @@
 import test_tabs { css }
 
-import ./playing { land, launch, place_of, redraw, spare, text_of }
+import ./playing { caption_at, land, launch, place_of, redraw, spare, text_of }
+import ./rules/samples { years }
 import ./tools { Tool }
 
 with test_tabs
@@ -53,13 +54,13 @@ test "however little room the picture has, it's painted to fit and the pointer f
     box = tab.bounding_box(land)
     painted = ["width", "height"].map(side => (tab.attribute(land, side) else "").to_float() else 0)
     expect painted[0].is_near(box.width, 1.0) and painted[1].is_near(box.height, 1.0)
-    expect playing.caption_at(tab, "T1") == "T1 · Open field"
+    expect caption_at(tab, "T1") == "T1 · Open field"
   }
 }
 
 test "pressing things at random breaks nothing" {
   set_time_limit(300s)
-  tab = launch(orders: playing.years(each(0, 198)))
+  tab = launch(orders: years(each(0, 198)))
   tab.run_random_steps(60)
   expect text_of(tab, "#spare").ends_with(" of 240")
 }

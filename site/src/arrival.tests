@@ -1,8 +1,7 @@
 import test_tabs { BrowserTab, css, wait }
 
-import ./playing { land, launch, place_of, redraw, text_of, years }
-import ./rules/logbook { Logbook }
-import ./rules/samples { plot }
+import ./playing { land, launch, place_of, redraw, text_of }
+import ./rules/samples { plot, replayed, years }
 import ./rules/voyage { Order }
 
 with test_tabs
@@ -27,7 +26,7 @@ test "the clock stops at year 200, with a report of the voyage" {
   expect tab.is_disabled("Home") and tab.attribute("Look", "aria-pressed") == "true"
   expect not tab.is_visible("Play") and not tab.is_visible("Pause")
 
-  voyage = Logbook { seed: 1, orders: orders_until(200) }.replay() else panic("it's allowed")
+  voyage = replayed(orders_until(200))
   births = voyage.chronicle.count(entry => entry.event is :born(_, _))
   expect text_of(tab, "#totals dd") == "{voyage.scores.sum() / 200}% | {births} | 2 | 7"
   expect text_of(tab, "#verdict").starts_with("They’re glad to get out.")

@@ -1,6 +1,7 @@
 import test_tabs { css }
 
-import ./playing { launch, text_of, use_tool, years }
+import ./playing { launch, text_of, use_tool }
+import ./rules/samples { years }
 
 with test_tabs
 

@@ -2,11 +2,10 @@ import json
 import test_tabs { BrowserTab, css, wait }
 
 import ./playing {
-  click_plot, land, launch, place_of, redraw, salvaging_in, text_of, use_tool, years,
+  caption_at, click_plot, color_over, land, launch, open_saved, place_of, redraw, text_of, use_tool,
 }
 import ./rules/logbook { Logbook }
-import ./rules/samples
-import ./rules/voyage { Order }
+import ./rules/samples { homes_on, salvaging_in, taking_down, years }
 
 with test_tabs
 
@@ -24,7 +23,7 @@ test "the forecast follows what's built, and comes true" {
   expect text_of(tab, ".seeker li") == "16 min to Cleo’s parents | 14 min to Tariq’s parents"
 
   tab.click("Next year")
-  expect playing.caption_at(tab, "A3") == "A3 · Pepper House · Cleo & Tariq"
+  expect caption_at(tab, "A3") == "A3 · Pepper House · Cleo & Tariq"
 }
 
 test "the clock stops for a couple who have no home, unless it's told not to" {
@@ -65,8 +64,8 @@ test "a housed family's wishes go by this year's ages" {
 }
 
 test "the clock stops for a couple whose home will be too far by the time they move in" {
-  orders = salvaging_in(1) + [Order.raise(:home, samples.plot("A3"))] + years(2)
-  tab = playing.open_saved(json.encode(Logbook { seed: 21, orders }))
+  orders = salvaging_in(1) + homes_on("A3") + years(2)
+  tab = open_saved(json.encode(Logbook { seed: 21, orders }))
   tab.click("Play")
   wait(5s)
   expect text_of(tab, "#year") == "4 of 200" and text_of(tab, ".play") == "Play"
@@ -101,13 +100,13 @@ test "a card names the home that a family would still choose, if no site would t
 }
 
 test "a card gives no reason if the family is suited, or has no parents to visit" {
-  suited = launch(orders: salvaging_in(0) + [Order.raise(:home, samples.plot("W3"))])
+  suited = launch(orders: salvaging_in(0) + homes_on("W3"))
   expect suited.count(css(".seeker.good")) == 1 and suited.count(css(".no-site")) == 0
   suited.close()
 
   // Saul & Hal will have no home, and their parents stayed on Earth. The one reason is on Cleo &
   // Tariq's card, since Maud & Vera would rather live near their own child than at M1.
-  tab = launch(orders: ["H6", "V2"].map(address => Order.take_down(samples.plot(address))))
+  tab = launch(orders: taking_down("H6 V2"))
   expect tab.is_visible("Find a site for Saul & Hal")
   expect text_of(tab, ".no-site") == "Maud & Vera choose first, and would take the best site."
 }
@@ -203,7 +202,7 @@ test "asking for a site picks up the home tool and marks the nearest plots" {
 }
 
 test "the number on a site just behind the parents' home isn't hidden by their sign" {
-  tab = launch(orders: [:take_down(samples.plot("V3"))])
+  tab = launch(orders: taking_down("V3"))
   tab.click("Home")
   redraw()
   place = place_of(tab, "V3")
@@ -212,8 +211,8 @@ test "the number on a site just behind the parents' home isn't hidden by their s
 
 test "a sign stands over a house only while it has a wish that isn't met" {
   tab = launch()
-  expect playing.color_over(tab, "V2", 0.0, 0.76, -0.2) != "#fffdf2"
+  expect color_over(tab, "V2", 0.0, 0.76, -0.2) != "#fffdf2"
   use_tool(tab, "Take down", "X4")
   tab.click("Look")
-  expect playing.color_over(tab, "V2", 0.0, 0.76, -0.2) == "#fffdf2"
+  expect color_over(tab, "V2", 0.0, 0.76, -0.2) == "#fffdf2"
 }

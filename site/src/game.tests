@@ -3,7 +3,7 @@ import test_tabs { open_tab, wait }
 
 import ./playing { caption_at, launch, open_saved, redraw, spare, text_of, use_tool }
 import ./rules/logbook { Logbook }
-import ./rules/samples { plot }
+import ./rules/samples { plot, years }
 
 with test_tabs
 
@@ -53,7 +53,7 @@ test "two tabs play the same voyage, and only one of them runs the clock" {
 }
 
 test "a new voyage is only begun after a question" {
-  tab = launch(orders: playing.years(3))
+  tab = launch(orders: years(3))
   tab.click("New voyage")
   tab.click("Cancel")
   expect text_of(tab, "#year") == "3 of 200"
@@ -92,7 +92,7 @@ test "no yes acts on a village that has changed since the question was asked" {
   answer = each("Take it down", "Begin again")
   other = each(
     Logbook { seed: 2, orders: [] },
-    Logbook { seed: 1, orders: playing.years(40) },
+    Logbook { seed: 1, orders: years(40) },
     Logbook { seed: 1, orders: [:take_down(plot("V2")), :raise(:home, plot("V2"))] },
   )
   tab = launch()
@@ -138,7 +138,7 @@ test "whatever is saved is either played on from, or else kept, and the player i
   if is_fine {
     before = json.decode<Logbook>(saves[index])
     expect json.decode<Logbook>(tab.stored(:local, "voyage") else "")
-      == Logbook { ..before, orders: before.orders + playing.years(1) }
+      == Logbook { ..before, orders: before.orders + years(1) }
   }
 }
 

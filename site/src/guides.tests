@@ -3,11 +3,11 @@ import json
 import test_tabs { BrowserTab, css }
 
 import ./playing {
-  click_plot, color_at, land, launch, point_at, redraw, salvaging_in, text_of, use_tool, years,
+  click_plot, color_at, homes_listed, land, launch, point_at, redraw, spare, text_of, use_tool,
 }
 import ./rules/logbook { Logbook }
 import ./rules/plain { plain_combined_walk }
-import ./rules/samples { plot }
+import ./rules/samples { homes_on, plot, replayed, salvaging_in, taking_down, years }
 import ./rules/voyage { Order }
 import ./scene/camera { Camera, Lens, Point }
 import ./scene/paint { Lettering, Pen }
@@ -146,9 +146,8 @@ test "what's idle is marked with the beams that it would give" {
 
 test "later on, each waiting family's numbers agree with a plain path finder" {
   set_time_limit(120s)
-  orders = [Order.take_down(plot("X4"))] + salvaging_in(12)
-  var village =
-    copy (Logbook { seed: 1, orders }.replay() else panic("these orders are allowed")).village
+  orders = taking_down("X4") + salvaging_in(12)
+  var village = copy replayed(orders).village
   tab = launch(orders: orders)
   expect village.waiting().size >= 3
   for family in copy village.waiting()[..3] {
@@ -166,7 +165,7 @@ test "later on, each waiting family's numbers agree with a plain path finder" {
 
 test "parents who have lost their home are visited at the one that they'll take" {
   set_time_limit(120s)
-  tab = launch(orders: [Order.take_down(plot("V2"))])
+  tab = launch(orders: taking_down("V2"))
   tab.click("Home")
   point_at(tab, "G3")
   expect route_times(tab) == ["C6 18 min", "M1 32 min"]
@@ -207,10 +206,6 @@ test "the previewed walk to a parent who is 64 is red if it's over 14 minutes" {
   expect times.map(it => (it.text, ground_of(tab, it))) == [("22 min", green), ("20 min", to_isaks)]
 }
 
-fn homes_on(addresses: Str) -> List<Order> {
-  addresses.words().list().map(address => Order.raise(:home, plot(address)))
-}
-
 // Find a site turns the ship to the best one.
 fn turn_to(address: Str) -> F64 { F64(ring.column_of(plot(address))) }
 
@@ -235,7 +230,7 @@ test "a plot that a family ahead would take has no number" {
 
   click_plot(tab, "R3", turn: turn)
   tab.click("Next year")
-  expect ["Otto & Sol R3", "Basil & Isak C3"].all(home => playing.homes_listed(tab).has(home))
+  expect ["Otto & Sol R3", "Basil & Isak C3"].all(home => homes_listed(tab).has(home))
 }
 
 fn is_advising(tab: BrowserTab, name: Str) -> Bool {
@@ -274,7 +269,7 @@ test "if nobody needs help, Home advises the first family, even if only the seco
   tab.close()
 
   // Maud & Vera have no parents aboard.
-  uprooted = launch(orders: salvaging_in(0) + [Order.take_down(plot("H6"))] + homes_on("A3 G3"))
+  uprooted = launch(orders: salvaging_in(0) + taking_down("H6") + homes_on("A3 G3"))
   uprooted.click("Home")
   expect text_of(uprooted, ".seeker.good h3") == "Maud & Vera | Cleo & Tariq"
   expect parents_signs().is_empty() and site_numbers(uprooted).is_empty()
@@ -304,7 +299,7 @@ test "Find a site lasts through other work, a home that's refused, and Undo" {
   use_tool_at(tab, "Take down", "T7", turn)
   use_tool_at(tab, "Orchard", "S1", turn)
   use_tool_at(tab, "Home", "S1", turn)
-  expect playing.spare(tab) == "21 of 240" and is_advising(tab, "Otto & Sol")
+  expect spare(tab) == "21 of 240" and is_advising(tab, "Otto & Sol")
 }
 
 test "Find a site ends when a home is built in any tab, and Undo doesn't bring it back" {

@@ -2,10 +2,10 @@
 import json
 import test_tabs { BrowserTab, TestColor }
 
-import ./playing { click_at, land, launch, on_land, salvaging_in, spare, tap_at, text_of, unroll }
+import ./playing { click_at, land, launch, on_land, redraw, spare, tap_at, text_of, unroll }
 import ./rules/logbook { Logbook }
 import ./rules/ring { Plot }
-import ./rules/samples { plot }
+import ./rules/samples { plot, salvaging_in }
 import ./rules/voyage { Order, Voyage }
 import ./scene/camera { Camera, Lens, Point }
 import ./scene/scenery { scenery_in }
@@ -130,7 +130,7 @@ test "a building is meant just where it or its plot shows, whatever its kind and
 
   orders = voyage.orders + orders_to_remove(voyage, target)
   tab.store(:local, "voyage", json.encode(Logbook { seed: 1, orders }))
-  playing.redraw()
+  redraw()
   has_gaps = scenery.lots[target]?.kind is some(:gantry | :mast)
   var shown = 0, mistaken = List<Point>()
   for at, point in points {

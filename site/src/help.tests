@@ -1,6 +1,6 @@
 import test_tabs { wait }
 
-import ./playing { launch, spare, text_of, use_tool }
+import ./playing { launch, open_saved, point_at, redraw, spare, text_of, use_tool }
 
 with test_tabs
 
@@ -100,8 +100,8 @@ fn screens_after_each_step(is_by_keys: Bool) -> List<Text> {
   var screens = List<Text>()
   for (key, button) in keys_and_buttons {
     if is_by_keys { tab.press(key) } else { tab.click(button) }
-    playing.redraw()
-    playing.point_at(tab, "F1")
+    redraw()
+    point_at(tab, "F1")
     screens.push(tab.screen())
   }
 
@@ -120,7 +120,7 @@ test "each key in the help does just what its button does" {
 
 test "the first couple are housed in a home that's made of the gantry, and it says so" {
   set_time_limit(120s)
-  tab = playing.open_saved(`{"seed":7,"orders":[]}`)
+  tab = open_saved(`{"seed":7,"orders":[]}`)
   use_tool(tab, "Take down", "A7")
   use_tool(tab, "Home", "W3")
   expect text_of(tab, ".seeker h3, .seeker p")

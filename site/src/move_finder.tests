@@ -1,8 +1,9 @@
 import json
 import test_tabs { BrowserTab, css, wait }
 
-import ./playing { caption_at, launch, redraw, text_of, use_tool, years }
+import ./playing { caption_at, homes_listed, launch, redraw, text_of, use_tool }
 import ./rules/logbook { Logbook }
+import ./rules/samples { years }
 import ./rules/steward
 
 with test_tabs
@@ -107,7 +108,7 @@ test "on the smallest screens, the best offer comes into sight and can be taken 
   expect not tab.overflows_horizontally(css(".panel"))
   tab.tap(css(".offer", text: tab.texts(css(".offer"))[2]))
   tab.tap("Move them")
-  expect playing.homes_listed(tab).has("Cleo & Tariq J3")
+  expect homes_listed(tab).has("Cleo & Tariq J3")
 }
 
 test "no move is offered after the arrival" {

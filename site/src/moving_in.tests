@@ -2,11 +2,10 @@
 import test_tabs { BrowserTab, css, open_tab, wait }
 
 import ./playing {
-  caption_at, homes_listed, last_notice, launch, redraw, salvaging_in, spare, text_of, use_tool,
-  wishes_at, years,
+  caption_at, homes_listed, last_notice, launch, open_saved, redraw, spare, text_of, use_tool,
+  wishes_at,
 }
-import ./rules/samples { plot }
-import ./rules/voyage { Order }
+import ./rules/samples { homes_on, salvaging_in, taking_down, years }
 
 with test_tabs
 
@@ -54,7 +53,7 @@ test "the chronicle tells of it once, under that year, and the house's story nam
 
 test "a card names those who are left, and the chronicle names their family by its couple" {
   set_time_limit(120s)
-  tab = launch(orders: years(15) + [Order.take_down(plot("P2")), Order.raise(:home, plot("A1"))])
+  tab = launch(orders: years(15) + taking_down("P2") + homes_on("A1"))
   expect text_of(tab, ".seeker:nth-of-type(1) header > *") == "Quinn | Lost their home in year 15"
   for button in ["Move in now, Quinn", "Chronicle"] { tab.click(button) }
   expect tab.texts(css(".annal:first-of-type p")).last()
@@ -115,8 +114,7 @@ test "a new couple who lose the home that they've moved into count against conte
 
 // Basil & Isak, and then Otto & Sol, are waiting, and these homes are vacant.
 fn with_two_waiting(addresses: Str) -> BrowserTab {
-  homes = addresses.words().list().map(address => Order.raise(:home, plot(address)))
-  launch(orders: salvaging_in(5) + homes)
+  launch(orders: salvaging_in(5) + homes_on(addresses))
 }
 
 fn are_both_housed(tab: BrowserTab) -> Bool {
@@ -154,8 +152,7 @@ test "the first in line moves in alone, and only the card behind says that other
 
 // Quinn & Ulla, Wim & Bram, and then Cleo & Tariq are waiting, and there's a home for each.
 fn with_three_waiting() -> BrowserTab {
-  lost = ["A7", "P6", "P2"].map(address => Order.take_down(plot(address)))
-  launch(orders: lost + ["Q8", "W3"].map(address => Order.raise(:home, plot(address))))
+  launch(orders: taking_down("A7 P6 P2") + homes_on("Q8 W3"))
 }
 
 test "the last of three moves them all in, with an order and a line for each, and one Undo" {
@@ -192,7 +189,7 @@ test "a family that's behind goes on waiting for the same home" {
 }
 
 test "an old save in which a family moved in out of turn still loads as it was" {
-  tab = playing.open_saved(
+  tab = open_saved(
     `{"seed":1,"orders":["wait","wait","wait","wait","wait",{"take_down":144},`
       + `{"raise":["home",65]},{"raise":["home",0]},{"move_in":12}]}`
   )

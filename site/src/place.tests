@@ -1,7 +1,7 @@
 import test_tabs { css }
 
-import ./playing { launch, text_of, use_tool, years }
-import ./rules/samples { plot }
+import ./playing { color_over, launch, text_of, use_tool }
+import ./rules/samples { plot, years }
 import ./rules/voyage { Order }
 
 with test_tabs
@@ -46,10 +46,10 @@ test "a house's timbers have the color of what they were, and its window lights 
   use_tool(tab, "Take down", "T3")
   use_tool(tab, "Home", "A1")
   tab.click("Look")
-  expect playing.color_over(tab, "A1", -0.27, 0.17, -0.26) == "#d9534a"
-  expect playing.color_over(tab, "A1", 0.12, 0.17, -0.26) == "#39446b"
+  expect color_over(tab, "A1", -0.27, 0.17, -0.26) == "#d9534a"
+  expect color_over(tab, "A1", 0.12, 0.17, -0.26) == "#39446b"
   tab.click("Next year")
-  expect playing.color_over(tab, "A1", 0.12, 0.17, -0.26) == "#ffc94d"
+  expect color_over(tab, "A1", 0.12, 0.17, -0.26) == "#ffc94d"
 }
 
 test "a new orchard says when it will bear, and a school how many it teaches" {

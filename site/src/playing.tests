@@ -14,11 +14,6 @@ pub fn launch(orders: List<Order> = []) -> BrowserTab {
   open_saved(json.encode(Logbook { seed: 1, orders }))
 }
 
-pub fn years(count: Size) -> List<Order> { List.filled(count, Order.wait) }
-
-// Nothing is done until this year, and then the gantry at A7 is taken down for its beams.
-pub fn salvaging_in(year: Size) -> List<Order> { years(year) + [Order.take_down(plot("A7"))] }
-
 // The page's animations are off, so that the picture holds still.
 pub fn open_saved(saved: Str) -> BrowserTab {
   tab = open_blank_tab()

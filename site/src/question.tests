@@ -2,10 +2,11 @@ import json
 import test_tabs { BoundingBox, BrowserTab, css, open_tab, wait }
 
 import ./playing {
-  caption_at, click_plot, last_notice, launch, redraw, spare, text_of, use_tool, wishes_at, years,
+  caption_at, click_plot, homes_listed, land, last_notice, launch, place_of, redraw, spare, text_of,
+  use_tool, wishes_at,
 }
 import ./rules/logbook { Logbook }
-import ./rules/samples { plot }
+import ./rules/samples { move, years }
 import ./rules/voyage { Order }
 
 with test_tabs
@@ -14,7 +15,7 @@ fn family_at(tab: BrowserTab, address: Str) -> Text {
   caption_at(tab, address).split_text(" · ").list()[2]
 }
 
-fn swapped() -> List<Order> { years(1) + [Order.move(plot("M1"), plot("S5"))] }
+fn swapped() -> List<Order> { years(1) + move("M1", "S5") }
 
 test "the question shows what a swap would do, and a no changes nothing" {
   set_time_limit(120s)
@@ -112,8 +113,8 @@ test "a move that's refused says why, and changes nothing" {
 
   // The roof of M1 covers the middle of M2.
   use_tool(tab, "Move", "M1")
-  field = playing.place_of(tab, "M2")
-  tab.point_at(playing.land, field.x + 30.0, field.y)
+  field = place_of(tab, "M2")
+  tab.point_at(land, field.x + 30.0, field.y)
   tab.pointer_down()
   tab.pointer_up()
   expect last_notice(tab) == "M2 isn’t a home."
@@ -157,7 +158,7 @@ test "a move stops the clock, and reaches another tab" {
   wait(5s)
   first.click("Move them")
   expect text_of(first, "#year") == "1 of 200" and first.is_visible("Play")
-  expect playing.homes_listed(second).has("Cleo & Tariq S5")
+  expect homes_listed(second).has("Cleo & Tariq S5")
 }
 
 test "a yes does nothing if another tab has turned the year, or changed the village at all" {
@@ -204,8 +205,8 @@ test "a move can be made by the keys alone, rolled up or unrolled" {
 }
 
 fn tap_plot(tab: BrowserTab, address: Str, turn: F64 = 0.0, flatness: F64 = 0.0) {
-  place = playing.place_of(tab, address, turn: turn, flatness: flatness)
-  tab.finger_down(playing.land, place.x, place.y)
+  place = place_of(tab, address, turn: turn, flatness: flatness)
+  tab.finger_down(land, place.x, place.y)
   tab.finger_up()
 }
 
@@ -234,7 +235,7 @@ test "on the smallest screens, a finger can make a move, and the whole question 
   )
   expect tab.bounding_boxes(css(".account :is(h2, h3, p, li)")).all(box => is_inside(box, account))
   tab.tap("Move them")
-  expect playing.homes_listed(tab).has("Cleo & Tariq S5")
+  expect homes_listed(tab).has("Cleo & Tariq S5")
 }
 
 test "a question that's too long for the screen scrolls, and its buttons stay in reach" {
@@ -257,7 +258,7 @@ test "a finger can make a move on the map" {
   for address in ["M1", "S5"] { tap_plot(tab, address, turn: 15.0, flatness: 1.0) }
   tab.tap("Move them")
   tab.tap("Families")
-  expect playing.homes_listed(tab).has("Cleo & Tariq S5")
+  expect homes_listed(tab).has("Cleo & Tariq S5")
 }
 
 test "the tap that asks the question doesn't answer it, though a button appears under the finger" {
@@ -268,7 +269,7 @@ test "the tap that asks the question doesn't answer it, though a button appears 
   for address in ["S5", "M1"] { tap_plot(tab, address, turn: 7.0) }
   redraw()
   expect tab.count(css(".question")) == 1
-  (stage, place) = (tab.bounding_box(playing.land), playing.place_of(tab, "M1", turn: 7.0))
+  (stage, place) = (tab.bounding_box(land), place_of(tab, "M1", turn: 7.0))
   finger = BoundingBox { x: stage.x + place.x, y: stage.y + place.y, width: 0.0, height: 0.0 }
   expect is_inside(finger, tab.bounding_box("Cancel"))
 }

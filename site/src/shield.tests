@@ -1,7 +1,7 @@
 // Double clicks and taps on buttons that go away when they're pressed.
 import test_tabs { BrowserTab, css, wait }
 
-import ./playing { click_at, launch, place_of, spare, text_of, unroll }
+import ./playing { click_at, land, launch, place_of, spare, text_of, unroll }
 
 with test_tabs
 
@@ -142,7 +142,7 @@ test "pressing any button twice as it goes away does just what pressing it once 
 test "a double click outside the help only closes it" {
   tab = wrecking_on_the_map()
   lane = place_of(tab, "S4", flatness: 1.0)
-  tab.point_at(playing.land, lane.x, lane.y)
+  tab.point_at(land, lane.x, lane.y)
   tab.press("?")
   for _ in 0..2 {
     tab.pointer_down()

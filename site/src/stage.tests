@@ -1,7 +1,9 @@
 import test_tabs { BrowserTab, css }
 
-import ./playing { click_plot, land, launch, place_of, point_at, redraw, text_of }
-import ./rules/samples { plot }
+import ./playing {
+  caption_at, click_plot, land, launch, place_of, point_at, redraw, text_of, use_tool,
+}
+import ./rules/samples { plot, years }
 import ./scene/camera { Camera, Lens }
 
 with test_tabs
@@ -36,14 +38,14 @@ fn prompts(tab: BrowserTab) -> Text {
 
 test "with nothing pointed at, the caption and the advice say what to do with the tool" {
   set_time_limit(120s)
-  tab = launch(orders: playing.years(1))
+  tab = launch(orders: years(1))
   tab.click("Lane")
   expect prompts(tab) == "Drag to lay a lane"
   tab.click("Move")
   expect prompts(tab) == "Pick a family’s home"
   click_plot(tab, "M1")
   expect prompts(tab).starts_with("Pick a marked home | ")
-  playing.use_tool(tab, "Move", "H3")
+  use_tool(tab, "Move", "H3")
   expect prompts(tab).ends_with(" | No move would be agreed to. Pick any home to hear why.")
   tab.click("Take down")
   expect prompts(tab)
@@ -140,5 +142,5 @@ test "the + key zooms in, where it's typed with Shift" {
   tab = launch()
   tab.press("shift++")
   redraw()
-  expect playing.caption_at(tab, "F1") == "E3 · Open field"
+  expect caption_at(tab, "F1") == "E3 · Open field"
 }

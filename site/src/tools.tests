@@ -2,10 +2,10 @@ import json
 import test_tabs { BrowserTab, css, wait }
 
 import ./playing {
-  caption_at, click_plot, land, launch, place_of, point_at, redraw, spare, use_tool,
+  caption_at, click_plot, color_over, land, launch, place_of, point_at, redraw, spare, use_tool,
 }
 import ./rules/logbook { Logbook }
-import ./rules/samples { plot }
+import ./rules/samples { plot, taking_down, years }
 import ./rules/voyage { Order }
 import ./scene/camera { Camera, Lens }
 import ./scene/signs { Bubble }
@@ -108,11 +108,11 @@ test "the keyboard can take down and build" {
 test "a lane stops following the pointer once it's let go" {
   tab = launch()
   use_tool(tab, "Take down", "A7")
-  field = playing.color_over(tab, "C1", 0.0, 0.0, 0.0)
+  field = color_over(tab, "C1", 0.0, 0.0, 0.0)
   drag_lane(tab, "A1", "B1")
   tab.pointer_up()
   point_at(tab, "E1")
-  expect playing.color_over(tab, "C1", 0.0, 0.0, 0.0) == field
+  expect color_over(tab, "C1", 0.0, 0.0, 0.0) == field
 }
 
 test "a click on a sign takes down its building, and not whatever is behind it" {
@@ -127,7 +127,7 @@ test "a click on a sign takes down its building, and not whatever is behind it" 
   expect spare(tab) == "12 of 240"
 }
 
-fn last_year_with_beams() -> List<Order> { [Order.take_down(plot("A7"))] + playing.years(199) }
+fn last_year_with_beams() -> List<Order> { taking_down("A7") + years(199) }
 
 test "the ship doesn't arrive in the middle of dragging a lane" {
   set_time_limit(120s)
@@ -145,7 +145,7 @@ test "a lane that's let go after the arrival is refused for that reason" {
   tab = launch(orders: last_year_with_beams())
   drag_lane(tab, "A1", "C1")
   if is_by_another_tab {
-    log = Logbook { seed: 1, orders: last_year_with_beams() + playing.years(1) }
+    log = Logbook { seed: 1, orders: last_year_with_beams() + years(1) }
     tab.store(:local, "voyage", json.encode(log))
   } else {
     tab.press("n")
@@ -158,7 +158,7 @@ test "a lane that's let go after the arrival is refused for that reason" {
 // Some colors from the ground of a plot, and from the space above it.
 fn colors_at(tab: BrowserTab, address: Str) -> List<Text> {
   [(0.3, 0.0), (0.0, 0.0), (0.0, 0.3)].map(
-    ((across, up)) => playing.color_over(tab, address, across, up, 0.0)
+    ((across, up)) => color_over(tab, address, across, up, 0.0)
   )
 }
 

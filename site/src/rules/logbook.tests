@@ -1,9 +1,10 @@
 import ./moving
 import ./ring
-import ./samples { plot }
+import ./samples { plot, replayed }
 
-fn replayed(seed: u32, orders: List<Order>) -> Voyage {
-  Logbook { seed, orders }.replay() else panic("these orders are allowed")
+fn loaded(saved: Str) -> Voyage {
+  log = json.decode<Logbook>(saved)
+  replayed(log.orders, seed: log.seed)
 }
 
 test "a log with an impossible order isn't replayed" {
@@ -13,10 +14,10 @@ test "a log with an impossible order isn't replayed" {
 test "a log comes out the same whatever voyage is already known" {
   log = Logbook { seed: 1, orders: [:take_down(plot("A7")), :wait, :raise(:home, plot("A1"))] }
   known = each(
-    replayed(1, [:take_down(plot("A7"))]),
-    replayed(2, [:take_down(plot("A7"))]),
-    replayed(1, [:wait]),
-    replayed(1, log.orders + [Order.wait]),
+    replayed([:take_down(plot("A7"))]),
+    replayed([:take_down(plot("A7"))], seed: 2),
+    replayed([:wait]),
+    replayed(log.orders + [Order.wait]),
   )
   expect log.replay(known: known) == log.replay()
 }
@@ -32,8 +33,7 @@ test "a voyage that was saved by an earlier version still ends with the same vil
     `{"take_down":95},{"raise":["lane",47]},{"raise":["home",1]},{"take_down":122}`,
     `{"take_down":27},{"raise":["home",27]},{"raise":["home",150]},{"take_down":48}`,
   ].map(year => year + fifty_years)
-  voyage = json.decode<Logbook>(`{"seed":3,"orders":[` + orders.join(",") + "]}").replay()
-    else panic("it was saved by the page")
+  voyage = loaded(`{"seed":3,"orders":[` + orders.join(",") + "]}")
 
   village = voyage.village
   homes = village.homes.map((family, home) => {
@@ -54,8 +54,7 @@ test "a save with moves in it still ends with the same village" {
   orders = `"wait",{"move":[12,114]}`
     + four_years
     + `,{"take_down":144},{"raise":["home",65]},{"move":[135,65]},"wait"`
-  voyage = json.decode<Logbook>(`{"seed":1,"orders":[` + orders + "]}").replay()
-    else panic("it was saved by the page")
+  voyage = loaded(`{"seed":1,"orders":[` + orders + "]}")
 
   village = voyage.village
   families = ["M1", "S5", "R3", "P6"].filter_map(it => moving.family_on(village, plot(it)))
@@ -66,8 +65,7 @@ test "a save with moves in it still ends with the same village" {
 
 test "a save in which families moved in early still ends with the same village" {
   orders = `{"move_in":10},"wait",{"take_down":118},{"raise":["home",70]},{"move_in":7},"wait"`
-  voyage = json.decode<Logbook>(`{"seed":1,"orders":[` + orders + "]}").replay()
-    else panic("it was saved by the page")
+  voyage = loaded(`{"seed":1,"orders":[` + orders + "]}")
 
   village = voyage.village
   families = ["M1", "W3"].filter_map(it => moving.family_on(village, plot(it)))

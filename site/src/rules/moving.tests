@@ -2,7 +2,7 @@ import random
 
 import ./logbook
 import ./plain_moves { Verdict, home_plots, model_of }
-import ./samples { address_of, plot }
+import ./samples { address_of, move, plot, replayed, years }
 import ./steward
 import ./voyage { Forbidden, Order, Voyage }
 import ./wishes { Wish }
@@ -29,12 +29,7 @@ const cleo_and_tariq = 10
 const kenji_and_yan = 9
 
 // In year 1 of the first ship, Cleo & Tariq at M1 swap with Kenji & Yan at S5.
-fn after_the_swap() -> Voyage {
-  var voyage = Voyage(1)
-  pass_to(edit voyage, 1)
-  voyage.obey(:move(plot("M1"), plot("S5")))
-  voyage
-}
+fn after_the_swap() -> Voyage { replayed(years(1) + move("M1", "S5")) }
 
 fn missing(voyage: Voyage, family: FamilyId) -> List<Wish> {
   household = wishes.survey(voyage.village).filter(it => it.family == family)

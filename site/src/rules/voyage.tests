@@ -1,7 +1,7 @@
 import ./logbook
 import ./outlook
 import ./plain { plain_combined_walk, plain_minutes }
-import ./samples { plot }
+import ./samples { homes_on, plot, replayed, salvaging_in, years }
 import ./steward
 
 test "at the launch every beam is in use, so building has to start with taking down" {
@@ -26,8 +26,7 @@ test "launch gear can't be built again, and nothing changes after the arrival" {
 
 test "nobody moves in after the arrival" {
   set_time_limit(120s)
-  var voyage = Voyage(4)
-  for _ in 0..200 { voyage.obey(:wait) }
+  var voyage = replayed(years(200), seed: 4)
   tenancy = forecast_tenancies(voyage.village).first() else panic("a home has just fallen vacant")
   expect voyage.obey(:move_in(tenancy.family)) fails Forbidden.has_arrived
 }
@@ -156,10 +155,7 @@ test "a new couple count in the year's score once they've lost a home, and not b
 }
 
 test "taking down the home that was built for a new couple lowers contentment" {
-  var voyage = Voyage(1)
-  for _ in 0..4 { voyage.obey(:wait) }
-  voyage.obey(:take_down(plot("A7")))
-  voyage.obey(:raise(:home, plot("R3")))
+  var voyage = replayed(salvaging_in(4) + homes_on("R3"))
   voyage.move_in_now(11)
   expect contentment_of(voyage) == 93
   voyage.obey(:take_down(plot("R3")))

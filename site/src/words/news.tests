@@ -1,8 +1,7 @@
-import ../rules/samples { plot }
+import ../rules/samples { homes_on, move, replayed, salvaging_in, years }
 
 test "a death is told with the age that the person had reached" {
-  var voyage = Voyage(1)
-  for _ in 0..40 { voyage.obey(:wait) }
+  voyage = replayed(years(40))
   for entry in voyage.chronicle {
     :died(id) = entry.event else continue
     person = voyage.village.census.people[id]
@@ -18,12 +17,7 @@ fn moves_told(voyage: Voyage) -> List<(Int, Text)> {
 }
 
 test "each swap is told in one line" {
-  var voyage = Voyage(1)
-  for year in 1..=10 {
-    voyage.obey(:wait)
-    if year is 1 | 10 { voyage.obey(:move(plot("P2"), plot("V2"))) }
-  }
-
+  voyage = replayed(years(1) + move("P2", "V2") + years(9) + move("P2", "V2"))
   way = "from Plum Cottage, at P2, to Thimble House, at V2"
   expect moves_told(voyage) == [
     (10, "Saul & Hal’s family moved {way}, swapping with Quinn & Ulla’s family."),
@@ -32,23 +26,14 @@ test "each swap is told in one line" {
 }
 
 test "a swap is told by each family's couple, though one of them has died" {
-  var voyage = Voyage(1)
-  for year in 1..=15 {
-    voyage.obey(:wait)
-    if year is 1 | 15 { voyage.obey(:move(plot("P2"), plot("V2"))) }
-  }
-
+  voyage = replayed(years(1) + move("P2", "V2") + years(14) + move("P2", "V2"))
   (year, line) = moves_told(voyage)[0]
   expect voyage.village.census.household_name(1) == "Quinn"
   expect year == 15 and line.ends_with("swapping with Quinn & Ulla’s family.")
 }
 
 test "a move to a vacant home is told without a swap" {
-  var voyage = Voyage(1)
-  voyage.obey(:wait)
-  voyage.obey(:take_down(plot("A7")))
-  voyage.obey(:raise(:home, plot("A3")))
-  voyage.obey(:move(plot("M1"), plot("A3")))
+  voyage = replayed(salvaging_in(1) + homes_on("A3") + move("M1", "A3"))
   expect moves_told(voyage)
     == [(1, "Cleo & Tariq’s family moved from Marigold Cottage, at M1, to Pepper House, at A3.")]
 }

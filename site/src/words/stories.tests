@@ -1,12 +1,11 @@
 import random
 
-import ../rules/logbook { Logbook }
 import ../rules/offers
-import ../rules/samples { plot }
+import ../rules/samples { homes_on, move, plot, replayed, taking_down, years }
 import ../rules/voyage { Order }
 
 fn story_at(address: Str, orders: List<Order>) -> List<Text> {
-  voyage = Logbook { seed: 1, orders }.replay() else panic("these orders are allowed")
+  voyage = replayed(orders)
   story_of(voyage, voyage.village.stock.standing_on(plot(address)) else panic("it was built"))
 }
 
@@ -51,12 +50,8 @@ test "a long past is cut short in the story" {
   ]
 }
 
-fn years(count: Size) -> List<Order> { List.filled(count, Order.wait) }
-
-fn moving(from: Str, to: Str) -> List<Order> { [Order.move(plot(from), plot(to))] }
-
 test "a house names a family that came back, on either side of a swap" {
-  orders = years(1) + moving("P2", "V2") + years(9) + moving("P2", "V2")
+  orders = years(1) + move("P2", "V2") + years(9) + move("P2", "V2")
   expect story_at("P2", orders)
     .has("I’ve been home to Quinn & Ulla, then Saul & Hal, then Quinn & Ulla again.")
   expect story_at("V2", orders)
@@ -65,13 +60,13 @@ test "a house names a family that came back, on either side of a swap" {
 
 test "a house names a family that left at once, and counts the children born while they stayed" {
   // Cleo & Tariq take M1 in year 1, and their first child is born in year 3.
-  stayed = story_at("M1", years(3) + moving("M1", "S5"))
+  stayed = story_at("M1", years(3) + move("M1", "S5"))
   expect stayed[1..]
     == ["I’ve been home to Cleo & Tariq, then Kenji & Yan.", "One child was born under my roof."]
 
   // Kenji & Yan have had a child at S5 by then.
   expect story_at("S5", years(1)).has("One child was born under my roof.")
-  orders = years(1) + moving("M1", "S5") + years(2)
+  orders = years(1) + move("M1", "S5") + years(2)
   expect story_at("M1", orders)[1..] == ["I’ve been home to Cleo & Tariq, then Kenji & Yan."]
   expect story_at("S5", orders)[1..] == [
     "I’ve been home to Kenji & Yan, then Cleo & Tariq.",
@@ -79,9 +74,7 @@ test "a house names a family that left at once, and counts the children born whi
   ]
 }
 
-fn rehousing_quinn(year: Size) -> List<Order> {
-  years(year) + [Order.take_down(plot("P2")), Order.raise(:home, plot("A1"))]
-}
+fn rehousing_quinn(year: Size) -> List<Order> { years(year) + taking_down("P2") + homes_on("A1") }
 
 test "a house doesn't name a partner who died before the family came" {
   // Ulla dies as year 13 turns into 14, just after the homes are chosen.
@@ -91,7 +84,7 @@ test "a house doesn't name a partner who died before the family came" {
 }
 
 test "a family that comes back under another name is still back again" {
-  orders = years(1) + moving("P2", "V2") + years(14) + moving("P2", "V2")
+  orders = years(1) + move("P2", "V2") + years(14) + move("P2", "V2")
   expect story_at("P2", orders)
     .has("I’ve been home to Quinn & Ulla, then Saul & Hal, then Quinn again.")
   expect story_at("V2", orders)
@@ -102,8 +95,7 @@ fn families_of(voyage: Voyage, id: BuildingId) -> Text { residents(voyage, id) e
 
 test "a house names a child who came alone, and not their dead parents" {
   set_time_limit(120s)
-  var voyage = Logbook { seed: 1, orders: years(143) + [Order.take_down(plot("S5"))] }.replay()
-    else panic("these orders are allowed")
+  var voyage = replayed(years(143) + taking_down("S5"))
   nell =
     voyage.village.waiting().first_where(it => voyage.village.census.household_name(it) == "Nell")
   voyage.move_in_now(nell else panic("Nell lived at S5"))

@@ -1,7 +1,7 @@
 import random
 
 import ../rules/outlook
-import ../rules/samples { build, couple, house, left_parents, right_parents }
+import ../rules/samples { build, house, left_parents, right_parents }
 
 fn reasons(village: Village) -> List<Text?> {
   outlook.prospects(village).map(prospect => why_no_site(village, prospect))
