@@ -1,6 +1,6 @@
 import test_tabs { css }
 
-import ./playing { caption_at, land, launch, place_of, redraw, spare, text_of }
+import ./playing { caption_at, land, launch, redraw, spare, tap_plot, text_of }
 import ./rules/samples { years }
 import ./tools { Tool }
 
@@ -26,9 +26,7 @@ test "a finger can take something down on a phone" {
   tab.resize(390, 800)
   redraw()
   tab.click("Take down")
-  cargo = place_of(tab, "D2")
-  tab.finger_down(land, cargo.x, cargo.y)
-  tab.finger_up()
+  tap_plot(tab, "D2")
   expect spare(tab) == "12 of 240"
 }
 
@@ -37,9 +35,7 @@ test "a finger takes down what it's on, after a small phone is turned on its sid
   tab.resize(568, 320)
   redraw()
   tab.click("Take down")
-  cargo = place_of(tab, "G1")
-  tab.finger_down(land, cargo.x, cargo.y)
-  tab.finger_up()
+  tap_plot(tab, "G1")
   expect spare(tab) == "12 of 240"
 }
 

@@ -1,6 +1,6 @@
-import test_tabs { BrowserTab, css, wait }
+import test_tabs { css, wait }
 
-import ./playing { land, launch, place_of, redraw, text_of }
+import ./playing { color_over, launch, paving, text_of }
 import ./rules/samples { plot, replayed, years }
 import ./rules/voyage { Order }
 
@@ -73,22 +73,15 @@ test "after the arrival, the keys for the clock, the tools and Undo leave the to
   }
 }
 
-fn is_paved(tab: BrowserTab, address: Str) -> Bool {
-  redraw()
-  place = place_of(tab, address)
-  color = tab.color_at(land, place.x, place.y)
-  (color.r, color.g, color.b) == (0xef, 0xdf, 0xb4)
-}
-
 test "looking back shows the village as it stood, until the panel is left" {
   set_time_limit(120s)
   tab = launch(orders: orders_until(200))
   tab.type("Year to look back at", "100")
-  expect is_paved(tab, "B1")
+  expect color_over(tab, "B1") == paving
   tab.type("Year to look back at", "99")
-  expect not is_paved(tab, "B1") and text_of(tab, ".caption") == "The village in year 99"
+  expect color_over(tab, "B1") != paving and text_of(tab, ".caption") == "The village in year 99"
   tab.click("Beams")
-  expect is_paved(tab, "B1")
+  expect color_over(tab, "B1") == paving
   tab.click("Arrival")
   expect tab.value("Year to look back at") == "200"
 }

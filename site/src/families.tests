@@ -1,10 +1,9 @@
-import json
 import test_tabs { BrowserTab, css, wait }
 
 import ./playing {
-  caption_at, click_plot, color_over, land, launch, open_saved, place_of, redraw, text_of, use_tool,
+  caption_at, click_plot, color_at, color_over, green, land, launch, place_of, red, redraw, text_of,
+  use_tool,
 }
-import ./rules/logbook { Logbook }
 import ./rules/samples { homes_on, salvaging_in, taking_down, years }
 
 with test_tabs
@@ -65,7 +64,7 @@ test "a housed family's wishes go by this year's ages" {
 
 test "the clock stops for a couple whose home will be too far by the time they move in" {
   orders = salvaging_in(1) + homes_on("A3") + years(2)
-  tab = open_saved(json.encode(Logbook { seed: 21, orders }))
+  tab = launch(orders: orders, seed: 21)
   tab.click("Play")
   wait(5s)
   expect text_of(tab, "#year") == "4 of 200" and text_of(tab, ".play") == "Play"
@@ -111,23 +110,13 @@ test "a card gives no reason if the family is suited, or has no parents to visit
   expect text_of(tab, ".no-site") == "Maud & Vera choose first, and would take the best site."
 }
 
-fn color_of(tab: BrowserTab, address: Str) -> (Int, Int, Int) {
-  redraw()
-  place = place_of(tab, address)
-  color = tab.color_at(land, place.x, place.y)
-  (color.r, color.g, color.b)
-}
-
-const short_walk = (0x17, 0x68, 0x3a)
-const long_walk = (0xc9, 0x2f, 0x22)
-
 test "a house lists its family's walks, and they're drawn the short way round" {
   tab = launch()
   click_plot(tab, "W5")
   expect text_of(tab, "#residents p").starts_with("Zeke 31, Ezra 30, ")
   expect text_of(tab, "#residents li")
     == "12 min to Zeke’s parents | 14 min to school | 12 min to an orchard | Room to breathe"
-  expect color_of(tab, "X4") == short_walk and color_of(tab, "B4") != short_walk
+  expect color_over(tab, "X4") == green and color_over(tab, "B4") != green
 }
 
 test "taking up the lane lengthens the walks, and the lists and figures follow" {
@@ -181,7 +170,7 @@ test "an orchard lists the families that it feeds" {
 test "a walk that's too long is drawn in red" {
   tab = launch(orders: years(1))
   click_plot(tab, "M1")
-  expect color_of(tab, "F4") == long_walk
+  expect color_over(tab, "F4") == red
 }
 
 test "asking for a site picks up the home tool and marks the nearest plots" {
@@ -193,7 +182,7 @@ test "asking for a site picks up the home tool and marks the nearest plots" {
   // W3 is the best site, and it has been brought underfoot.
   redraw()
   place = place_of(tab, "W3", turn: 22.0)
-  expect tab.color_at(land, place.x, place.y - 6.0).r == short_walk.0
+  expect color_at(tab, place.x, place.y - 6.0) == green
 
   // Its number is written in white. The tests in guides.tests read what it says.
   expect [-5.0, -4.0, -3.0, -2.0, 2.0, 3.0, 4.0, 5.0].any(
@@ -206,13 +195,13 @@ test "the number on a site just behind the parents' home isn't hidden by their s
   tab.click("Home")
   redraw()
   place = place_of(tab, "V3")
-  expect tab.color_at(land, place.x, place.y - 6.0).r == short_walk.0
+  expect color_at(tab, place.x, place.y - 6.0) == green
 }
 
 test "a sign stands over a house only while it has a wish that isn't met" {
   tab = launch()
-  expect color_over(tab, "V2", 0.0, 0.76, -0.2) != "#fffdf2"
+  expect color_over(tab, "V2", up: 0.76, back: -0.2) != "#fffdf2"
   use_tool(tab, "Take down", "X4")
   tab.click("Look")
-  expect color_over(tab, "V2", 0.0, 0.76, -0.2) == "#fffdf2"
+  expect color_over(tab, "V2", up: 0.76, back: -0.2) == "#fffdf2"
 }

@@ -1,9 +1,12 @@
 import json
 import test_tabs { open_tab, wait }
 
-import ./playing { caption_at, launch, open_saved, redraw, spare, text_of, use_tool }
+import ./playing {
+  caption_at, launch, open_saved, redraw, save_from_another_tab, save_of, saved_in, spare, text_of,
+  use_tool,
+}
 import ./rules/logbook { Logbook }
-import ./rules/samples { plot, years }
+import ./rules/samples { homes_on, taking_down, years }
 
 with test_tabs
 
@@ -24,11 +27,11 @@ test "a reload brings back the same village, without what was undone" {
 test "undo takes a building out of its beams' histories, and out of the save" {
   tab = launch()
   use_tool(tab, "Take down", "D2")
-  saved_before = tab.stored(:local, "voyage")
+  saved_before = saved_in(tab)
   use_tool(tab, "Orchard", "A2")
-  expect tab.stored(:local, "voyage") != saved_before
+  expect saved_in(tab) != saved_before
   tab.click("Undo")
-  expect tab.stored(:local, "voyage") == saved_before
+  expect saved_in(tab) == saved_before
 
   use_tool(tab, "Home", "B2")
   use_tool(tab, "Look", "B2")
@@ -82,7 +85,7 @@ test "a yes doesn't take down a home in the new voyage that another tab has begu
   set_time_limit(120s)
   tab = launch()
   use_tool(tab, "Take down", "V2")
-  tab.store(:local, "voyage", `{"seed":2,"orders":[]}`)
+  save_from_another_tab(tab, save_of([], seed: 2))
   tab.click("Take it down")
   expect spare(tab) == "0 of 240"
 }
@@ -90,16 +93,13 @@ test "a yes doesn't take down a home in the new voyage that another tab has begu
 test "no yes acts on a village that has changed since the question was asked" {
   set_time_limit(120s)
   answer = each("Take it down", "Begin again")
-  other = each(
-    Logbook { seed: 2, orders: [] },
-    Logbook { seed: 1, orders: years(40) },
-    Logbook { seed: 1, orders: [:take_down(plot("V2")), :raise(:home, plot("V2"))] },
-  )
+  other =
+    each(save_of([], seed: 2), save_of(years(40)), save_of(taking_down("V2") + homes_on("V2")))
   tab = launch()
   if answer == "Begin again" { tab.click("New voyage") } else { use_tool(tab, "Take down", "V2") }
-  tab.store(:local, "voyage", json.encode(other))
+  save_from_another_tab(tab, other)
   tab.click(answer)
-  expect tab.stored(:local, "voyage") == json.encode(other)
+  expect saved_in(tab) == other
   expect tab.is_visible("Another tab changed the village meanwhile, so nothing was done.")
 }
 
@@ -129,7 +129,7 @@ test "whatever is saved is either played on from, or else kept, and the player i
   set_time_limit(120s)
   (index, is_from_another_tab) = (each(0..saves.size), each(false, true))
   tab = if is_from_another_tab { launch() } else { open_saved(saves[index]) }
-  if is_from_another_tab { tab.store(:local, "voyage", saves[index]) }
+  if is_from_another_tab { save_from_another_tab(tab, saves[index]) }
   tab.click("Next year")
 
   is_fine = index == saves.size - 1
@@ -137,7 +137,7 @@ test "whatever is saved is either played on from, or else kept, and the player i
   expect tab.is_visible(refusal_notice) == not is_fine
   if is_fine {
     before = json.decode<Logbook>(saves[index])
-    expect json.decode<Logbook>(tab.stored(:local, "voyage") else "")
+    expect json.decode<Logbook>(saved_in(tab))
       == Logbook { ..before, orders: before.orders + years(1) }
   }
 }

@@ -1,15 +1,14 @@
 // These read back the numbers that are drawn on the canvas, and the plots that they're drawn at.
-import json
 import test_tabs { BrowserTab, css }
 
 import ./playing {
-  click_plot, color_at, homes_listed, land, launch, point_at, redraw, spare, text_of, use_tool,
+  click_plot, color_at, green, homes_listed, launch, lens_of, point_at, red, redraw,
+  save_from_another_tab, save_of, spare, text_of, use_tool,
 }
-import ./rules/logbook { Logbook }
 import ./rules/plain { plain_combined_walk }
 import ./rules/samples { homes_on, plot, replayed, salvaging_in, taking_down, years }
 import ./rules/voyage { Order }
-import ./scene/camera { Camera, Lens, Point }
+import ./scene/camera { Point }
 import ./scene/paint { Lettering, Pen }
 import ./scene/signs { Bubble }
 
@@ -48,27 +47,17 @@ fn by_address(found: [Label], spot: fn(Plot) -> Point) -> List<Text> {
   lines.sorted()
 }
 
-fn lens_of(tab: BrowserTab, turn: F64, flatness: F64 = 0.0) -> Lens {
-  box = tab.bounding_box(land)
-
-  // The page measures its canvas in whole pixels.
-  Lens(Camera { width: box.width.round(), height: box.height.round(), turn, flatness })
-}
-
 fn site_numbers(tab: BrowserTab, turn: F64 = 0.0, flatness: F64 = 0.0) -> List<Text> {
-  lens = lens_of(tab, turn, flatness: flatness)
+  lens = lens_of(tab, turn: turn, flatness: flatness)
   numbers = labels().filter(label => label.text.parse_digits(10) is not none)
   by_address(numbers, it => lens.frame_of(it).at(0.0, 0.0, 0.0))
 }
-
-const green = "#17683a"
-const red = "#c92f22"
 
 // The words themselves aren't painted in these tests, so this is the color that's behind them.
 fn ground_of(tab: BrowserTab, label: Label) -> Text { color_at(tab, label.at.x, label.at.y) }
 
 fn green_and_red_sites(tab: BrowserTab, turn: F64 = 0.0) -> (Text, Text) {
-  lens = lens_of(tab, turn)
+  lens = lens_of(tab, turn: turn)
   numbers = labels().filter(label => label.text.parse_digits(10) is not none)
   lists = [green, red].map(color => {
     found = numbers.filter(label => ground_of(tab, label) == color)
@@ -81,7 +70,7 @@ fn green_and_red_sites(tab: BrowserTab, turn: F64 = 0.0) -> (Text, Text) {
 
 // A route's time is written in front of the place where it ends.
 fn route_times(tab: BrowserTab) -> List<Text> {
-  lens = lens_of(tab, 0.0)
+  lens = lens_of(tab)
   times = labels().filter(label => label.text.ends_with(" min"))
   by_address(times, it => lens.frame_of(it).at(0.0, 0.0, -0.55))
 }
@@ -138,7 +127,7 @@ test "what's idle is marked with the beams that it would give" {
   set_time_limit(120s)
   tab = launch()
   tab.click("Take down")
-  lens = lens_of(tab, 0.0)
+  lens = lens_of(tab)
   signs = labels().filter(label => label.text.starts_with("+"))
   expect by_address(signs, it => Bubble { plot: it, text: "" }.center(lens))
     == ["A7 +18", "D2 +12", "D8 +9", "G1 +12", "J8 +9", "M7 +18", "P8 +9", "T7 +12", "V8 +9"]
@@ -311,7 +300,7 @@ test "Find a site ends when a home is built in any tab, and Undo doesn't bring i
     tab.click("Undo")
   } else {
     orders = salvaging_in(9) + homes_on("C3 S1")
-    tab.store(:local, "voyage", json.encode(Logbook { seed: 1, orders }))
+    save_from_another_tab(tab, save_of(orders))
     redraw()
   }
 
@@ -374,7 +363,7 @@ test "the parents' signs cover neither a site's number nor each other, on any sc
 
 // The signs that say which home Move has picked, and which would be agreed to.
 fn move_marks(tab: BrowserTab, flatness: F64 = 0.0) -> Text {
-  lens = lens_of(tab, 0.0, flatness: flatness)
+  lens = lens_of(tab, flatness: flatness)
   found = labels().filter(label => label.text is "🚚" | "✅")
   by_address(found, it => Bubble { plot: it, text: "" }.center(lens)).join(", ")
 }
@@ -408,7 +397,7 @@ test "Move holds on after a refusal or a no, and lets go when it's asked to or t
   expect move_marks(tab).contains("M1 🚚")
   match way {
     "escape" => tab.press(way)
-    "another tab" => tab.store(:local, "voyage", json.encode(Logbook { seed: 2, orders: [] }))
+    "another tab" => save_from_another_tab(tab, save_of([], seed: 2))
     else => tab.click(way)
   }
 

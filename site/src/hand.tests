@@ -1,13 +1,14 @@
 // What a click or a tap on the picture is taken to mean.
-import json
 import test_tabs { BrowserTab, TestColor }
 
-import ./playing { click_at, land, launch, on_land, redraw, spare, tap_at, text_of, unroll }
-import ./rules/logbook { Logbook }
+import ./playing {
+  click_at, land, launch, lens_of, on_land, redraw, save_from_another_tab, save_of, spare, tap_at,
+  text_of, unroll,
+}
 import ./rules/ring { Plot }
 import ./rules/samples { plot, salvaging_in }
 import ./rules/voyage { Order, Voyage }
-import ./scene/camera { Camera, Lens, Point }
+import ./scene/camera { Lens, Point }
 import ./scene/scenery { scenery_in }
 
 with test_tabs
@@ -123,13 +124,12 @@ test "a building is meant just where it or its plot shows, whatever its kind and
   scenery = scenery_in(voyage.village, 0)
   tab = launch(orders: voyage.orders)
   if flatness == 1.0 { unroll(tab) }
-  box = tab.bounding_box(land)
-  lens = Lens(Camera { width: box.width.round(), height: box.height.round(), flatness })
+  lens = lens_of(tab, flatness: flatness)
   points = grid_round(lens, target)
   before = points.map(it => tab.color_at(land, it.x, it.y))
 
   orders = voyage.orders + orders_to_remove(voyage, target)
-  tab.store(:local, "voyage", json.encode(Logbook { seed: 1, orders }))
+  save_from_another_tab(tab, save_of(orders))
   redraw()
   has_gaps = scenery.lots[target]?.kind is some(:gantry | :mast)
   var shown = 0, mistaken = List<Point>()

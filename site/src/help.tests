@@ -1,6 +1,6 @@
 import test_tabs { wait }
 
-import ./playing { launch, open_saved, point_at, redraw, spare, text_of, use_tool }
+import ./playing { launch, point_at, redraw, spare, text_of, use_tool }
 
 with test_tabs
 
@@ -120,7 +120,7 @@ test "each key in the help does just what its button does" {
 
 test "the first couple are housed in a home that's made of the gantry, and it says so" {
   set_time_limit(120s)
-  tab = open_saved(`{"seed":7,"orders":[]}`)
+  tab = launch(seed: 7)
   use_tool(tab, "Take down", "A7")
   use_tool(tab, "Home", "W3")
   expect text_of(tab, ".seeker h3, .seeker p")

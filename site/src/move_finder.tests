@@ -1,8 +1,8 @@
-import json
 import test_tabs { BrowserTab, css, wait }
 
-import ./playing { caption_at, homes_listed, launch, redraw, text_of, use_tool }
-import ./rules/logbook { Logbook }
+import ./playing {
+  caption_at, homes_listed, launch, redraw, save_from_another_tab, save_of, text_of, use_tool,
+}
 import ./rules/samples { years }
 import ./rules/steward
 
@@ -67,7 +67,7 @@ test "asking for a move stops the clock, and the offers go when the village chan
   tab.click("Find a move for Cleo & Tariq")
   wait(3s)
   expect text_of(tab, "#year") == "1 of 200" and tab.count(css(".offer")) == 3
-  tab.store(:local, "voyage", json.encode(Logbook { seed: 1, orders: years(2) }))
+  save_from_another_tab(tab, save_of(years(2)))
   expect tab.is_visible("Find a move for Cleo & Tariq") and tab.count(css(".offer")) == 0
 }
 
@@ -92,7 +92,7 @@ test "open offers go quietly if another tab begins a voyage that has no such fam
   tab = launch(orders: steward.stewarded(1, 40).orders)
   name = tab.texts(css(".household:has(+ .move-finder) strong")).last() else ""
   tab.click("Find a move for {name}")
-  tab.store(:local, "voyage", json.encode(Logbook { seed: 2, orders: [] }))
+  save_from_another_tab(tab, save_of([], seed: 2))
   expect text_of(tab, "#settled h2 small") == "10" and tab.count(css(".move-finder")) == 0
 }
 

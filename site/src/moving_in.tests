@@ -2,8 +2,8 @@
 import test_tabs { BrowserTab, css, open_tab, wait }
 
 import ./playing {
-  caption_at, homes_listed, last_notice, launch, open_saved, redraw, spare, text_of, use_tool,
-  wishes_at,
+  caption_at, homes_listed, last_notice, launch, open_saved, redraw, saved_in, spare, text_of,
+  use_tool, wishes_at,
 }
 import ./rules/samples { homes_on, salvaging_in, taking_down, years }
 
@@ -158,15 +158,13 @@ fn with_three_waiting() -> BrowserTab {
 test "the last of three moves them all in, with an order and a line for each, and one Undo" {
   set_time_limit(120s)
   tab = with_three_waiting()
-  saved = tab.stored(:local, "voyage")
+  saved = saved_in(tab)
   expect tab.texts(css(".ahead")).last()
     == "Quinn & Ulla and Wim & Bram would move in too, since they’re ahead in line."
   expect text_of(tab, "#content") == "80%"
   tab.click(cleos_button)
   expect text_of(tab, "#content") == "90%"
-  expect (tab.stored(:local, "voyage") else "").ends_with(
-    `{"move_in":1},{"move_in":5},{"move_in":10}]}`
-  )
+  expect saved_in(tab).ends_with(`{"move_in":1},{"move_in":5},{"move_in":10}]}`)
 
   tab.click("Chronicle")
   lines = tab.texts(css(".annal p"))
@@ -176,7 +174,7 @@ test "the last of three moves them all in, with an order and a line for each, an
     "Swallow Lodge took in Cleo & Tariq’s family.",
   ]
   tab.click("Undo")
-  expect tab.stored(:local, "voyage") == saved
+  expect saved_in(tab) == saved
 }
 
 test "a family that's behind goes on waiting for the same home" {

@@ -46,10 +46,10 @@ test "a house's timbers have the color of what they were, and its window lights 
   use_tool(tab, "Take down", "T3")
   use_tool(tab, "Home", "A1")
   tab.click("Look")
-  expect color_over(tab, "A1", -0.27, 0.17, -0.26) == "#d9534a"
-  expect color_over(tab, "A1", 0.12, 0.17, -0.26) == "#39446b"
+  expect color_over(tab, "A1", across: -0.27, up: 0.17, back: -0.26) == "#d9534a"
+  expect color_over(tab, "A1", across: 0.12, up: 0.17, back: -0.26) == "#39446b"
   tab.click("Next year")
-  expect color_over(tab, "A1", 0.12, 0.17, -0.26) == "#ffc94d"
+  expect color_over(tab, "A1", across: 0.12, up: 0.17, back: -0.26) == "#ffc94d"
 }
 
 test "a new orchard says when it will bear, and a school how many it teaches" {

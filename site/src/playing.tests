@@ -9,9 +9,16 @@ import ./scene/camera { Camera, Lens, Point }
 
 pub const land = "The village. The arrow keys move from plot to plot, and Enter uses the tool."
 
-// Opens the page on the first ship's voyage, after these orders.
-pub fn launch(orders: List<Order> = []) -> BrowserTab {
-  open_saved(json.encode(Logbook { seed: 1, orders }))
+// The colors of a walk or a site that's near enough, of one that's too far, and of a lane.
+pub const green = "#17683a"
+pub const red = "#c92f22"
+pub const paving = "#efdfb4"
+
+pub fn save_of(orders: List<Order>, seed: u32 = 1) -> Text { json.encode(Logbook { seed, orders }) }
+
+// Opens the page on a voyage, after these orders.
+pub fn launch(orders: List<Order> = [], seed: u32 = 1) -> BrowserTab {
+  open_saved(save_of(orders, seed: seed))
 }
 
 // The page's animations are off, so that the picture holds still.
@@ -25,13 +32,24 @@ pub fn open_saved(saved: Str) -> BrowserTab {
   tab
 }
 
+pub fn saved_in(tab: BrowserTab) -> Text { tab.stored(:local, "voyage") else "" }
+
+// The page hears this as it would hear another tab's play.
+pub fn save_from_another_tab(tab: BrowserTab, saved: Str) { tab.store(:local, "voyage", saved) }
+
 pub fn redraw() { wait(600ms) }
 
-// Where a plot is on the canvas, if the ship has been turned and unrolled this far.
-pub fn place_of(tab: BrowserTab, address: Str, turn: F64 = 0.0, flatness: F64 = 0.0) -> Point {
+// The page's own lens, if the ship has been turned and unrolled this far.
+pub fn lens_of(tab: BrowserTab, turn: F64 = 0.0, flatness: F64 = 0.0) -> Lens {
   box = tab.bounding_box(land)
-  lens = Lens(Camera { width: box.width, height: box.height, turn, flatness })
-  lens.frame_of(plot(address)).at(0.0, 0.0, 0.0)
+
+  // The page measures its canvas in whole pixels.
+  Lens(Camera { width: box.width.round(), height: box.height.round(), turn, flatness })
+}
+
+// Where the middle of a plot is on the canvas.
+pub fn place_of(tab: BrowserTab, address: Str, turn: F64 = 0.0, flatness: F64 = 0.0) -> Point {
+  lens_of(tab, turn: turn, flatness: flatness).frame_of(plot(address)).at(0.0, 0.0, 0.0)
 }
 
 pub fn point_at(tab: BrowserTab, address: Str, turn: F64 = 0.0, flatness: F64 = 0.0) {
@@ -39,10 +57,23 @@ pub fn point_at(tab: BrowserTab, address: Str, turn: F64 = 0.0, flatness: F64 = 
   tab.point_at(land, place.x, place.y)
 }
 
-pub fn click_plot(tab: BrowserTab, address: Str, turn: F64 = 0.0) {
-  point_at(tab, address, turn: turn)
+pub fn click_at(tab: BrowserTab, at: Point) {
+  tab.point_at(land, at.x, at.y)
   tab.pointer_down()
   tab.pointer_up()
+}
+
+pub fn tap_at(tab: BrowserTab, at: Point) {
+  tab.finger_down(land, at.x, at.y)
+  tab.finger_up()
+}
+
+pub fn click_plot(tab: BrowserTab, address: Str, turn: F64 = 0.0, flatness: F64 = 0.0) {
+  click_at(tab, place_of(tab, address, turn: turn, flatness: flatness))
+}
+
+pub fn tap_plot(tab: BrowserTab, address: Str, turn: F64 = 0.0, flatness: F64 = 0.0) {
+  tap_at(tab, place_of(tab, address, turn: turn, flatness: flatness))
 }
 
 pub fn text_of(tab: BrowserTab, selector: Str) -> Text { tab.texts(css(selector)).join(" | ") }
@@ -72,11 +103,15 @@ pub fn caption_at(tab: BrowserTab, address: Str) -> Text {
 }
 
 // The color on the canvas at a point that's measured from the middle of a plot.
-pub fn color_over(tab: BrowserTab, address: Str, across: F64, up: F64, back: F64) -> Text {
+pub fn color_over(
+  tab: BrowserTab,
+  address: Str,
+  across: F64 = 0.0,
+  up: F64 = 0.0,
+  back: F64 = 0.0,
+) -> Text {
   redraw()
-  box = tab.bounding_box(land)
-  frame = Lens(Camera { width: box.width, height: box.height }).frame_of(plot(address))
-  point = frame.at(across, up, back)
+  point = lens_of(tab).frame_of(plot(address)).at(across, up, back)
   color_at(tab, point.x, point.y)
 }
 
@@ -89,17 +124,6 @@ pub fn color_at(tab: BrowserTab, x: F64, y: F64) -> Text {
 pub fn on_land(tab: BrowserTab, x: F64, y: F64) -> Point {
   box = tab.bounding_box(land)
   Point { x: x - box.x, y: y - box.y }
-}
-
-pub fn click_at(tab: BrowserTab, at: Point) {
-  tab.point_at(land, at.x, at.y)
-  tab.pointer_down()
-  tab.pointer_up()
-}
-
-pub fn tap_at(tab: BrowserTab, at: Point) {
-  tab.finger_down(land, at.x, at.y)
-  tab.finger_up()
 }
 
 pub fn unroll(tab: BrowserTab) {

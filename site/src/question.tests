@@ -1,13 +1,12 @@
-import json
 import test_tabs { BoundingBox, BrowserTab, css, open_tab, wait }
 
 import ./playing {
-  caption_at, click_plot, homes_listed, land, last_notice, launch, place_of, redraw, spare, text_of,
-  use_tool, wishes_at,
+  caption_at, click_at, click_plot, homes_listed, land, last_notice, launch, place_of, redraw,
+  save_from_another_tab, save_of, saved_in, spare, tap_plot, text_of, use_tool, wishes_at,
 }
-import ./rules/logbook { Logbook }
 import ./rules/samples { move, years }
 import ./rules/voyage { Order }
+import ./scene/camera { Point }
 
 with test_tabs
 
@@ -20,7 +19,7 @@ fn swapped() -> List<Order> { years(1) + move("M1", "S5") }
 test "the question shows what a swap would do, and a no changes nothing" {
   set_time_limit(120s)
   tab = launch(orders: years(1))
-  saved = tab.stored(:local, "voyage")
+  saved = saved_in(tab)
   use_tool(tab, "Move", "M1 S5")
   expect text_of(tab, ".question h2") == "Swap Cleo & Tariq with Kenji & Yan?"
   expect text_of(tab, ".journey") == "Cleo & Tariq from M1 to S5 | Kenji & Yan from S5 to M1"
@@ -39,7 +38,7 @@ test "the question shows what a swap would do, and a no changes nothing" {
 
   if each(true, false) { tab.click("Cancel") } else { tab.press("escape") }
   expect tab.count(css(".question")) == 0 and family_at(tab, "M1") == "Cleo & Tariq"
-  expect tab.stored(:local, "voyage") == saved and tab.is_disabled("Undo")
+  expect saved_in(tab) == saved and tab.is_disabled("Undo")
 }
 
 test "after a yes, all that was shown is so, and still is after a reload" {
@@ -68,12 +67,12 @@ test "after a yes, all that was shown is so, and still is after a reload" {
 
 test "one undo puts both families back, free to move" {
   tab = launch(orders: years(1))
-  (saved, listed) = (tab.stored(:local, "voyage"), text_of(tab, ".household"))
+  (saved, listed) = (saved_in(tab), text_of(tab, ".household"))
   use_tool(tab, "Move", "M1 S5")
   tab.click("Move them")
   expect text_of(tab, ".household") != listed
   tab.click("Undo")
-  expect text_of(tab, ".household") == listed and tab.stored(:local, "voyage") == saved
+  expect text_of(tab, ".household") == listed and saved_in(tab) == saved
   use_tool(tab, "Move", "M1 S5")
   expect tab.is_visible("Move them")
 }
@@ -98,7 +97,7 @@ test "families miss their old homes for two years, and won't move again for six"
 test "a move that's refused says why, and changes nothing" {
   set_time_limit(120s)
   tab = launch(orders: years(1))
-  saved = tab.stored(:local, "voyage")
+  saved = saved_in(tab)
   for (plots, reason) in [
     ("M1 P2", "Wim would be 32 minutes from Wim’s parents, and 28 is the limit."),
     ("J3 J6", "That would mend no walk to parents, so they won’t move."),
@@ -114,11 +113,9 @@ test "a move that's refused says why, and changes nothing" {
   // The roof of M1 covers the middle of M2.
   use_tool(tab, "Move", "M1")
   field = place_of(tab, "M2")
-  tab.point_at(land, field.x + 30.0, field.y)
-  tab.pointer_down()
-  tab.pointer_up()
+  click_at(tab, Point { ..field, x: field.x + 30.0 })
   expect last_notice(tab) == "M2 isn’t a home."
-  expect tab.stored(:local, "voyage") == saved and tab.is_disabled("Undo")
+  expect saved_in(tab) == saved and tab.is_disabled("Undo")
 }
 
 test "a walk that's already too long may get longer" {
@@ -163,18 +160,14 @@ test "a move stops the clock, and reaches another tab" {
 
 test "a yes does nothing if another tab has turned the year, or changed the village at all" {
   set_time_limit(120s)
-  other = each(
-    Logbook { seed: 1, orders: years(2) },
-    Logbook { seed: 1, orders: swapped() },
-    Logbook { seed: 2, orders: [] },
-  )
+  other = each(save_of(years(2)), save_of(swapped()), save_of([], seed: 2))
   tab = launch(orders: years(1))
   use_tool(tab, "Move", "M1 S5")
   asked = text_of(tab, ".account")
-  tab.store(:local, "voyage", json.encode(other))
+  save_from_another_tab(tab, other)
   expect text_of(tab, ".account") == asked
   tab.click("Move them")
-  expect tab.stored(:local, "voyage") == json.encode(other)
+  expect saved_in(tab) == other
   expect tab.is_visible("Another tab changed the village meanwhile, so nothing was done.")
 }
 
@@ -202,12 +195,6 @@ test "a move can be made by the keys alone, rolled up or unrolled" {
   expect text_of(tab, ".caption") == "S5 · Kettle Croft · Cleo & Tariq"
   tab.press("control+z")
   expect text_of(tab, ".caption") == "S5 · Kettle Croft · Kenji & Yan"
-}
-
-fn tap_plot(tab: BrowserTab, address: Str, turn: F64 = 0.0, flatness: F64 = 0.0) {
-  place = place_of(tab, address, turn: turn, flatness: flatness)
-  tab.finger_down(land, place.x, place.y)
-  tab.finger_up()
 }
 
 fn is_inside(inner: BoundingBox, outer: BoundingBox) -> Bool {

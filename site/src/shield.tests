@@ -1,7 +1,7 @@
 // Double clicks and taps on buttons that go away when they're pressed.
 import test_tabs { BrowserTab, css, wait }
 
-import ./playing { click_at, land, launch, place_of, spare, text_of, unroll }
+import ./playing { click_plot, launch, point_at, spare, text_of, unroll }
 
 with test_tabs
 
@@ -32,7 +32,7 @@ fn wrecking_on_the_map(width: Int = 1280, height: Int = 800) -> BrowserTab {
 }
 
 fn ask_about_v2(tab: BrowserTab) {
-  click_at(tab, place_of(tab, "V2", flatness: 1.0))
+  click_plot(tab, "V2", flatness: 1.0)
   wait(1s)
 }
 
@@ -71,7 +71,7 @@ test "a click elsewhere works at once, and one in the same place a second later"
   tab = wrecking_on_the_map()
   ask_about_v2(tab)
   tab.click("Cancel")
-  click_at(tab, place_of(tab, "C4", flatness: 1.0))
+  click_plot(tab, "C4", flatness: 1.0)
   expect spare(tab) == "1 of 240"
 
   ask_about_v2(tab)
@@ -123,11 +123,11 @@ fn bring_up(tab: BrowserTab, opener: Str) {
     }
     "Move" => {
       tab.click("Move")
-      click_at(tab, place_of(tab, "V2", flatness: 1.0))
+      click_plot(tab, "V2", flatness: 1.0)
     }
     "notice" => {
       tab.click("Take down")
-      click_at(tab, place_of(tab, "B1", flatness: 1.0))
+      click_plot(tab, "B1", flatness: 1.0)
     }
     else => tab.click(opener)
   }
@@ -141,8 +141,7 @@ test "pressing any button twice as it goes away does just what pressing it once 
 
 test "a double click outside the help only closes it" {
   tab = wrecking_on_the_map()
-  lane = place_of(tab, "S4", flatness: 1.0)
-  tab.point_at(land, lane.x, lane.y)
+  point_at(tab, "S4", flatness: 1.0)
   tab.press("?")
   for _ in 0..2 {
     tab.pointer_down()

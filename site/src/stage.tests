@@ -1,10 +1,9 @@
 import test_tabs { BrowserTab, css }
 
 import ./playing {
-  caption_at, click_plot, land, launch, place_of, point_at, redraw, text_of, use_tool,
+  caption_at, click_plot, land, launch, lens_of, place_of, point_at, redraw, text_of, use_tool,
 }
 import ./rules/samples { plot, years }
-import ./scene/camera { Camera, Lens }
 
 with test_tabs
 
@@ -118,8 +117,7 @@ test "whatever changes under a resting pointer, the caption names what a click w
   tab.click("Take down")
 
   // This is the top of the gantry at M7, which stands in front of the sky.
-  box = tab.bounding_box(land)
-  top = Lens(Camera { width: box.width, height: box.height }).frame_of(plot("M7")).at(0, 0.8, -0.1)
+  top = lens_of(tab).frame_of(plot("M7")).at(0, 0.8, -0.1)
   tab.point_at(land, top.x, top.y)
   before = text_of(tab, ".caption")
   match change {

@@ -1,13 +1,11 @@
-import json
 import test_tabs { BrowserTab, css, wait }
 
 import ./playing {
-  caption_at, click_plot, color_over, land, launch, place_of, point_at, redraw, spare, use_tool,
+  caption_at, click_at, click_plot, color_over, land, launch, lens_of, paving, place_of, point_at,
+  save_from_another_tab, save_of, spare, use_tool,
 }
-import ./rules/logbook { Logbook }
 import ./rules/samples { plot, taking_down, years }
 import ./rules/voyage { Order }
-import ./scene/camera { Camera, Lens }
 import ./scene/signs { Bubble }
 
 with test_tabs
@@ -49,9 +47,7 @@ test "a lane is dragged across the seam, drawn there, and undone in one step" {
     expect caption_at(tab, address) == "{address} · Lane"
   }
 
-  redraw()
-  paving = tab.color_at(land, place_of(tab, "X1").x, place_of(tab, "X1").y)
-  expect (paving.r, paving.g, paving.b) == (0xef, 0xdf, 0xb4)
+  expect color_over(tab, "X1") == paving
 
   tab.click("Undo")
   expect spare(tab) == "18 of 240" and caption_at(tab, "X1") == "X1 · Open field"
@@ -108,22 +104,17 @@ test "the keyboard can take down and build" {
 test "a lane stops following the pointer once it's let go" {
   tab = launch()
   use_tool(tab, "Take down", "A7")
-  field = color_over(tab, "C1", 0.0, 0.0, 0.0)
+  field = color_over(tab, "C1")
   drag_lane(tab, "A1", "B1")
   tab.pointer_up()
   point_at(tab, "E1")
-  expect color_over(tab, "C1", 0.0, 0.0, 0.0) == field
+  expect color_over(tab, "C1") == field
 }
 
 test "a click on a sign takes down its building, and not whatever is behind it" {
   tab = launch()
   tab.click("Take down")
-  box = tab.bounding_box(land)
-  lens = Lens(Camera { width: box.width, height: box.height })
-  sign = Bubble { plot: plot("D2"), text: "+12" }.center(lens)
-  tab.point_at(land, sign.x, sign.y)
-  tab.pointer_down()
-  tab.pointer_up()
+  click_at(tab, Bubble { plot: plot("D2"), text: "+12" }.center(lens_of(tab)))
   expect spare(tab) == "12 of 240"
 }
 
@@ -145,8 +136,7 @@ test "a lane that's let go after the arrival is refused for that reason" {
   tab = launch(orders: last_year_with_beams())
   drag_lane(tab, "A1", "C1")
   if is_by_another_tab {
-    log = Logbook { seed: 1, orders: last_year_with_beams() + years(1) }
-    tab.store(:local, "voyage", json.encode(log))
+    save_from_another_tab(tab, save_of(last_year_with_beams() + years(1)))
   } else {
     tab.press("n")
   }
@@ -158,7 +148,7 @@ test "a lane that's let go after the arrival is refused for that reason" {
 // Some colors from the ground of a plot, and from the space above it.
 fn colors_at(tab: BrowserTab, address: Str) -> List<Text> {
   [(0.3, 0.0), (0.0, 0.0), (0.0, 0.3)].map(
-    ((across, up)) => color_over(tab, address, across, up, 0.0)
+    ((across, up)) => color_over(tab, address, across: across, up: up)
   )
 }
 
