@@ -1,72 +1,20 @@
 // These read back the numbers that are drawn on the canvas, and the plots that they're drawn at.
-import test_tabs { BrowserTab, css }
+import test_tabs { BrowserTab }
 
 import ./playing {
-  click_plot, color_at, green, homes_listed, launch, lens_of, point_at, red, redraw,
-  save_from_another_tab, save_of, spare, text_of, use_tool,
+  click_plot, green, homes_listed, launch, lens_of, point_at, red, redraw, save_from_another_tab,
+  save_of, spare, text_of, use_tool,
+}
+import ./reading {
+  Label, UnseenLettering, by_address, green_and_red_sites, ground_of, labels, parents_signs,
+  signs_over, site_numbers,
 }
 import ./rules/plain { plain_combined_walk }
-import ./rules/samples { homes_on, plot, replayed, salvaging_in, taking_down, years }
+import ./rules/samples { homes_on, plot, replayed, salvaging_in, taking_down }
 import ./rules/voyage { Order }
-import ./scene/camera { Point }
-import ./scene/paint { Lettering, Pen }
-import ./scene/signs { Bubble }
+import ./scene/paint { Lettering }
 
 with test_tabs, Lettering = UnseenLettering {}
-
-data UnseenLettering {}
-
-UnseenLettering is Lettering {
-  fn write(self, _pen: Pen, _text: Str, _at: Point) {}
-}
-
-data Label { text: Text, at: Point }
-
-// What's written in the frames that follow, each label once.
-fn labels() -> List<Label> {
-  redraw()
-  earlier = Lettering.write.calls.size
-  redraw()
-  var found = List<Label>()
-  for call in Lettering.write.calls[earlier..] {
-    label = Label { text: call.args.text, at: call.args.at }
-    if not found.has(label) { found.push(label) }
-  }
-
-  found
-}
-
-// Gives some labels as "A3 30", in order of address. `spot` is where a plot's label belongs.
-fn by_address(found: [Label], spot: fn(Plot) -> Point) -> List<Text> {
-  plots = List.filled_by(ring.plot_count, it => Plot(it))
-  lines = found.map(label => {
-    owner = plots.first_where(it => spot(it).distance_to(label.at) < 1.0)
-    "{owner.map(ring.address) else "nowhere"} {label.text}"
-  })
-
-  lines.sorted()
-}
-
-fn site_numbers(tab: BrowserTab, turn: F64 = 0.0, flatness: F64 = 0.0) -> List<Text> {
-  lens = lens_of(tab, turn: turn, flatness: flatness)
-  numbers = labels().filter(label => label.text.parse_digits(10) is not none)
-  by_address(numbers, it => lens.frame_of(it).at(0.0, 0.0, 0.0))
-}
-
-// The words themselves aren't painted in these tests, so this is the color that's behind them.
-fn ground_of(tab: BrowserTab, label: Label) -> Text { color_at(tab, label.at.x, label.at.y) }
-
-fn green_and_red_sites(tab: BrowserTab, turn: F64 = 0.0) -> (Text, Text) {
-  lens = lens_of(tab, turn: turn)
-  numbers = labels().filter(label => label.text.parse_digits(10) is not none)
-  lists = [green, red].map(color => {
-    found = numbers.filter(label => ground_of(tab, label) == color)
-    by_address(found, it => lens.frame_of(it).at(0.0, 0.0, 0.0))
-  })
-
-  expect lists[0].size + lists[1].size == numbers.size
-  (lists[0].join(", "), lists[1].join(", "))
-}
 
 // A route's time is written in front of the place where it ends.
 fn route_times(tab: BrowserTab) -> List<Text> {
@@ -127,9 +75,7 @@ test "what's idle is marked with the beams that it would give" {
   set_time_limit(120s)
   tab = launch()
   tab.click("Take down")
-  lens = lens_of(tab)
-  signs = labels().filter(label => label.text.starts_with("+"))
-  expect by_address(signs, it => Bubble { plot: it, text: "" }.center(lens))
+  expect signs_over(tab, text => text.starts_with("+"))
     == ["A7 +18", "D2 +12", "D8 +9", "G1 +12", "J8 +9", "M7 +18", "P8 +9", "T7 +12", "V8 +9"]
 }
 
@@ -234,10 +180,6 @@ test "Home passes over a family that needs help but has no plot to number" {
   click_plot(tab, "W3", turn: turn_to("X3"))
   expect is_advising(tab, "Otto & Sol")
   expect green_and_red_sites(tab, turn: turn_to("X3")).0 == "R3 38"
-}
-
-fn parents_signs() -> List<Text> {
-  labels().map(label => label.text).filter(text => text.ends_with("parents"))
 }
 
 test "if nobody who needs help has a plot to number, Home still advises the first of them" {
@@ -359,50 +301,4 @@ test "the parents' signs cover neither a site's number nor each other, on any sc
       expect signs.all(sign => not numbers.any(number => surely_overlap(sign, number)))
     }
   }
-}
-
-// The signs that say which home Move has picked, and which would be agreed to.
-fn move_marks(tab: BrowserTab, flatness: F64 = 0.0) -> Text {
-  lens = lens_of(tab, flatness: flatness)
-  found = labels().filter(label => label.text is "🚚" | "✅")
-  by_address(found, it => Bubble { plot: it, text: "" }.center(lens)).join(", ")
-}
-
-test "once a home is picked, just the homes that would be agreed to are marked" {
-  set_time_limit(120s)
-  tab = launch(orders: years(1))
-  tab.click("Move")
-  expect move_marks(tab) == ""
-  click_plot(tab, "M1")
-  expected = "C6 ✅, J3 ✅, J6 ✅, M1 🚚, P6 ✅, S5 ✅"
-  expect move_marks(tab) == expected
-  expect text_of(tab, ".advice") == "The marked homes would be agreed to: J3, S5, C6, J6 and P6."
-  tab.click("Unroll")
-  expect move_marks(tab, flatness: 1.0) == expected
-}
-
-test "if no move would be agreed to, only the picked home is marked, and the page says so" {
-  tab = launch(orders: years(1))
-  use_tool(tab, "Move", "H3")
-  tab.hover(css("h1"))
-  expect move_marks(tab) == "H3 🚚" and text_of(tab, ".caption") == "No move would be agreed to"
-}
-
-test "Move holds on after a refusal or a no, and lets go when it's asked to or the village changes" {
-  set_time_limit(180s)
-  way = each("escape", "Let go", "Move", "Next year", "another tab")
-  tab = launch(orders: years(1))
-  use_tool(tab, "Move", "M1 P2 S5")
-  tab.press("escape")
-  expect move_marks(tab).contains("M1 🚚")
-  match way {
-    "escape" => tab.press(way)
-    "another tab" => save_from_another_tab(tab, save_of([], seed: 2))
-    else => tab.click(way)
-  }
-
-  expect move_marks(tab) == "" and not tab.is_visible("Let go")
-  expect tab.attribute("Move", "aria-pressed") == "true"
-  tab.press("escape")
-  expect tab.attribute("Look", "aria-pressed") == "true"
 }

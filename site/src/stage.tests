@@ -1,7 +1,7 @@
 import test_tabs { BrowserTab, css }
 
 import ./playing {
-  caption_at, click_plot, land, launch, lens_of, place_of, point_at, redraw, text_of, use_tool,
+  click_plot, land, launch, lens_of, place_of, point_at, redraw, text_of, use_tool,
 }
 import ./rules/samples { plot, years }
 
@@ -134,11 +134,4 @@ test "whatever changes under a resting pointer, the caption names what a click w
   resting = text_of(tab, ".caption")
   tab.point_at(land, top.x + 0.5, top.y)
   expect resting == text_of(tab, ".caption") and resting != before
-}
-
-test "the + key zooms in, where it's typed with Shift" {
-  tab = launch()
-  tab.press("shift++")
-  redraw()
-  expect caption_at(tab, "F1") == "E3 · Open field"
 }

@@ -1,12 +1,15 @@
+// The Move tool: its marks, its refusals and its question.
 import test_tabs { BoundingBox, BrowserTab, css, open_tab, wait }
 
 import ./playing {
   caption_at, click_at, click_plot, homes_listed, land, last_notice, launch, place_of, redraw,
   save_from_another_tab, save_of, saved_in, spare, tap_plot, text_of, use_tool, wishes_at,
 }
+import ./reading { UnseenLettering, signs_over }
 import ./rules/samples { move, years }
 import ./rules/voyage { Order }
 import ./scene/camera { Point }
+import ./scene/paint { Lettering }
 
 with test_tabs
 
@@ -15,6 +18,53 @@ fn family_at(tab: BrowserTab, address: Str) -> Text {
 }
 
 fn swapped() -> List<Order> { years(1) + move("M1", "S5") }
+
+// The signs that say which home Move has picked, and which would be agreed to.
+fn move_marks(tab: BrowserTab, flatness: F64 = 0.0) -> Text {
+  signs_over(tab, text => text is "🚚" | "✅", flatness: flatness).join(", ")
+}
+
+test "once a home is picked, just the homes that would be agreed to are marked"
+    with Lettering = UnseenLettering {} {
+  set_time_limit(120s)
+  tab = launch(orders: years(1))
+  tab.click("Move")
+  expect move_marks(tab) == ""
+  click_plot(tab, "M1")
+  expected = "C6 ✅, J3 ✅, J6 ✅, M1 🚚, P6 ✅, S5 ✅"
+  expect move_marks(tab) == expected
+  expect text_of(tab, ".advice") == "The marked homes would be agreed to: J3, S5, C6, J6 and P6."
+  tab.click("Unroll")
+  expect move_marks(tab, flatness: 1.0) == expected
+}
+
+test "if no move would be agreed to, only the picked home is marked, and the page says so"
+    with Lettering = UnseenLettering {} {
+  tab = launch(orders: years(1))
+  use_tool(tab, "Move", "H3")
+  tab.hover(css("h1"))
+  expect move_marks(tab) == "H3 🚚" and text_of(tab, ".caption") == "No move would be agreed to"
+}
+
+test "Move holds on after a refusal or a no, and lets go when it's asked to or the village changes"
+    with Lettering = UnseenLettering {} {
+  set_time_limit(180s)
+  way = each("escape", "Let go", "Move", "Next year", "another tab")
+  tab = launch(orders: years(1))
+  use_tool(tab, "Move", "M1 P2 S5")
+  tab.press("escape")
+  expect move_marks(tab).contains("M1 🚚")
+  match way {
+    "escape" => tab.press(way)
+    "another tab" => save_from_another_tab(tab, save_of([], seed: 2))
+    else => tab.click(way)
+  }
+
+  expect move_marks(tab) == "" and not tab.is_visible("Let go")
+  expect tab.attribute("Move", "aria-pressed") == "true"
+  tab.press("escape")
+  expect tab.attribute("Look", "aria-pressed") == "true"
+}
 
 test "the question shows what a swap would do, and a no changes nothing" {
   set_time_limit(120s)
