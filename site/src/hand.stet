@@ -6,7 +6,9 @@ import ./clock
 import ./game
 import ./guides
 import ./rules/ring { Plot, Way }
+import ./rules/stock { Kind }
 import ./scene/camera { Point }
+import ./scene/pointing
 import ./side
 import ./tools
 import ./viewpoint
@@ -58,7 +60,8 @@ fn plot_at(on_canvas: Point) -> Plot? {
     return bubble.plot
   }
 
-  game.scenery.plot_under(lens, point, wanted: if tools.held == :move { :home } else { none })
+  wanted = if tools.held == :move { some(Kind.home) } else { none }
+  pointing.plot_meant(game.scenery, lens, point, wanted: wanted)
 }
 
 fn position_of(event: PointerEvent) -> Point { Point { x: event.x, y: event.y } }

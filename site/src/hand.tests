@@ -9,6 +9,7 @@ import ./rules/ring { Plot }
 import ./rules/samples { plot, salvaging_in }
 import ./rules/voyage { Order, Voyage }
 import ./scene/camera { Lens, Point }
+import ./scene/pointing { plot_meant }
 import ./scene/scenery { scenery_in }
 
 with test_tabs
@@ -137,7 +138,7 @@ test "a building is meant just where it or its plot shows, whatever its kind and
     change = difference(before[at], tab.color_at(land, point.x, point.y))
     shows = change > faint
     if shows { shown += 1 } else if change > 0 or has_gaps { continue }
-    if round_about(point).all(it => (scenery.plot_under(lens, it) == target) != shows) {
+    if round_about(point).all(it => (plot_meant(scenery, lens, it) == target) != shows) {
       mistaken.push(point)
     }
   }

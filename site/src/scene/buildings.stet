@@ -1,13 +1,13 @@
 // How each kind of building looks.
 import browser
 
+import ../rules/ring
 import ../rules/stock { Kind }
 import ../rules/wishes
-import ./camera { Frame, Point }
+import ./camera { Frame, Lens }
 import ./colors
 import ./paint { Color, Pen, hsl }
-import ./scenery { Structure }
-import ./shapes { Shape }
+import ./scenery { Scenery, Structure }
 import ./solids { Block, Sketch }
 
 const plaster = hsl(42.0, 62.0, 91.0)
@@ -22,34 +22,26 @@ const roofs: List<Color> = [
   hsl(326.0, 26.0, 48.0),
 ]
 
+// The buildings that are painted in a row, in the order that they're painted.
+pub fn painted_in(scenery: Scenery, row: ring.Row, lens: Lens) -> List<Structure> {
+  scenery.lots[ring.plot_at(0, row)..][..ring.columns]
+    .filter_map(lot => lot)
+    .filter(it => it.kind != :lane and camera.faces_us(lens.outline(it.plot)))
+}
+
 pub fn draw(pen: Pen, frame: Frame, structure: Structure, seconds: F64) {
   if shadow_of(structure.kind) is some((half_width, half_depth)) {
     solids.draw_shadow(pen, frame, half_width, half_depth)
   }
 
-  for shape in shapes_of(frame, structure, seconds) { shape.draw(pen) }
+  for shape in sketch_of(frame, structure, seconds).shapes { shape.draw(pen) }
   if structure.kind == :home and not structure.is_vacant {
     draw_smoke(pen, frame, seconds * 0.22 + paint.scatter(structure.id, 4))
   }
 }
 
-// Whether the building is painted over this point, leaving aside its smoke and its shadow.
-pub fn covers(frame: Frame, structure: Structure, point: Point) -> Bool {
-  shapes_of(frame, structure, 0.0).any(shape => shape.covers(point))
-}
-
-// Whether the point is within a gantry's or a mast's open framework, even between its timbers.
-pub fn frames(frame: Frame, kind: Kind, point: Point) -> Bool {
-  corners: List<(F64, F64)> = match kind {
-    :gantry => [(-0.24, 0.07), (0.24, 0.07), (0.1, 1.07), (-0.1, 1.07)]
-    :mast => [(-0.14, 0.16), (0.14, 0.16), (0.0, 0.95)]
-    else => []
-  }
-
-  camera.encloses(corners.map(((across, up)) => frame.at(across, up, 0.0)), point)
-}
-
-fn shapes_of(frame: Frame, structure: Structure, seconds: F64) -> List<Shape> {
+// All of a building but its smoke and its shadow.
+pub fn sketch_of(frame: Frame, structure: Structure, seconds: F64) -> Sketch {
   var sketch = Sketch { frame }
   match structure.kind {
     :home => sketch_home(edit sketch, structure)
@@ -61,7 +53,7 @@ fn shapes_of(frame: Frame, structure: Structure, seconds: F64) -> List<Shape> {
     :lane => {}
   }
 
-  take sketch.shapes
+  sketch
 }
 
 // Half of the shadow's width, and half of its depth.
@@ -143,19 +135,25 @@ fn sketch_orchard(edit sketch: Sketch, orchard: Structure) {
   }
 }
 
+const gantry_levels = 4
+
+// Where a gantry's right leg is at the foot of a level, as (across, up).
+fn gantry_leg(level: Int) -> (F64, F64) { (0.24 - F64(level) * 0.035, 0.07 + F64(level) * 0.25) }
+
 fn sketch_gantry(edit sketch: Sketch) {
-  sketch.block(solids.centered(0.34, 0.3, 0.07), hsl(220.0, 14.0, 66.0))
-  for level in 0..4 {
-    (low, high) = (0.07 + F64(level) * 0.25, 0.32 + F64(level) * 0.25)
-    (wide, narrow) = (0.24 - F64(level) * 0.035, 0.205 - F64(level) * 0.035)
+  (foot, top) = (gantry_leg(0), gantry_leg(gantry_levels))
+  sketch.openwork = [(-foot.0, foot.1), foot, top, (-top.0, top.1)]
+  sketch.block(solids.centered(0.34, 0.3, foot.1), hsl(220.0, 14.0, 66.0))
+  for level in 0..gantry_levels {
+    ((wide, low), (narrow, high)) = (gantry_leg(level), gantry_leg(level + 1))
     for side in [-1.0, 1.0] {
       sketch.timber((side * wide, low), (side * narrow, high), 0.0, steel)
       sketch.timber((side * wide, low), (-side * narrow, high), 0.0, "#6f92d4")
     }
   }
 
-  sketch.timber((-0.2, 1.07), (0.42, 1.07), 0.0, steel)
-  (pulley, hook) = (sketch.frame.at(0.38, 1.07, 0.0), sketch.frame.at(0.38, 0.78, 0.0))
+  sketch.timber((-0.2, top.1), (0.42, top.1), 0.0, steel)
+  (pulley, hook) = (sketch.frame.at(0.38, top.1, 0.0), sketch.frame.at(0.38, 0.78, 0.0))
   sketch.shapes.push(:line(pulley, hook, 1.0, "#28345c"))
   sketch.panel((0.33, 0.43), (0.7, 0.78), 0.0, "#f08c3a")
 }
@@ -170,8 +168,11 @@ fn sketch_cargo(edit sketch: Sketch) {
 }
 
 fn sketch_mast(edit sketch: Sketch, seconds: F64) {
-  sketch.block(solids.centered(0.22, 0.22, 0.16), hsl(220.0, 36.0, 60.0))
-  for foot in [-0.14, 0.0, 0.14] { sketch.timber((foot, 0.16), (0.0, 0.95), 0.0, steel) }
+  (spread, plinth) = (0.14, 0.16)
+  tip = (0.0, 0.95)
+  sketch.openwork = [(-spread, plinth), (spread, plinth), tip]
+  sketch.block(solids.centered(0.22, 0.22, plinth), hsl(220.0, 36.0, 60.0))
+  for foot in [-spread, 0.0, spread] { sketch.timber((foot, plinth), tip, 0.0, steel) }
 
   dish = (0.0, 0.66)
   sketch.disc(dish, -0.05, 0.19, steel)

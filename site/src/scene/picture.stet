@@ -51,7 +51,7 @@ fn draw_row(
     if figure.along.floor() == F64(row) { figure.draw(pen, lens, seconds) }
   }
 
-  for structure in scenery.buildings_in(row, lens) {
+  for structure in buildings.painted_in(scenery, row, lens) {
     buildings.draw(pen, lens.frame_of(structure.plot), structure, seconds)
   }
 }

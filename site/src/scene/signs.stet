@@ -13,6 +13,11 @@ pub data Bubble { plot: Plot, text: Text }
 const ink = "#141b38"
 const bubble_size = 11.0
 
+// How far from a bubble's center a point still means it, in pixels. Measuring its words would take
+// a pen, which pointing doesn't have, so every bubble gets about the room that "+18" takes.
+const bubble_reach_across = 17.0
+const bubble_reach_up = 10.0
+
 pub table color_for(is_met: Bool) -> Literal {
   true  => "#17683a"
   false => "#c92f22"
@@ -49,7 +54,7 @@ pub fn Bubble.center(self, lens: Lens, rise: F64 = 0.0) -> Point {
 
 pub fn Bubble.is_under(self, lens: Lens, point: Point) -> Bool {
   center = @center(lens)
-  (point.x - center.x).abs() < 17.0 and (point.y - center.y).abs() < 10.0
+  (point.x - center.x).abs() < bubble_reach_across and (point.y - center.y).abs() < bubble_reach_up
 }
 
 // The room that a tag takes up.

@@ -1,7 +1,7 @@
 // Boxes and roofs, which stand on the land at a frame. Their fronts face the camera.
 import browser
 
-import ./camera { Frame }
+import ./camera { Frame, Point }
 import ./paint { Color, Pen }
 import ./shapes { Shape }
 
@@ -11,8 +11,19 @@ pub fn centered(half_width: F64, half_depth: F64, top: F64) -> Block {
   Block { left: -half_width, right: half_width, front: -half_depth, back: half_depth, top }
 }
 
-// A building's shapes, in the order that they're painted.
-pub data Sketch { frame: Frame, shapes: List<Shape> = [] }
+pub data Sketch {
+  frame: Frame,
+  // A building's shapes, in the order that they're painted.
+  shapes: List<Shape> = [],
+  // The corners, as (across, up), of any part that's all timbers and gaps. It isn't painted.
+  openwork: List<(F64, F64)> = [],
+}
+
+pub fn Sketch.covers(self, point: Point) -> Bool { @shapes.any(shape => shape.covers(point)) }
+
+pub fn Sketch.has_in_openwork(self, point: Point) -> Bool {
+  camera.encloses(@openwork.map(((across, up)) => @frame.at(across, up, 0.0)), point)
+}
 
 pub fn Sketch.block(edit self, block: Block, color: Color) {
   Block { left, right, front, back, bottom, top } = block
