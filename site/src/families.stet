@@ -1,7 +1,7 @@
 // The panel that lists who needs a home and who wishes for something.
+import ./advising
 import ./clock
 import ./game
-import ./guides
 import ./hand
 import ./help { Welcome }
 import ./move_finder { MoveFinder }
@@ -74,7 +74,7 @@ view Seeker(prospect: Prospect) {
           <button
             class="small"
             aria-label="Find a site for {@name}"
-            on.click={guides.advise(prospect.family)}
+            on.click={advising.find_a_site(prospect.family)}
           >
             "Find a site"
           </button>

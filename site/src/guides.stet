@@ -1,9 +1,8 @@
 // Works out the marks that are drawn over the village: walks, wishes, good sites and moves.
+import ./advising
 import ./game
 import ./hand
-import ./rules/census { FamilyId }
 import ./rules/offers
-import ./rules/outlook
 import ./rules/ring { Plot }
 import ./rules/stock { Building }
 import ./rules/walks { Walks }
@@ -11,53 +10,9 @@ import ./rules/wishes { Errand, Household }
 import ./scene/marks { Marks, Plan }
 import ./scene/signs { Bubble, Route }
 import ./tools
-import ./viewpoint
 import ./words/moves
 import ./words/places
 import ./words/wants
-
-const sites_shown = 10
-
-// The family that Find a site was pressed for, until a home is built or the year turns.
-var asked_for: FamilyId? = none
-
-live homes_built = game.village.stock.buildings.count(it => it.kind == :home)
-var homes_seen = 0
-
-// These watch the village and not the tools, since another tab can play too.
-task forget_when_a_home_is_built {
-  restart on @homes_built
-
-  // Undo takes the count down, which ends nothing.
-  if @homes_built > @homes_seen { @asked_for = none }
-  @homes_seen = @homes_built
-}
-
-task forget_when_the_year_turns {
-  restart on game.village.year, game.current.seed
-
-  @asked_for = none
-}
-
-// The family that the player is building for. Unless they've asked, it's the first that needs help
-// and has a plot to number, or else the first that needs help, or else the first.
-live client = game.prospects.min_by(it => {
-  (it.family != @asked_for, it.is_good(), not it.is_good() and it.siting != :possible)
-})?.family
-
-live is_siting = tools.held == :home
-
-live calls = if @is_siting and @client is some(family) {
-  outlook.calls_ahead(game.village, family)
-} else {
-  []
-}
-
-live sites = if @is_siting and @client is some(family) {
-  outlook.best_sites(game.village, family, sites_shown)
-} else {
-  []
-}
 
 pub live destinations = if tools.picked is some(from) {
   offers.destinations(game.village, from).sorted()
@@ -67,18 +22,12 @@ pub live destinations = if tools.picked is some(from) {
 
 pub live advice: Text? = if tools.held == :take_down and not game.idle.is_empty() {
   "The marked things are standing idle, and would give that many beams."
-} else if not @sites.is_empty() and @client is some(family) {
+} else if not advising.sites.is_empty() and advising.client is some(family) {
   "Each number is the combined walk from there to {game.village.census.household_name(family)}’s parents."
 } else if tools.picked is not none {
   moves.marked(@destinations)
 } else {
   none
-}
-
-pub fn advise(family: FamilyId) {
-  @asked_for = family
-  hand.pick_up(:home)
-  if @sites.first() is some(site) { viewpoint.turn_to(site.plot) }
 }
 
 fn route_of(from: Plot, errand: Errand, is_met: Bool) -> Route {
@@ -105,14 +54,14 @@ fn routes_at(plot: Plot) -> List<Route> {
 }
 
 fn routes_to_parents(site: Plot) -> List<Route> {
-  @calls.map(call => {
+  advising.calls.map(call => {
     walks = Walks(game.village.ground(), call.to)
     minutes = walks.minutes_from(site)
     Route { plots: walks.route_from(site), minutes, is_met: minutes <= call.limit }
   })
 }
 
-live routes = if not @calls.is_empty() {
+live routes = if not advising.calls.is_empty() {
   hand.footprint.flat_map(routes_to_parents)
 } else if hand.selected is some(plot) {
   routes_at(plot)
@@ -136,10 +85,10 @@ pub live bubbles = if game.has_arrived {
   game.idle.map(id => salvage_bubble(game.village.stock.buildings[id]))
 } else if tools.picked is some(from) {
   [Bubble { plot: from, text: "🚚" }] + @destinations.map(plot => Bubble { plot, text: "✅" })
-} else if @calls.is_empty() {
+} else if advising.calls.is_empty() {
   game.households.filter_map(wish_bubble)
 } else {
-  @calls.map(call => Bubble { plot: call.to, text: "{call.partner}’s parents" })
+  advising.calls.map(call => Bubble { plot: call.to, text: "{call.partner}’s parents" })
 }
 
 live plan = tools.held.builds.map(kind => {
@@ -165,7 +114,7 @@ pub live marks = Marks {
   is_wrecking: tools.held == :take_down,
   plan: @plan,
   routes: if game.has_arrived { [] } else { @routes },
-  sites: @sites,
+  sites: advising.sites,
   destinations: @destinations,
   bubbles: @bubbles,
 }

@@ -3,6 +3,7 @@ import json
 import test_tabs { BrowserTab, css, open_blank_tab, wait }
 
 import ./rules/logbook { Logbook }
+import ./rules/ring
 import ./rules/samples { plot }
 import ./rules/voyage { Order }
 import ./scene/camera { Camera, Lens, Point }
@@ -46,6 +47,9 @@ pub fn lens_of(tab: BrowserTab, turn: F64 = 0.0, flatness: F64 = 0.0) -> Lens {
   // The page measures its canvas in whole pixels.
   Lens(Camera { width: box.width.round(), height: box.height.round(), turn, flatness })
 }
+
+// How far the ship has turned once this plot is underfoot, as the best is after Find a site.
+pub fn turn_to(address: Str) -> F64 { F64(ring.column_of(plot(address))) }
 
 // Where the middle of a plot is on the canvas.
 pub fn place_of(tab: BrowserTab, address: Str, turn: F64 = 0.0, flatness: F64 = 0.0) -> Point {

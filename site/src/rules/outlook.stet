@@ -68,6 +68,15 @@ fn siting_of(
   if settled.homes.get(family) is some(home) { :prefers(home) } else { :no_open_plot }
 }
 
+// The family that was asked for, if it's still waiting. Otherwise it's the first that needs help
+// and has a plot to number, or else the first that needs help, or else the first.
+pub fn family_to_advise(waiting: [Prospect], asked_for: FamilyId?) -> FamilyId? {
+  if waiting.any(it => it.family == asked_for) { return asked_for }
+  in_need = waiting.filter(it => not it.is_good())
+  if in_need.first_where(it => it.siting == :possible) is some(found) { return found.family }
+  if in_need.is_empty() { waiting.first()?.family } else { in_need[0].family }
+}
+
 fn advice_year(village: Village) -> Int { village.year + 1 }
 
 // Where a waiting family's parents will be living, and how near to them a home has to be.
