@@ -6,7 +6,7 @@ import ./rules/offers
 import ./rules/ring { Plot }
 import ./rules/stock { Building }
 import ./rules/walks { Walks }
-import ./rules/wishes { Errand, Household }
+import ./rules/wishes { Household }
 import ./scene/marks { Marks, Plan }
 import ./scene/signs { Bubble, Route }
 import ./tools
@@ -30,9 +30,11 @@ pub live advice: Text? = if tools.held == :take_down and not game.idle.is_empty(
   none
 }
 
-fn route_of(from: Plot, errand: Errand, is_met: Bool) -> Route {
-  plots = Walks(game.village.ground(), errand.to).route_from(from)
-  Route { plots, minutes: errand.minutes, is_met }
+// `is_met` is given the walk's minutes.
+fn route_of(from: Plot, to: Plot, is_met: fn(Int) -> Bool) -> Route {
+  walks = Walks(game.village.ground(), to)
+  minutes = walks.minutes_from(from)
+  Route { plots: walks.route_from(from), minutes, is_met: is_met(minutes) }
 }
 
 // The errands that start or end at a plot.
@@ -43,9 +45,9 @@ fn routes_at(plot: Plot) -> List<Route> {
     for wish in household.wishes {
       errand = wish.errand() else continue
       if door == plot {
-        found.push(route_of(door, errand, wish.is_met()))
+        found.push(route_of(plot, errand.to, _ => wish.is_met()))
       } else if errand.to == plot {
-        found.push(route_of(plot, Errand { ..errand, to: door }, wish.is_met()))
+        found.push(route_of(plot, door, _ => wish.is_met()))
       }
     }
   }
@@ -54,11 +56,7 @@ fn routes_at(plot: Plot) -> List<Route> {
 }
 
 fn routes_to_parents(site: Plot) -> List<Route> {
-  advising.calls.map(call => {
-    walks = Walks(game.village.ground(), call.to)
-    minutes = walks.minutes_from(site)
-    Route { plots: walks.route_from(site), minutes, is_met: minutes <= call.limit }
-  })
+  advising.calls.map(call => route_of(site, call.to, minutes => minutes <= call.limit))
 }
 
 live routes = if not advising.calls.is_empty() {
