@@ -8,8 +8,8 @@ import ./move_finder { MoveFinder }
 import ./rules/census { FamilyId }
 import ./rules/outlook { Prospect }
 import ./rules/ring
-import ./rules/wishes { Household, Wish }
-import ./words/moves
+import ./rules/wishes { Household }
+import ./wish_list { WishList }
 import ./words/wants
 
 pub view Families() {
@@ -53,7 +53,7 @@ view Seeker(prospect: Prospect) {
       <small>{wants.why_waiting(game.village, prospect.family)}</small>
     </header>
     <p>{wants.forecast(game.village, prospect)}</p>
-    <WishList wishes={prospect.visits}/>
+    <WishList wishes={prospect.visits} words={wants.describe}/>
     if wants.who_is_ahead(game.village, prospect) is some(notice) {
       <small class="ahead">{notice}</small>
     }
@@ -95,22 +95,10 @@ view HouseholdList(title: Str, households: List<Household>, ...section) {
             <strong>{game.village.census.household_name(household.family)}</strong>
             <small>{ring.address(plot)}</small>
           </button>
-          <WishList wishes={household.unmet()}/>
+          <WishList wishes={household.unmet()} words={wants.describe}/>
         </div>
         <MoveFinder household={household}/>
       }
     </section>
-  }
-}
-
-pub view WishList(wishes: List<Wish>, is_foretold: Bool = false) {
-  if not wishes.is_empty() {
-    <ul class="wishes">
-      for i, wish in wishes key i {
-        <li class.unmet={not wish.is_met()} data-sign={wants.sign_of(wish)}>
-          {if is_foretold { moves.foretell(wish) } else { wants.describe(wish) }}
-        </li>
-      }
-    </ul>
   }
 }

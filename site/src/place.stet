@@ -1,6 +1,5 @@
 // The panel about the selected plot.
 import ./arrival { TourButtons }
-import ./families { WishList }
 import ./game
 import ./hand
 import ./move_finder { MoveFinder }
@@ -8,6 +7,7 @@ import ./rules/ring { Plot }
 import ./rules/stock { BuildingId }
 import ./rules/walks
 import ./timelines { Timelines }
+import ./wish_list { WishList }
 import ./words/places
 import ./words/stories
 import ./words/wants
@@ -44,7 +44,7 @@ view BuildingPanel(id: BuildingId) {
     <section id="residents">
       <h2>"Who lives here"</h2>
       <p>{wants.members(game.village, household.family)}</p>
-      <WishList wishes={household.wishes}/>
+      <WishList wishes={household.wishes} words={wants.describe}/>
       <MoveFinder household={household}/>
     </section>
   }
@@ -63,7 +63,7 @@ view Visitors(plot: Plot) {
       <h2>"Who walks here"</h2>
       for household in @visitors {
         <strong>{game.village.census.household_name(household.family)}</strong>
-        <WishList wishes={household.wishes_for(plot)}/>
+        <WishList wishes={household.wishes_for(plot)} words={wants.describe}/>
         <MoveFinder household={household}/>
       }
     </section>

@@ -3,11 +3,11 @@ import widgets/dialog
 import widgets/toasts
 
 import ./clock
-import ./families { WishList }
 import ./game
 import ./rules/preview { Preview, preview_of }
 import ./rules/ring { Plot }
 import ./rules/village { Village }
+import ./wish_list { WishList }
 import ./words/moves
 
 // It keeps the village that it's about, since another tab may replace that while it's open.
@@ -53,7 +53,7 @@ view Account(village: Village, preview: Preview) {
     for household in preview.affected {
       <section>
         <h3>{village.census.household_name(household.family)}</h3>
-        <WishList wishes={household.wishes} is_foretold={true}/>
+        <WishList wishes={household.wishes} words={moves.foretell}/>
       </section>
     }
   </div>
