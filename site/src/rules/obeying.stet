@@ -19,7 +19,7 @@ pub spec fn is_allowed(village: Village, order: Order) -> Bool {
   }
 }
 
-// An order builds or takes down just what it says, and only waiting moves the calendar.
+// An order builds or takes down just what it says, and only waiting turns the year.
 pub spec fn is_carried_out(order: Order, before: Village, after: Village) -> Bool {
   year = before.year
   match order {
@@ -33,8 +33,8 @@ pub spec fn is_carried_out(order: Order, before: Village, after: Village) -> Boo
 }
 
 // When the year turns, those who are waiting choose in order, and then the families that have ended
-// give up their homes. Otherwise the only people who move are those whose home is taken down, those
-// on the two plots of a move, who change places, and a family that takes its forecast home early.
+// give up their homes. Otherwise a family's home only changes if it's taken down, if they're on one
+// of the two plots of a move, or if they take their forecast home early.
 pub spec fn is_housed_by_the_rules(order: Order, before: Village, after: Village) -> Bool {
   match order {
     :raise(_, _) => identical(after.homes, before.homes)
