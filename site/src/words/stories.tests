@@ -1,8 +1,10 @@
 import random
 
 import ../rules/offers
-import ../rules/samples { homes_on, move, plot, replayed, taking_down, years }
+import ../rules/outlook
+import ../rules/samples { homes_on, move, plot, replayed, salvaging_in, taking_down, years }
 import ../rules/voyage { Order }
+import ./wants
 
 fn story_at(address: Str, orders: List<Order>) -> List<Text> {
   voyage = replayed(orders)
@@ -34,6 +36,29 @@ test "a house tells where its beams came from, what they were before, and who ha
     "I’ve been home to Cleo & Tariq.",
     "One child was born under my roof.",
   ]
+}
+
+test "the first play in README.md comes out as it's shown, whatever the seed" (seed: u32) {
+  salvaged = replayed(salvaging_in(0), seed: seed).village
+  [couple] = salvaged.waiting() else panic("one couple pairs off at the launch")
+  expect outlook.best_sites(salvaged, couple, 10)
+    .any(it => (it.plot, it.minutes) == (plot("W3"), 26))
+
+  var voyage = replayed(salvaging_in(0) + homes_on("W3"), seed: seed)
+  card = outlook.prospects(voyage.village)[0]
+  expect wants.forecast(voyage.village, card) == "Next year they’ll take Pepper House, at W3."
+  expect card.is_good() and card.visits.filter_map(it => it.errand()?.minutes) == [8, 18]
+
+  voyage.obey(:wait)
+  house = voyage.village.stock.standing_on(plot("W3")) else panic("it was built")
+  expect story_of(voyage, house) == [
+    "I was raised in year 0.",
+    "All six of my beams came from the launch gantry at A7.",
+    "I’ve been home to {voyage.village.census.couple_name(couple)}.",
+  ]
+  expect bundles_of(voyage.village.stock.buildings[house].beams).map(it => it.label())
+    == ["Beams 79, 80, 81, 82, 83 and 84"]
+  expect voyage.village.stock.spare.size == 12
 }
 
 test "a long past is cut short in the story" {
